@@ -1,0 +1,16 @@
+# Notes
+
+## Open questions about the spec
+- **What is an item?** The spec doesn't say. An item is any `Int`, which covers bytes, characters,
+  token numbers and hashes. A caller with richer items numbers them first.
+- **Is memory ever given back?** The spec says that old handles keep their contents, and has no way
+  to release one. So a store only grows, until it's dropped.
+
+## Rules that must always hold
+1. Two handles from one store are equal exactly when their contents are, whatever edits made them.
+2. An old handle never changes its contents.
+3. A split or a join loses no item, adds none and reorders none.
+4. An index, a comparison or a shared prefix or suffix gives the answer that a plain list would.
+5. Piece boundaries depend on the contents and the seed alone, and not on what the store did before.
+6. A split or a join only reparses near the cut, so a long sequence costs little more than a short
+   one.

@@ -1,0 +1,2 @@
+# sequences
+Sequences that can be split and joined, while equal contents always get the same handle.

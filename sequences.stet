@@ -1,0 +1,3 @@
+// Sequences that can be split and joined, while equal contents always get the same handle.
+
+pub module
