@@ -1,3 +1,68 @@
 // Sequences that can be split and joined, while equal contents always get the same handle.
+//
+// A store parses each sequence in rounds, which collapse runs and pair neighbors by turns, and
+// gives each distinct piece one number. A handle names the one piece that's left after the last
+// round.
 
 pub module
+
+import ./internal/parser
+import ./internal/pieces { Id, Pieces }
+
+// Stands for a sequence of Ints. Two handles from one store are == exactly when their items are,
+// and a handle can be the key of a Map or a Set.
+pub type Handle { root: Root? }
+pub Handle is Equal
+
+// The stamp is part of the piece's fingerprint. It's only there to catch another store's handle.
+type Root { id: Id, stamp: u32 }
+Root is Equal
+
+// The sequence that has no items, in every store.
+pub const empty: Handle = Handle { root: none }
+
+pub type Store { pieces: Pieces }
+
+// The seed decides where pieces end. It changes no answer about a sequence's items.
+pub fn Store.new(seed: u64) -> Store { Store { pieces: Pieces.new(seed) } }
+
+// Whether the handle is one of this store's. Every method that takes a handle requires that.
+// Another store's handle gets past this test about once in 2^32 times.
+pub fn Store.has(self, handle: Handle) -> Bool {
+  root = handle.root else return true
+  root.id < @pieces.count() and root == @root(root.id)
+}
+
+// The number of distinct pieces in the store, which is what its memory grows with.
+pub fn Store.piece_count(self) -> Size { @pieces.count() }
+
+// Returns the handle of the sequence that has these items.
+pub fn Store.add(edit self, items: [Int]) -> Handle {
+  id = parser.parse(edit @pieces, items) else return empty
+  Handle { root: @root(id) }
+}
+
+pub fn Store.size(self, handle: Handle) -> Int {
+  require @has(handle)
+
+  root = handle.root else return 0
+  @pieces.size(root.id)
+}
+
+// Returns the item at this index, or none if the index is out of range.
+pub fn Store.get(self, handle: Handle, index: Int) -> Int? {
+  require @has(handle)
+
+  root = try handle.root
+  if 0 <= index < @pieces.size(root.id) { @pieces.item_at(root.id, index) } else { none }
+}
+
+pub fn Store.items(self, handle: Handle) -> List<Int> {
+  require @has(handle)
+
+  var items = List<Int>()
+  if handle.root is some(root) { @pieces.write(root.id, edit items) }
+  items
+}
+
+fn Store.root(self, id: Id) -> Root { Root { id, stamp: u32.wrap(@pieces.fingerprint(id)) } }
