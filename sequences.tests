@@ -1,3 +1,5 @@
+import ./internal/collisions
+
 test "a sequence reads back as it was added" (seed: u64, items: List<Int>) {
   var store = Store.new(seed)
   handle = store.add(items)
@@ -44,4 +46,15 @@ test "a store knows another store's handles from its own" {
   expect ours.has(own)
   expect not ours.has(theirs.add([2]))  // This has the same number as our piece.
   expect not ours.has(theirs.add([3, 4, 5]))
+}
+
+test "pieces that share a fingerprint are told apart, and can still be paired" (seed: u64) {
+  var store = Store.new(seed)
+  (first, second) = collisions.twins(seed)
+  (one, other) = (store.add(first), store.add(second))
+  expect one.root?.stamp == other.root?.stamp and one != other
+
+  for items in [first + second, second + first + first + second] {
+    expect store.items(store.add(items)) == items
+  }
 }

@@ -9,10 +9,10 @@ pub type Shape = item(Int) | pair(Id, Id) | run(Id, Int)
 
 type Facts { size: Int, fingerprint: u64, round: Round }
 
-// A piece's number is its position in the map.
-pub type Pieces { salts: Salts, table: Map<Shape, Facts> }
+// A piece's number is its position in the map. The salts and the fingerprints are the first era's.
+pub type Pieces { seed: u64, salts: Salts, table: Map<Shape, Facts> }
 
-pub fn Pieces.new(seed: u64) -> Pieces { Pieces { salts: Salts.new(seed), table: Map() } }
+pub fn Pieces.new(seed: u64) -> Pieces { Pieces { seed, salts: Salts.new(seed, 0), table: Map() } }
 
 pub fn Pieces.count(self) -> Size { @table.size }
 
@@ -29,7 +29,29 @@ pub fn Pieces.fingerprint(self, id: Id) -> u64 { @table.value_at(id).fingerprint
 // Whether two neighbors become parts of one piece in this round.
 pub fn Pieces.merges(self, left: Id, right: Id, round: Round) -> Bool {
   if rule.collapses_runs(round) { return left == right }
-  rule.leads(@fingerprint(left), round) and not rule.leads(@fingerprint(right), round)
+  @leads(left, round) and not @leads(right, round)
+}
+
+fn Pieces.leads(self, id: Id, round: Round) -> Bool {
+  if rule.era(round) == 0 { return rule.leads(@fingerprint(id), round) }
+  var known = Map<Id, u64>()
+  rule.leads(@fingerprint_with(Salts.new(@seed, rule.era(round)), id, edit known), round)
+}
+
+// Works out a fingerprint for a later era, visiting each distinct part of the piece once.
+fn Pieces.fingerprint_with(self, salts: Salts, id: Id, edit known: Map<Id, u64>) -> u64 {
+  if known.get(id) is some(found) { return found }
+  fingerprint = match @shape(id) {
+    :item(item) => salts.of_item(item)
+    :pair(left, right) => {
+      first = @fingerprint_with(salts, left, edit known)
+      salts.of_pair(first, @fingerprint_with(salts, right, edit known))
+    }
+    :run(base, count) => salts.of_run(@fingerprint_with(salts, base, edit known), count)
+  }
+
+  known[id] = fingerprint
+  fingerprint
 }
 
 pub fn Pieces.add_item(edit self, item: Int) -> Id {

@@ -11,6 +11,13 @@ pub type Round = u32
 
 pub fn collapses_runs(round: Round) -> Bool { round % 2 == 1 }
 
+// Two neighbors that share a fingerprint toss the same coins, and so would never be paired. So
+// every era of this many rounds has fingerprints of its own. The longest possible sequence takes
+// about 310 rounds, so in practice only a collision gets past the first era.
+const rounds_per_era = 512
+
+pub fn era(round: Round) -> u32 { round / rounds_per_era }
+
 // In a pairing round each piece tosses a coin. A piece that leads is paired with its right neighbor
 // if that one doesn't lead, so no piece can be in two pairs.
 pub fn leads(fingerprint: u64, round: Round) -> Bool { scramble(fingerprint, round) >> 63 == 1 }
@@ -19,8 +26,9 @@ pub fn leads(fingerprint: u64, round: Round) -> Bool { scramble(fingerprint, rou
 // seeds and small items would give different pieces the same fingerprint.
 pub type Salts { item: u64, pair: u64, run: u64 }
 
-pub fn Salts.new(seed: u64) -> Salts {
-  Salts { item: scramble(seed, 1), pair: scramble(seed, 2), run: scramble(seed, 3) }
+pub fn Salts.new(seed: u64, era_number: u32) -> Salts {
+  at = 3 * u64(era_number)
+  Salts { item: scramble(seed, at + 1), pair: scramble(seed, at + 2), run: scramble(seed, at + 3) }
 }
 
 pub fn Salts.of_item(self, item: Int) -> u64 { mix(@item ^ u64.wrap(item)) }
