@@ -6,6 +6,7 @@
 
 pub module
 
+import ./internal/cursor { Cursor }
 import ./internal/parser
 import ./internal/pieces { Id, Pieces }
 
@@ -20,6 +21,13 @@ Root is Equal
 
 // The sequence that has no items, in every store.
 pub const empty: Handle = Handle { root: none }
+
+// A sequence has at most `Int.max_value()` items, which repeated joins can reach.
+pub data TooLong {}
+
+TooLong is Shown {
+  fn text(self) -> Text { "a sequence can't have more than {Int.max_value()} items" }
+}
 
 pub type Store { pieces: Pieces }
 
@@ -37,9 +45,14 @@ pub fn Store.has(self, handle: Handle) -> Bool {
 pub fn Store.piece_count(self) -> Size { @pieces.count() }
 
 // Returns the handle of the sequence that has these items.
-pub fn Store.add(edit self, items: [Int]) -> Handle {
-  id = parser.parse(edit @pieces, items) else return empty
-  Handle { root: @root(id) }
+pub fn Store.add(edit self, items: [Int]) -> Handle { @splice(empty, 0, items, empty, 0) }
+
+// Returns the sequence that has the first one's items and then the second's.
+pub fn Store.join(edit self, first: Handle, second: Handle) -> Handle fails TooLong {
+  require @has(first), @has(second)
+
+  if @size(first) > Int.max_value() - @size(second) { fail TooLong {} }
+  @splice(first, @size(first), [], second, 0)
 }
 
 pub fn Store.size(self, handle: Handle) -> Int {
@@ -63,6 +76,22 @@ pub fn Store.items(self, handle: Handle) -> List<Int> {
   var items = List<Int>()
   if handle.root is some(root) { @pieces.write(root.id, edit items) }
   items
+}
+
+// Every edit is this one: the items of `first` before `end`, then `items`, and then the items of
+// `second` from `start` on.
+fn Store.splice(
+  edit self,
+  first: Handle,
+  end: Int,
+  items: [Int],
+  second: Handle,
+  start: Int,
+) -> Handle {
+  before = Cursor.new(@pieces, first.root?.id, :backward, @size(first) - end)
+  after = Cursor.new(@pieces, second.root?.id, :forward, start)
+  id = parser.parse(edit @pieces, before, items, after) else return empty
+  Handle { root: @root(id) }
 }
 
 fn Store.root(self, id: Id) -> Root { Root { id, stamp: u32.wrap(@pieces.fingerprint(id)) } }

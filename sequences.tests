@@ -58,3 +58,47 @@ test "pieces that share a fingerprint are told apart, and can still be paired" (
     expect store.items(store.add(items)) == items
   }
 }
+
+test "every join of two short lists has the handle of the whole" {
+  var store = Store.new(each(0, 1, 2))
+  for items in binary_lists(7) {
+    whole = store.add(items)
+    for at in 0..=items.size {
+      expect store.join(store.add(items[..at]), store.add(items[at..])) == whole
+    }
+  }
+}
+
+// Returns 2^doublings copies of the sequence.
+fn Store.doubled(edit self, handle: Handle, doublings: Int) -> Handle {
+  var copies = handle
+  for _ in 0..doublings { copies = @join(copies, copies) }
+  copies
+}
+
+test "a join can make the longest sequence, and no longer one" {
+  var store = Store.new(1), longest = empty, power = store.add([each(0, 5)])
+  for doublings in 0..63 {
+    longest = store.join(power, longest)
+    if doublings < 62 { power = store.join(power, power) }
+  }
+
+  expect store.size(longest) == Int.max_value()
+  expect store.get(longest, Int.max_value() - 1) == store.get(power, 0)
+  expect store.join(longest, empty) == longest
+
+  one = store.add([1])
+  piece_count = store.piece_count()
+  expect store.join(longest, one) fails TooLong {}
+  expect store.join(power, power) fails TooLong {}
+  expect store.piece_count() == piece_count
+}
+
+test "a repeat has one handle, wherever its period was taken to start" (seed: u64) {
+  var store = Store.new(seed)
+  (a, bc) = (store.add([1]), store.add([2, 3]))
+  repeats = store.doubled(store.join(a, bc), 50)
+  rotated = store.doubled(store.join(bc, a), 50)
+  expect store.join(repeats, a) == store.join(a, rotated)
+  expect repeats != rotated
+}

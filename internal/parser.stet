@@ -1,39 +1,78 @@
 // Parses a sequence in rounds, until it's a single piece.
+//
+// Whether two neighbors merge depends on those two alone. So after an edit, the pieces on either
+// side stay as they were, and only a short row of pieces around the cut has to be parsed again.
 
+import ./cursor { Cursor, Span }
 import ./pieces { Id, Pieces }
 import ./rule { Round }
 
-// Returns the piece that has these items, or none if there are none.
-pub fn parse(edit pieces: Pieces, items: [Int]) -> Id? {
-  var row = items.map(item => pieces.add_item(item)), spare = List<Id>(), round: Round = 0
-  while row.size > 1 {
+// Returns the piece for what `before` has left, then `items`, and then what `after` has left, or
+// none if that's nothing. `before` reads backward from the cut, and `after` reads forward.
+pub fn parse(edit pieces: Pieces, take before: Cursor, items: [Int], take after: Cursor) -> Id? {
+  var row = items.map(item => Span { id: pieces.add_item(item) })
+  var spare = List<Span>(), round: Round = 0
+  while row.size > 1 or not before.is_done() or not after.is_done() {
     round += 1
-    var builder = RowBuilder { round, done: spare, open: row[0], copies: 1 }
-    for id in row[1..] { builder.push(edit pieces, id, 1) }
-    builder.close(edit pieces)
-    (row, spare) = (take builder.done, row)
+    widen(edit row, pieces, edit before, round)
+    widen(edit row, pieces, edit after, round)
+
     spare.clear()
+    if rule.collapses_runs(round) {
+      collapse_runs(edit pieces, row, round, edit spare)
+    } else {
+      pair_neighbors(edit pieces, row, round, edit spare)
+    }
+
+    swap(edit row, edit spare)
   }
 
-  row.first()
+  row.first()?.id
 }
 
-// Takes the pieces of the round before, from left to right, and makes this round's. The latest
-// piece stays open, since the next may merge with it. Only a run has more than one copy.
-type RowBuilder { round: Round, done: List<Id>, open: Id, copies: Int }
-
-fn RowBuilder.push(edit self, edit pieces: Pieces, id: Id, copies: Int) {
-  // A piece that this round has just made doesn't merge again until the next.
-  if pieces.round(@open) == @round or not pieces.merges(@open, id, @round) {
-    @close(edit pieces)
-    (@open, @copies) = (id, copies)
-  } else if rule.collapses_runs(@round) {
-    @copies += copies
-  } else {
-    @open = pieces.add_pair(@open, id, @round)
+// Moves pieces from the cursor to the row, until this round can't merge any of those that are left.
+fn widen(edit row: List<Span>, pieces: Pieces, edit side: Cursor, round: Round) {
+  while not side.is_done() and is_disturbed(row, pieces, side, round) {
+    span = side.open_before(pieces, round)
+    side.skip(span.copies)
+    if side.direction is :forward { row.push(span) } else { row.insert(0, span) }
   }
 }
 
-fn RowBuilder.close(edit self, edit pieces: Pieces) {
-  @done.push(if @copies == 1 { @open } else { pieces.add_run(@open, @copies, @round) })
+// Whether the cursor's next piece may merge in this round, with the row or with what's beyond it.
+fn is_disturbed(row: [Span], pieces: Pieces, side: Cursor, round: Round) -> Bool {
+  if row.is_empty() or side.next().settled < round { return true }
+  nearest = side.peek_before(pieces, round)
+  match side.direction {
+    :forward => pieces.merges(row[row.size - 1].id, nearest, round)
+    :backward => pieces.merges(nearest, row[0].id, round)
+  }
+}
+
+fn collapse_runs(edit pieces: Pieces, row: [Span], round: Round, edit out: List<Span>) {
+  var at = 0
+  while at < row.size {
+    id = row[at].id
+    var copies = 0
+    while at < row.size and row[at].id == id {
+      copies += row[at].copies
+      at += 1
+    }
+
+    out.push(Span { id: if copies == 1 { id } else { pieces.add_run(id, copies, round) } })
+  }
+}
+
+// The round before collapsed every run, so each span is one copy.
+fn pair_neighbors(edit pieces: Pieces, row: [Span], round: Round, edit out: List<Span>) {
+  var at = 0
+  while at < row.size {
+    if at + 1 < row.size and pieces.merges(row[at].id, row[at + 1].id, round) {
+      out.push(Span { id: pieces.add_pair(row[at].id, row[at + 1].id, round) })
+      at += 2
+    } else {
+      out.push(row[at])
+      at += 1
+    }
+  }
 }
