@@ -22,6 +22,17 @@ Root is Equal
 // The sequence that has no items, in every store.
 pub const empty: Handle = Handle { root: none }
 
+// A position is from 0 to the sequence's size, and a range can't end before it starts. For a single
+// position, `from` and `to` are the same.
+pub data OutOfRange { from: Int, to: Int, size: Int }
+
+OutOfRange is Shown {
+  fn text(self) -> Text {
+    place = if @from == @to { "position {@from}" } else { "range {@from}..{@to}" }
+    "a sequence of {@size.with_noun("item", "items")} has no {place}"
+  }
+}
+
 // A sequence has at most `Int.max_value()` items, which repeated joins can reach.
 pub data TooLong {}
 
@@ -53,6 +64,35 @@ pub fn Store.join(edit self, first: Handle, second: Handle) -> Handle fails TooL
 
   if @size(first) > Int.max_value() - @size(second) { fail TooLong {} }
   @splice(first, @size(first), [], second, 0)
+}
+
+// Returns the items before this position, and the rest.
+pub fn Store.split(edit self, handle: Handle, at: Int) -> (Handle, Handle) fails OutOfRange {
+  require @has(handle)
+
+  check_range(at, at, @size(handle))
+  prefix = @splice(handle, at, [], empty, 0)
+  (prefix, @splice(empty, 0, [], handle, at))
+}
+
+// Returns the items in from..to.
+pub fn Store.slice(edit self, handle: Handle, from: Int, to: Int) -> Handle fails OutOfRange {
+  require @has(handle)
+
+  check_range(from, to, @size(handle))
+  prefix = @splice(handle, to, [], empty, 0)
+  @splice(empty, 0, [], prefix, from)
+}
+
+// Returns the sequence that has `items` in place of those in from..to. An empty range inserts, and
+// an empty list deletes. It's quicker than splitting and joining, and adds fewer pieces.
+pub fn Store.replace(edit self, handle: Handle, from: Int, to: Int, items: [Int]) -> Handle
+    fails OutOfRange | TooLong {
+  require @has(handle)
+
+  check_range(from, to, @size(handle))
+  if @size(handle) - (to - from) > Int.max_value() - items.size { fail TooLong {} }
+  @splice(handle, from, items, handle, to)
 }
 
 pub fn Store.size(self, handle: Handle) -> Int {
@@ -95,3 +135,7 @@ fn Store.splice(
 }
 
 fn Store.root(self, id: Id) -> Root { Root { id, stamp: u32.wrap(@pieces.fingerprint(id)) } }
+
+fn check_range(from: Int, to: Int, size: Int) {
+  if not 0 <= from <= to <= size { fail OutOfRange { from, to, size } }
+}

@@ -1,3 +1,4 @@
+import random
 import ./internal/collisions
 
 test "a sequence reads back as it was added" (seed: u64, items: List<Int>) {
@@ -55,16 +56,23 @@ test "pieces that share a fingerprint are told apart, and can still be paired" (
   expect one.root?.stamp == other.root?.stamp and one != other
 
   for items in [first + second, second + first + first + second] {
-    expect store.items(store.add(items)) == items
+    whole = store.add(items)
+    expect store.items(whole) == items
+    for at in 0..=items.size {
+      (prefix, suffix) = store.split(whole, at)
+      expect store.join(prefix, suffix) == whole
+    }
   }
 }
 
-test "every join of two short lists has the handle of the whole" {
+test "every short list splits into the handles of its parts, and they join into its own" {
   var store = Store.new(each(0, 1, 2))
   for items in binary_lists(7) {
     whole = store.add(items)
     for at in 0..=items.size {
-      expect store.join(store.add(items[..at]), store.add(items[at..])) == whole
+      (prefix, suffix) = (store.add(items[..at]), store.add(items[at..]))
+      expect store.split(whole, at) == (prefix, suffix)
+      expect store.join(prefix, suffix) == whole
     }
   }
 }
@@ -91,7 +99,9 @@ test "a join can make the longest sequence, and no longer one" {
   piece_count = store.piece_count()
   expect store.join(longest, one) fails TooLong {}
   expect store.join(power, power) fails TooLong {}
+  expect store.replace(longest, 3, 4, [1, 2]) fails TooLong {}
   expect store.piece_count() == piece_count
+  expect store.size(store.replace(longest, 3, 5, [1, 2])) == Int.max_value()
 }
 
 test "a repeat has one handle, wherever its period was taken to start" (seed: u64) {
@@ -101,4 +111,43 @@ test "a repeat has one handle, wherever its period was taken to start" (seed: u6
   rotated = store.doubled(store.join(bc, a), 50)
   expect store.join(repeats, a) == store.join(a, rotated)
   expect repeats != rotated
+}
+
+test "a position outside the sequence is refused" {
+  var store = Store.new(1)
+  handle = store.add([1, 2, 3])
+  at = each(Int.min_value(), -1, 4, Int.max_value())
+  expect store.split(handle, at) fails OutOfRange { from: at, to: at, size: 3 }
+  expect store.slice(handle, at, 3) fails OutOfRange { from: at, to: 3, size: 3 }
+  expect store.replace(handle, 0, at, []) fails OutOfRange { from: 0, to: at, size: 3 }
+  expect store.slice(handle, 2, 1) fails OutOfRange { from: 2, to: 1, size: 3 }
+}
+
+expect "{OutOfRange { from: 4, to: 4, size: 1 }}" == "a sequence of 1 item has no position 4"
+expect "{OutOfRange { from: 2, to: 1, size: 3 }}" == "a sequence of 3 items has no range 2..1"
+expect "{TooLong {}}" == "a sequence can't have more than 9223372036854775807 items"
+
+// Returns a Fibonacci word, which repeats itself at every scale and has no long runs. The 90th has
+// over 2^62 items.
+fn Store.fibonacci_word(edit self, steps: Int) -> Handle {
+  var shorter = @add([1]), longer = @add([0])
+  for _ in 0..steps { (shorter, longer) = (longer, @join(longer, shorter)) }
+  longer
+}
+
+test "an edit to an enormous sequence adds few pieces, and undoing it gives the old handle" {
+  var store = Store.new(each(0, 1, 2, 3)), rng = random.new(1)
+  word = store.fibonacci_word(90)
+  for _ in 0..10 {
+    at = rng.below(store.size(word))
+    piece_count = store.piece_count()
+    changed = store.replace(word, at, at, [2])
+    expect store.piece_count() - piece_count <= 250
+    expect store.get(changed, at) == 2 and store.get(changed, at + 1) == store.get(word, at)
+    expect store.replace(changed, at, at + 1, []) == word
+
+    (prefix, suffix) = store.split(word, at)
+    expect store.join(prefix, suffix) == word
+    expect store.piece_count() - piece_count <= 500
+  }
 }
