@@ -6,7 +6,8 @@
 
 pub module
 
-import ./internal/cursor { Cursor }
+import ./internal/cursor { Cursor, Direction }
+import ./internal/matching
 import ./internal/parser
 import ./internal/pieces { Id, Pieces }
 
@@ -21,6 +22,8 @@ Root is Equal
 
 // The sequence that has no items, in every store.
 pub const empty: Handle = Handle { root: none }
+
+pub type Order = less | equal | greater
 
 // A position is from 0 to the sequence's size, and a range can't end before it starts. For a single
 // position, `from` and `to` are the same.
@@ -116,6 +119,38 @@ pub fn Store.items(self, handle: Handle) -> List<Int> {
   var items = List<Int>()
   if handle.root is some(root) { @pieces.write(root.id, edit items) }
   items
+}
+
+// The length of the longest prefix that the two have in common.
+pub fn Store.shared_prefix(self, first: Handle, second: Handle) -> Int {
+  require @has(first), @has(second)
+
+  @shared_size(first, second, :forward)
+}
+
+// The length of the longest suffix that the two have in common.
+pub fn Store.shared_suffix(self, first: Handle, second: Handle) -> Int {
+  require @has(first), @has(second)
+
+  @shared_size(first, second, :backward)
+}
+
+// Says where the first comes in dictionary order, in which the first item that differs decides, and
+// a prefix comes before anything longer.
+pub fn Store.compare(self, first: Handle, second: Handle) -> Order {
+  require @has(first), @has(second)
+
+  if first == second { return :equal }
+  at = @shared_prefix(first, second)
+  item = @get(first, at) else return :less
+  other = @get(second, at) else return :greater
+  if item < other { :less } else { :greater }
+}
+
+fn Store.shared_size(self, first: Handle, second: Handle, direction: Direction) -> Int {
+  one = Cursor.new(@pieces, first.root?.id, direction)
+  other = Cursor.new(@pieces, second.root?.id, direction)
+  matching.shared_size(@pieces, one, other)
 }
 
 // Every edit is this one: the items of `first` before `end`, then `items`, and then the items of

@@ -151,3 +151,41 @@ test "an edit to an enormous sequence adds few pieces, and undoing it gives the 
     expect store.piece_count() - piece_count <= 500
   }
 }
+
+test "the smallest and largest items are in order" {
+  var store = Store.new(1)
+  (low, high) = (Int.min_value(), Int.max_value())
+  lists: List<List<Int>> = [[], [low], [low, low], [low, high], [-1], [0], [high], [high, low]]
+  handles = lists.map(items => store.add(items))
+  for i, first in handles {
+    for second in handles[i + 1..] {
+      expect store.compare(first, second) == :less and store.compare(second, first) == :greater
+    }
+  }
+}
+
+// Reading these item by item would take centuries.
+test "one changed item is found in an enormous sequence" {
+  var store = Store.new(each(0, 1, 2, 3)), rng = random.new(1)
+  word = store.fibonacci_word(90)
+  run = store.doubled(store.add([0]), 62)
+  periodic = store.doubled(store.add([0, 1, 1]), 60)
+  for handle in [word, run, periodic] {
+    size = store.size(handle)
+    for at in [0, rng.below(size), rng.below(size), size - 1] {
+      changed = store.replace(handle, at, at + 1, [2])
+      expect store.shared_prefix(handle, changed) == at
+      expect store.shared_suffix(handle, changed) == size - at - 1
+      expect store.compare(handle, changed) == :less
+    }
+  }
+}
+
+test "an enormous repeat agrees with itself when it's shifted by its period" (seed: u64) {
+  var store = Store.new(seed)
+  repeats = store.doubled(store.add([0, 1, 1, 0, 1]), 60)
+  size = store.size(repeats)
+  expect store.shared_prefix(repeats, store.slice(repeats, 5, size)) == size - 5
+  expect store.shared_suffix(repeats, store.slice(repeats, 0, size - 5)) == size - 5
+  expect store.shared_prefix(repeats, store.slice(repeats, 3, size)) == 2
+}

@@ -1,7 +1,7 @@
 // Compares the package with plain lists, using only what its users can call.
 
 import random
-import sequences { Handle, Store }
+import sequences { Handle, Order, Store }
 
 // With few values, runs and equal sequences come up often.
 type Item = Int where -1 <= it <= 1
@@ -69,8 +69,25 @@ fn World.take_step(edit self, step: Step) {
 
 fn World.record(edit self, handle: Handle, items: [Int]) {
   expect @store.add(items) == handle
-  for other in @versions { expect (handle == other.handle) == (items == other.items) }
   @versions.push(Version { handle, items })
+  for other in @versions {
+    expect (handle == other.handle) == (items == other.items)
+    expect @store.compare(handle, other.handle) == plain_order(items, other.items)
+    expect @store.compare(other.handle, handle) == plain_order(other.items, items)
+    expect @store.shared_prefix(handle, other.handle) == plain_prefix(items, other.items)
+    expect @store.shared_suffix(handle, other.handle)
+      == plain_prefix(items.reversed(), other.items.reversed())
+  }
+}
+
+fn plain_order(first: [Int], second: [Int]) -> Order {
+  if first < second { :less } else if first == second { :equal } else { :greater }
+}
+
+fn plain_prefix(first: [Int], second: [Int]) -> Int {
+  var size = 0
+  while size < first.size and size < second.size and first[size] == second[size] { size += 1 }
+  size
 }
 
 // This runs after the last edit, so it also shows that no edit changed an older handle.
