@@ -45,6 +45,9 @@ TooLong is Shown {
 
 pub type Store { pieces: Pieces }
 
+// The items that stand for a text, as in `store.replace(handle, 0, 5, code_points("Howdy"))`.
+pub fn code_points(text: Str) -> List<Int> { text.char_list().map(char => Int(char)) }
+
 // The seed decides where pieces end. It changes no answer about a sequence's items.
 pub fn Store.new(seed: u64) -> Store { Store { pieces: Pieces.new(seed) } }
 
@@ -60,6 +63,9 @@ pub fn Store.piece_count(self) -> Size { @pieces.count() }
 
 // Returns the handle of the sequence that has these items.
 pub fn Store.add(edit self, items: [Int]) -> Handle { @splice(empty, 0, items, empty, 0) }
+
+// Returns the sequence that has an item for each of the text's code points.
+pub fn Store.add_text(edit self, text: Str) -> Handle { @add(code_points(text)) }
 
 // Returns the sequence that has the first one's items and then the second's.
 pub fn Store.join(edit self, first: Handle, second: Handle) -> Handle fails TooLong {
@@ -113,12 +119,28 @@ pub fn Store.get(self, handle: Handle, index: Int) -> Int? {
   if 0 <= index < @pieces.size(root.id) { @pieces.item_at(root.id, index) } else { none }
 }
 
+// Copies out all the items. Joins can make a sequence that's far too long for that.
 pub fn Store.items(self, handle: Handle) -> List<Int> {
   require @has(handle)
 
-  var items = List<Int>()
-  if handle.root is some(root) { @pieces.write(root.id, edit items) }
-  items
+  @read(handle, 0, @size(handle))
+}
+
+// Copies out the items in from..to. Unlike `slice`, this adds nothing to the store.
+pub fn Store.items_in(self, handle: Handle, from: Int, to: Int) -> List<Int> fails OutOfRange {
+  require @has(handle)
+
+  check_range(from, to, @size(handle))
+  @read(handle, from, to)
+}
+
+// Returns the text that has these code points, or none if an item isn't a character's.
+pub fn Store.text(self, handle: Handle) -> Text? {
+  require @has(handle)
+
+  var text = ""
+  for item in @items(handle) { text.push_char(try Char.of(try u32.of(item))) }
+  text
 }
 
 // The length of the longest prefix that the two have in common.
@@ -145,6 +167,12 @@ pub fn Store.compare(self, first: Handle, second: Handle) -> Order {
   item = @get(first, at) else return :less
   other = @get(second, at) else return :greater
   if item < other { :less } else { :greater }
+}
+
+fn Store.read(self, handle: Handle, from: Int, to: Int) -> List<Int> {
+  var reader = Cursor.new(@pieces, handle.root?.id, :forward, from), items = List<Int>()
+  while items.size < to - from { items.push(reader.read_item(@pieces)) }
+  items
 }
 
 fn Store.shared_size(self, first: Handle, second: Handle, direction: Direction) -> Int {

@@ -120,6 +120,7 @@ test "a position outside the sequence is refused" {
   expect store.split(handle, at) fails OutOfRange { from: at, to: at, size: 3 }
   expect store.slice(handle, at, 3) fails OutOfRange { from: at, to: 3, size: 3 }
   expect store.replace(handle, 0, at, []) fails OutOfRange { from: 0, to: at, size: 3 }
+  expect store.items_in(handle, 0, at) fails OutOfRange { from: 0, to: at, size: 3 }
   expect store.slice(handle, 2, 1) fails OutOfRange { from: 2, to: 1, size: 3 }
 }
 
@@ -188,4 +189,30 @@ test "an enormous repeat agrees with itself when it's shifted by its period" (se
   expect store.shared_prefix(repeats, store.slice(repeats, 5, size)) == size - 5
   expect store.shared_suffix(repeats, store.slice(repeats, 0, size - 5)) == size - 5
   expect store.shared_prefix(repeats, store.slice(repeats, 3, size)) == 2
+}
+
+test "a few items can be read from deep in an enormous sequence" {
+  var store = Store.new(1)
+  repeats = store.doubled(store.add([7, 8, 9]), 60)
+  at = 3_000_000_000_000_000_001
+  expect store.items_in(repeats, at, at + 4) == [8, 9, 7, 8]
+}
+
+test "texts read back, and keep their order" (seed: u64, first: Text, second: Text) {
+  var store = Store.new(seed)
+  (one, other) = (store.add_text(first), store.add_text(second))
+  expect store.text(store.join(one, other)) == first + second
+  expect (store.compare(one, other) == :less) == (first < second)
+}
+
+test "a text's positions count characters" {
+  var store = Store.new(1)
+  greeting = store.add_text("¡Olé, 世界!")
+  expect store.size(greeting) == 9
+  expect store.text(store.replace(greeting, 6, 8, code_points("🌍"))) == "¡Olé, 🌍!"
+}
+
+test "a sequence that has other items than characters has no text" {
+  var store = Store.new(1)
+  expect store.text(store.add([65, each(-1, 0xd800, 0x11_0000, (1 << 32) + 65)])) is none
 }

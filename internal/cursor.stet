@@ -98,3 +98,11 @@ pub fn Cursor.open_before(edit self, pieces: Pieces, round: Round) -> Span {
   while pieces.round(@next().span.id) >= round { @open(pieces) }
   @next().span
 }
+
+pub fn Cursor.read_item(edit self, pieces: Pieces) -> Int {
+  require not @is_done()
+
+  :item(item) = pieces.shape(@open_before(pieces, 1).id) else panic("round 0 has only single items")
+  @skip(1)
+  item
+}

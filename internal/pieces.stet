@@ -83,15 +83,3 @@ pub fn Pieces.item_at(self, root: Id, index: Int) -> Int {
     }
   }
 }
-
-// Pushes all of a piece's items.
-pub fn Pieces.write(self, id: Id, edit items: List<Int>) {
-  match @shape(id) {
-    :item(item) => items.push(item)
-    :pair(left, right) => {
-      @write(left, edit items)
-      @write(right, edit items)
-    }
-    :run(base, count) => for _ in 0..count { @write(base, edit items) }
-  }
-}

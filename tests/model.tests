@@ -55,6 +55,7 @@ fn World.take_step(edit self, step: Step) {
     :slice(number, one, other) => {
       version = @pick(number)
       (from, to) = version.range(one, other)
+      expect @store.items_in(version.handle, from, to) == version.items[from..to]
       @record(@store.slice(version.handle, from, to), version.items[from..to])
     }
     :replace(number, one, other, small) => {
