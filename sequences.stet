@@ -143,6 +143,21 @@ pub fn Store.text(self, handle: Handle) -> Text? {
   text
 }
 
+// Returns the pieces that the sequence was in at the end of this round, from first to last. Round 0
+// has single items, and the pieces grow by about a third in every two rounds after that. Any store
+// that has the same seed cuts the same items in the same places.
+pub fn Store.pieces_at(self, handle: Handle, round: Size) -> List<Handle> {
+  require @has(handle)
+
+  var reader = Cursor.new(@pieces, handle.root?.id, :forward), found = List<Handle>()
+  while not reader.is_done() {
+    found.push(Handle { root: @root(reader.open_to(@pieces, round).id) })
+    reader.skip(1)
+  }
+
+  found
+}
+
 // The length of the longest prefix that the two have in common.
 pub fn Store.shared_prefix(self, first: Handle, second: Handle) -> Int {
   require @has(first), @has(second)

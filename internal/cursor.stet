@@ -75,12 +75,12 @@ pub fn Cursor.open(edit self, pieces: Pieces) {
   }
 }
 
-// The next piece as it was just before this round. Unlike `open_before`, this leaves it whole.
-pub fn Cursor.peek_before(self, pieces: Pieces, round: Round) -> Id {
-  require not @is_done(), round > 0
+// The next piece as it was at the end of this round. Unlike `open_to`, this leaves it whole.
+pub fn Cursor.peek_at(self, pieces: Pieces, round: Round) -> Id {
+  require not @is_done()
 
   var id = @next().span.id
-  while pieces.round(id) >= round {
+  while pieces.round(id) > round {
     id = match pieces.shape(id) {
       :item(_) => panic("a single item is from round 0")
       :pair(left, right) => if @direction is :forward { left } else { right }
@@ -91,18 +91,18 @@ pub fn Cursor.peek_before(self, pieces: Pieces, round: Round) -> Id {
   id
 }
 
-// Opens the next piece until it's one from before this round, and returns its span.
-pub fn Cursor.open_before(edit self, pieces: Pieces, round: Round) -> Span {
-  require not @is_done(), round > 0
+// Opens the next piece until it's from this round or an earlier one, and returns its span.
+pub fn Cursor.open_to(edit self, pieces: Pieces, round: Round) -> Span {
+  require not @is_done()
 
-  while pieces.round(@next().span.id) >= round { @open(pieces) }
+  while pieces.round(@next().span.id) > round { @open(pieces) }
   @next().span
 }
 
 pub fn Cursor.read_item(edit self, pieces: Pieces) -> Int {
   require not @is_done()
 
-  :item(item) = pieces.shape(@open_before(pieces, 1).id) else panic("round 0 has only single items")
+  :item(item) = pieces.shape(@open_to(pieces, 0).id) else panic("round 0 has only single items")
   @skip(1)
   item
 }

@@ -33,7 +33,7 @@ pub fn parse(edit pieces: Pieces, take before: Cursor, items: [Int], take after:
 // Moves pieces from the cursor to the row, until this round can't merge any of those that are left.
 fn widen(edit row: List<Span>, pieces: Pieces, edit side: Cursor, round: Round) {
   while not side.is_done() and is_disturbed(row, pieces, side, round) {
-    span = side.open_before(pieces, round)
+    span = side.open_to(pieces, round - 1)
     side.skip(span.copies)
     if side.direction is :forward { row.push(span) } else { row.insert(0, span) }
   }
@@ -42,7 +42,7 @@ fn widen(edit row: List<Span>, pieces: Pieces, edit side: Cursor, round: Round) 
 // Whether the cursor's next piece may merge in this round, with the row or with what's beyond it.
 fn is_disturbed(row: [Span], pieces: Pieces, side: Cursor, round: Round) -> Bool {
   if row.is_empty() or side.next().settled < round { return true }
-  nearest = side.peek_before(pieces, round)
+  nearest = side.peek_at(pieces, round - 1)
   match side.direction {
     :forward => pieces.merges(row[row.size - 1].id, nearest, round)
     :backward => pieces.merges(nearest, row[0].id, round)

@@ -7,7 +7,7 @@
 import splitmix { mix }
 
 // Single items are the pieces of round 0. Odd rounds collapse runs, and even rounds make pairs.
-pub type Round = u32
+pub type Round = Size
 
 pub fn collapses_runs(round: Round) -> Bool { round % 2 == 1 }
 
@@ -16,7 +16,7 @@ pub fn collapses_runs(round: Round) -> Bool { round % 2 == 1 }
 // about 310 rounds, so in practice only a collision gets past the first era.
 const rounds_per_era = 512
 
-pub fn era(round: Round) -> u32 { round / rounds_per_era }
+pub fn era(round: Round) -> Size { round / rounds_per_era }
 
 // In a pairing round each piece tosses a coin. A piece that leads is paired with its right neighbor
 // if that one doesn't lead, so no piece can be in two pairs.
@@ -26,8 +26,8 @@ pub fn leads(fingerprint: u64, round: Round) -> Bool { scramble(fingerprint, rou
 // seeds and small items would give different pieces the same fingerprint.
 pub type Salts { item: u64, pair: u64, run: u64 }
 
-pub fn Salts.new(seed: u64, era_number: u32) -> Salts {
-  at = 3 * u64(era_number)
+pub fn Salts.new(seed: u64, era_number: Size) -> Salts {
+  at = 3 * era_number
   Salts { item: scramble(seed, at + 1), pair: scramble(seed, at + 2), run: scramble(seed, at + 3) }
 }
 
@@ -38,4 +38,4 @@ pub fn Salts.of_pair(self, left: u64, right: u64) -> u64 { mix(mix(@pair ^ left)
 pub fn Salts.of_run(self, base: u64, count: Int) -> u64 { mix(mix(@run ^ base) ^ u64.wrap(count)) }
 
 // The number at this position in SplitMix64's stream for this state.
-fn scramble(state: u64, position: u64) -> u64 { mix(state +% position *% splitmix.increment) }
+fn scramble(state: u64, position: Int) -> u64 { mix(state +% u64(position) *% splitmix.increment) }
