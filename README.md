@@ -1,2 +1,75 @@
 # sequences
-Sequences that can be split and joined, while equal contents always get the same handle.
+Sequences that can be split and joined, while equal contents always get the same handle. So `==` on
+two handles says at once whether two long sequences are the same, however each was put together,
+and a handle can be the key of a Map or a Set. An edit returns a new handle and leaves the old ones
+as they were.
+
+Add it to a program with `stet add PATH/TO/THIS/FOLDER local/sequences`.
+
+```stet
+import local/sequences { Store, code_points }
+
+fn main() {
+  var store = Store.new(2027)  // Any seed will do.
+  draft = store.add_text("the quick brown fox")
+
+  retyped = store.replace(draft, 10, 15, code_points("red"))
+  (start, _) = store.split(draft, 10)
+  pasted = store.join(start, store.add_text("red fox"))
+
+  Console.print("{retyped == pasted}")  // true
+  Console.print("{store.shared_prefix(draft, pasted)}")  // 10
+  Console.print("{store.compare(draft, pasted)}")  // less
+}
+```
+
+demo/main.stet is a longer example. Build it with `stet build demo/main.stet -o tmp/demo`.
+
+## Calls
+An item is any `Int`. A text is stored as its code points, so its positions count characters.
+
+| Method of `Store` | What it returns |
+|-|-|
+| `add(items)`, `add_text(text)` | The handle for these items. `sequences.empty` is the one for none. |
+| `join(a, b)` | a's items, and then b's |
+| `split(a, at)` | The items before `at`, and the rest |
+| `slice(a, from, to)` | The items in `from..to` |
+| `replace(a, from, to, items)` | a with `items` in place of `from..to`, which also inserts and deletes |
+| `size(a)`, `get(a, index)` | The number of items, and one item, or none if it's out of range |
+| `items(a)`, `items_in(a, from, to)`, `text(a)` | A copy of the items. `text` is none if one isn't a character. |
+| `compare(a, b)` | `:less`, `:equal` or `:greater`, in dictionary order |
+| `shared_prefix(a, b)`, `shared_suffix(a, b)` | The length of the longest that they have in common |
+| `pieces_at(a, round)` | The handles of a's pieces at the end of a round, which make content-defined chunks |
+| `has(a)`, `piece_count()` | Whether a handle is this store's, and how many pieces the store holds |
+
+- A position outside the sequence fails with `OutOfRange`. More than 2^63 - 1 items fails with
+  `TooLong`. A call that fails changes nothing.
+- Use a handle only with the store that made it. Another store's handle causes a panic, except about
+  once in 2^32 times, or if this store gave the same handle to the same items.
+- A store only grows, by about 60 bytes for each piece, up to 2^32 - 1 pieces. To drop old versions,
+  add the items that you still need to a new store.
+- If other people choose the items, use a random seed and keep it secret. Someone who knows it can
+  make a sequence slow to edit, but can't cause a wrong answer.
+
+## How it works
+A sequence starts as a row of single items. Odd rounds collapse each run of equal pieces into one.
+In even rounds each piece tosses a coin, from the seed and a hash of its contents, and heads followed
+by tails becomes a pair. The rounds go on until one piece is left, and its number is the handle.
+
+A table numbers the pieces by their exact parts and never by a hash alone, so there are no false
+matches. Whether two neighbors merge depends on those two alone, so an edit only reparses a few
+pieces in each round, and there are about 5 rounds for each doubling of the length.
+
+## Speed
+These are from bench/main.stet on one core of a small virtual machine, with random bytes as items.
+
+| | 1 million items | 20 million items |
+|-|-|-|
+| `add`, for the whole sequence | 0.2 s | 6 s |
+| `replace`, `split` or `join` | 17 µs, and about 25 new pieces | 26 µs, and about 35 new pieces |
+| `compare`, `shared_prefix` or `shared_suffix` | 3 µs | 5 µs |
+| `get` | 1.3 µs | 3 µs |
+
+## What's proved, and what's tested
+Nothing is proved yet. The tests compare every call with plain lists, and piece boundaries with a
+plain parser. They also edit and compare sequences of over 2^62 items.
