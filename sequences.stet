@@ -6,7 +6,8 @@
 
 pub module
 
-import ./internal/cursor { Cursor, Direction }
+import ./internal/cursor { Cursor }
+import ./internal/direction { Direction }
 import ./internal/matching
 import ./internal/parser
 import ./internal/pieces { Id, Pieces }

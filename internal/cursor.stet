@@ -1,9 +1,8 @@
 // Reads a sequence in either direction, in pieces that are as large as the reader wants.
 
+import ./direction { Direction }
 import ./pieces { Id, Pieces }
 import ./rule { Round }
-
-pub type Direction = forward | backward
 
 // Some copies of one piece, side by side.
 pub data Span { id: Id, copies: Int = 1 }
