@@ -12,6 +12,17 @@ pub proof fn repeats_add_up(items: [Int], a: Int, b: Int) {
   claim repeated(items, a + b) == repeated(items, a) + repeated(items, b)
 }
 
+pub proof fn item_of_repeat(items: [Int], count: Int, index: Int) {
+  require 0 <= index < repeated(items, count).size
+  decreases count
+  claim items.size > 0 and repeated(items, count)[index] == items[index % items.size]
+
+  if index >= items.size {
+    item_of_repeat(items, count - 1, index - items.size)
+    prove (index - items.size) % items.size == index % items.size
+  }
+}
+
 pub proof fn edge_of_edge(tree: Tree, direction: Direction, later: Round, earlier: Round) {
   require earlier <= later
   claim tree.edge(direction, later).edge(direction, earlier) == tree.edge(direction, earlier)
@@ -36,6 +47,15 @@ pub proof fn apart_earlier(seed: u64, left: Tree, right: Tree, later: Round, ear
   if earlier < later {
     apart_by_edges(seed, left, right, later - 1)
     apart_earlier(seed, left, right, later - 1, earlier)
+  }
+}
+
+pub proof fn one_first_merge(seed: u64, left: Tree, right: Tree, one: Round, other: Round) {
+  require first_merge_in(seed, left, right, one), first_merge_in(seed, left, right, other)
+  claim one == other
+
+  if one != other {
+    apart_earlier(seed, left, right, max(one, other) - 1, min(one, other))
   }
 }
 
