@@ -6,3 +6,13 @@ pub type Direction = forward | backward
 pub spec fn Direction.join(self, near: [Int], far: [Int]) -> [Int] {
   if self is :forward { near + far } else { far + near }
 }
+
+pub spec fn Direction.without_first(self, items: [Int], count: Int) -> [Int] {
+  require 0 <= count <= items.size
+
+  if self is :forward { items[count..] } else { items[..items.size - count] }
+}
+
+pub spec fn Direction.opposite(self) -> Direction {
+  if self is :forward { :backward } else { :forward }
+}

@@ -174,6 +174,10 @@ pub spec fn Pieces.tree(self, id: Int) -> Tree {
   tree_at(@table.entry_list(), id)
 }
 
+pub spec fn Pieces.items(self, root: Id?) -> [Int] {
+  if root is some(id) { @tree(id).items() } else { [] }
+}
+
 // Each of the older table's numbers still stands for the same piece.
 pub spec fn Pieces.extends(self, older: Pieces) -> Bool {
   @seed == older.seed
