@@ -85,3 +85,21 @@ pub proof fn still_clear(pieces: Pieces, cursor: Cursor, near: Tree, later: Roun
     }
   }
 }
+
+pub proof fn is_kept(older: Pieces, newer: Pieces, cursor: Cursor) {
+  require newer.extends(older), cursor.is_sound(older)
+  claim cursor.is_sound(newer), cursor.items(newer) == cursor.items(older)
+
+  stack_is_kept(older, newer, cursor.direction, cursor.stack)
+}
+
+proof fn stack_is_kept(older: Pieces, newer: Pieces, direction: Direction, stack: [Entry]) {
+  require newer.extends(older), is_sound(older, direction, stack)
+  decreases stack.size
+  claim is_sound(newer, direction, stack)
+  claim stack_items(newer, direction, stack) == stack_items(older, direction, stack)
+
+  if stack.size > 0 {
+    stack_is_kept(older, newer, direction, stack[..stack.size - 1])
+  }
+}

@@ -59,6 +59,11 @@ pub proof fn one_first_merge(seed: u64, left: Tree, right: Tree, one: Round, oth
   }
 }
 
+pub proof fn no_runs_are_left(seed: u64, tree: Tree, round: Round) {
+  require round % 2 == 1, tree.follows_rule(seed), tree.round() <= round
+  claim not stay_apart(seed, tree, tree, round)
+}
+
 // The proof that rows are unique undoes one round at a time. Two rows that have the same items then
 // have the same pieces a round earlier, and those decide what this round merges.
 
