@@ -10,7 +10,8 @@ import ./internal/cursor { Cursor }
 import ./internal/direction { Direction }
 import ./internal/matching
 import ./internal/parser
-import ./internal/pieces { Id, Pieces }
+import ./internal/pieces { Id, Pieces, same_items_same_id }
+import ./internal/trees
 
 // Stands for a sequence of Ints. Two handles from one store are == exactly when their items are,
 // and a handle can be the key of a Map or a Set.
@@ -45,12 +46,18 @@ TooLong is Shown {
 }
 
 pub type Store { pieces: Pieces }
+  // An old handle never changes its contents.
+  claim every method { @keeps(old self) }
 
 // The items that stand for a text, as in `store.replace(handle, 0, 5, code_points("Howdy"))`.
 pub fn code_points(text: Str) -> List<Int> { text.char_list().map(char => Int(char)) }
 
 // The seed decides where pieces end. It changes no answer about a sequence's items.
-pub fn Store.new(seed: u64) -> Store { Store { pieces: Pieces.new(seed) } }
+pub fn Store.new(seed: u64) -> Store {
+  claim result.seed() == seed
+
+  Store { pieces: Pieces.new(seed) }
+}
 
 // Whether the handle is one of this store's. Every method that takes a handle requires that.
 // Another store's handle gets past this test about once in 2^32 times.
@@ -63,7 +70,11 @@ pub fn Store.has(self, handle: Handle) -> Bool {
 pub fn Store.piece_count(self) -> Size { @pieces.count() }
 
 // Returns the handle of the sequence that has these items.
-pub fn Store.add(edit self, items: [Int]) -> Handle { @splice(empty, 0, items, empty, 0) }
+pub fn Store.add(edit self, items: [Int]) -> Handle {
+  claim @holds(result, items)
+
+  @splice(empty, 0, items, empty, 0)
+}
 
 // Returns the sequence that has an item for each of the text's code points.
 pub fn Store.add_text(edit self, text: Str) -> Handle { @add(code_points(text)) }
@@ -71,6 +82,9 @@ pub fn Store.add_text(edit self, text: Str) -> Handle { @add(code_points(text)) 
 // Returns the sequence that has the first one's items and then the second's.
 pub fn Store.join(edit self, first: Handle, second: Handle) -> Handle fails TooLong {
   require @has(first), @has(second)
+  spec joined = (old self).contents(first) + (old self).contents(second)
+  claim fails == (joined.size > Int.max_value())
+  claim if succeeds { @holds(result, joined) } else { identical(self, old self) }
 
   if @size(first) > Int.max_value() - @size(second) { fail TooLong {} }
   @splice(first, @size(first), [], second, 0)
@@ -79,6 +93,10 @@ pub fn Store.join(edit self, first: Handle, second: Handle) -> Handle fails TooL
 // Returns the items before this position, and the rest.
 pub fn Store.split(edit self, handle: Handle, at: Int) -> (Handle, Handle) fails OutOfRange {
   require @has(handle)
+  spec all = (old self).contents(handle)
+  claim succeeds == (0 <= at <= all.size)
+  claim if succeeds { @holds(result.0, all[..at]) and @holds(result.1, all[at..]) }
+  claim if fails { identical(self, old self) }
 
   check_range(at, at, @size(handle))
   prefix = @splice(handle, at, [], empty, 0)
@@ -88,6 +106,9 @@ pub fn Store.split(edit self, handle: Handle, at: Int) -> (Handle, Handle) fails
 // Returns the items in from..to.
 pub fn Store.slice(edit self, handle: Handle, from: Int, to: Int) -> Handle fails OutOfRange {
   require @has(handle)
+  spec all = (old self).contents(handle)
+  claim succeeds == (0 <= from <= to <= all.size)
+  claim if succeeds { @holds(result, all[from..to]) } else { identical(self, old self) }
 
   check_range(from, to, @size(handle))
   prefix = @splice(handle, to, [], empty, 0)
@@ -99,6 +120,16 @@ pub fn Store.slice(edit self, handle: Handle, from: Int, to: Int) -> Handle fail
 pub fn Store.replace(edit self, handle: Handle, from: Int, to: Int, items: [Int]) -> Handle
     fails OutOfRange | TooLong {
   require @has(handle)
+  spec all = (old self).contents(handle)
+  spec size = all.size - (to - from) + items.size
+  claim if 0 <= from <= to <= all.size {
+    if size <= Int.max_value() { succeeds } else { fails TooLong }
+  } else {
+    fails OutOfRange
+  }
+
+  claim if succeeds { @holds(result, all[..from] + items + all[to..]) }
+  claim if fails { identical(self, old self) }
 
   check_range(from, to, @size(handle))
   if @size(handle) - (to - from) > Int.max_value() - items.size { fail TooLong {} }
@@ -107,6 +138,7 @@ pub fn Store.replace(edit self, handle: Handle, from: Int, to: Int, items: [Int]
 
 pub fn Store.size(self, handle: Handle) -> Int {
   require @has(handle)
+  claim result == @contents(handle).size
 
   root = handle.root else return 0
   @pieces.size(root.id)
@@ -115,6 +147,7 @@ pub fn Store.size(self, handle: Handle) -> Int {
 // Returns the item at this index, or none if the index is out of range.
 pub fn Store.get(self, handle: Handle, index: Int) -> Int? {
   require @has(handle)
+  claim result == @contents(handle).get(index)
 
   root = try handle.root
   if 0 <= index < @pieces.size(root.id) { @pieces.item_at(root.id, index) } else { none }
@@ -123,6 +156,7 @@ pub fn Store.get(self, handle: Handle, index: Int) -> Int? {
 // Copies out all the items. Joins can make a sequence that's far too long for that.
 pub fn Store.items(self, handle: Handle) -> List<Int> {
   require @has(handle)
+  claim result == @contents(handle)
 
   @read(handle, 0, @size(handle))
 }
@@ -130,6 +164,8 @@ pub fn Store.items(self, handle: Handle) -> List<Int> {
 // Copies out the items in from..to. Unlike `slice`, this adds nothing to the store.
 pub fn Store.items_in(self, handle: Handle, from: Int, to: Int) -> List<Int> fails OutOfRange {
   require @has(handle)
+  claim succeeds == (0 <= from <= to <= @contents(handle).size)
+  claim if succeeds { result == @contents(handle)[from..to] }
 
   check_range(from, to, @size(handle))
   @read(handle, from, to)
@@ -162,6 +198,7 @@ pub fn Store.pieces_at(self, handle: Handle, round: Size) -> List<Handle> {
 // The length of the longest prefix that the two have in common.
 pub fn Store.shared_prefix(self, first: Handle, second: Handle) -> Int {
   require @has(first), @has(second)
+  claim Direction.forward.agree_for(@contents(first), @contents(second), result)
 
   @shared_size(first, second, :forward)
 }
@@ -169,6 +206,7 @@ pub fn Store.shared_prefix(self, first: Handle, second: Handle) -> Int {
 // The length of the longest suffix that the two have in common.
 pub fn Store.shared_suffix(self, first: Handle, second: Handle) -> Int {
   require @has(first), @has(second)
+  claim Direction.backward.agree_for(@contents(first), @contents(second), result)
 
   @shared_size(first, second, :backward)
 }
@@ -177,7 +215,10 @@ pub fn Store.shared_suffix(self, first: Handle, second: Handle) -> Int {
 // a prefix comes before anything longer.
 pub fn Store.compare(self, first: Handle, second: Handle) -> Order {
   require @has(first), @has(second)
+  claim (result is :less) == (@contents(first) < @contents(second))
+  claim (result is :equal) == (@contents(first) == @contents(second))
 
+  proof equal_exactly_when_contents_are(self, first, second)
   if first == second { return :equal }
   at = @shared_prefix(first, second)
   item = @get(first, at) else return :less
@@ -186,12 +227,24 @@ pub fn Store.compare(self, first: Handle, second: Handle) -> Order {
 }
 
 fn Store.read(self, handle: Handle, from: Int, to: Int) -> List<Int> {
+  proved require @has(handle), 0 <= from <= to <= @contents(handle).size
+  claim result == @contents(handle)[from..to]
+
   var reader = Cursor.new(@pieces, handle.root?.id, :forward, from), items = List<Int>()
-  while items.size < to - from { items.push(reader.read_item(@pieces)) }
+  while items.size < to - from {
+    invariant reader.is_sound(@pieces), reader.direction is :forward, items.size <= to - from
+    invariant items + reader.items(@pieces) == @contents(handle)[from..]
+
+    items.push(reader.read_item(@pieces))
+  }
+
   items
 }
 
 fn Store.shared_size(self, first: Handle, second: Handle, direction: Direction) -> Int {
+  proved require @has(first), @has(second)
+  claim direction.agree_for(@contents(first), @contents(second), result)
+
   one = Cursor.new(@pieces, first.root?.id, direction)
   other = Cursor.new(@pieces, second.root?.id, direction)
   matching.shared_size(@pieces, one, other)
@@ -207,14 +260,52 @@ fn Store.splice(
   second: Handle,
   start: Int,
 ) -> Handle {
+  spec head = (old self).contents(first)
+  spec tail = (old self).contents(second)
+  proved require @has(first), @has(second), 0 <= end <= head.size, 0 <= start <= tail.size
+  claim @holds(result, head[..end] + items + tail[start..])
+
   before = Cursor.new(@pieces, first.root?.id, :backward, @size(first) - end)
   after = Cursor.new(@pieces, second.root?.id, :forward, start)
   id = parser.parse(edit @pieces, before, items, after) else return empty
   Handle { root: @root(id) }
 }
 
-fn Store.root(self, id: Id) -> Root { Root { id, stamp: u32.wrap(@pieces.fingerprint(id)) } }
+fn Store.root(self, id: Id) -> Root {
+  proved require @pieces.has(id)
+
+  Root { id, stamp: u32.wrap(@pieces.fingerprint(id)) }
+}
 
 fn check_range(from: Int, to: Int, size: Int) {
   if not 0 <= from <= to <= size { fail OutOfRange { from, to, size } }
+}
+
+// The claims above are written in terms of these, which are never compiled.
+
+// A handle's items, however many there are.
+pub spec fn Store.contents(self, handle: Handle) -> [Int] { @pieces.items(handle.root?.id) }
+
+pub spec fn Store.seed(self) -> u64 { @pieces.seed }
+
+pub spec fn Store.holds(self, handle: Handle, items: [Int]) -> Bool {
+  @has(handle) and @contents(handle) == items
+}
+
+pub spec fn Store.keeps(self, older: Store) -> Bool {
+  @seed() == older.seed() and every handle: Handle {
+    if older.has(handle) { @holds(handle, older.contents(handle)) }
+  }
+}
+
+// Two handles from one store are equal exactly when their contents are.
+pub proof fn equal_exactly_when_contents_are(store: Store, first: Handle, second: Handle) {
+  require store.has(first), store.has(second)
+  claim (first == second) == (store.contents(first) == store.contents(second))
+
+  if first.root is some(root) { trees.has_items(store.seed(), store.pieces.tree(root.id)) }
+  if second.root is some(root) { trees.has_items(store.seed(), store.pieces.tree(root.id)) }
+  if first.root is some(one) and second.root is some(other) {
+    same_items_same_id(store.pieces, one.id, other.id)
+  }
 }

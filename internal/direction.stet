@@ -16,3 +16,15 @@ pub spec fn Direction.without_first(self, items: [Int], count: Int) -> [Int] {
 pub spec fn Direction.opposite(self) -> Direction {
   if self is :forward { :backward } else { :forward }
 }
+
+// The two agree for exactly this many items: after those, one of them ends or they differ.
+pub spec fn Direction.agree_for(self, one: [Int], other: [Int], count: Int) -> Bool {
+  if count < 0 or count > one.size or count > other.size { return false }
+  is_at_end = count == one.size or count == other.size
+  if self is :forward {
+    one[..count] == other[..count] and (is_at_end or one[count] != other[count])
+  } else {
+    (i, j) = (one.size - count, other.size - count)
+    one[i..] == other[j..] and (is_at_end or one[i - 1] != other[j - 1])
+  }
+}

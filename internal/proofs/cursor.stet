@@ -103,3 +103,11 @@ proof fn stack_is_kept(older: Pieces, newer: Pieces, direction: Direction, stack
     stack_is_kept(older, newer, direction, stack[..stack.size - 1])
   }
 }
+
+pub proof fn next_is_an_item(pieces: Pieces, cursor: Cursor) {
+  require cursor.is_sound(pieces), not cursor.is_done(), cursor.next_tree(pieces).round() == 0
+
+  spec items = cursor.items(pieces)
+  spec at = if cursor.direction is :forward { 0 } else { items.size - 1 }
+  claim items.size > 0 and cursor.next_tree(pieces) == :item(items[at])
+}
