@@ -11,7 +11,7 @@ import ./internal/direction { Direction }
 import ./internal/matching
 import ./internal/parser
 import ./internal/pieces { Id, Pieces, same_items_same_id }
-import ./internal/trees
+import ./internal/trees { Tree }
 
 // Stands for a sequence of Ints. Two handles from one store are == exactly when their items are,
 // and a handle can be the key of a Map or a Set.
@@ -77,7 +77,11 @@ pub fn Store.add(edit self, items: [Int]) -> Handle {
 }
 
 // Returns the sequence that has an item for each of the text's code points.
-pub fn Store.add_text(edit self, text: Str) -> Handle { @add(code_points(text)) }
+pub fn Store.add_text(edit self, text: Str) -> Handle {
+  claim @holds(result, code_points(text))
+
+  @add(code_points(text))
+}
 
 // Returns the sequence that has the first one's items and then the second's.
 pub fn Store.join(edit self, first: Handle, second: Handle) -> Handle fails TooLong {
@@ -185,11 +189,26 @@ pub fn Store.text(self, handle: Handle) -> Text? {
 // that has the same seed cuts the same items in the same places.
 pub fn Store.pieces_at(self, handle: Handle, round: Size) -> List<Handle> {
   require @has(handle)
+  claim @is_parse(result, @contents(handle), round)
 
   var reader = Cursor.new(@pieces, handle.root?.id, :forward), found = List<Handle>()
   while not reader.is_done() {
-    found.push(Handle { root: @root(reader.open_to(@pieces, round).id) })
+    invariant reader.is_sound(@pieces), reader.direction is :forward
+    invariant every piece in found { piece != empty and @has(piece) }
+    invariant trees.is_row(@seed(), @trees(found), round)
+    invariant trees.items_of(@trees(found)) + reader.items(@pieces) == @contents(handle)
+    invariant reader.is_done() or reader.next().settled >= round
+    invariant if @trees(found).last() is some(last) { reader.stays_clear(@pieces, last, round) }
+
+    spec whole = reader.next_tree(@pieces)
+    id = reader.open_to(@pieces, round).id
+    piece = Handle { root: @root(id) }
+    spec settled = reader.next().settled
+    proof trees.one_more_piece(@seed(), @trees(found), whole, round)
+    prove @trees(found + [piece]) == @trees(found) + [@pieces.tree(id)]
+    found.push(piece)
     reader.skip(1)
+    proof cursor.still_clear(@pieces, reader, @pieces.tree(id), settled, round)
   }
 
   found
@@ -298,6 +317,17 @@ pub spec fn Store.keeps(self, older: Store) -> Bool {
   }
 }
 
+spec fn Store.trees(self, handles: [Handle]) -> [Tree] {
+  handles.map(handle => @pieces.tree(handle.root?.id else 0))
+}
+
+// These pieces are what the rule makes of these items by the end of this round.
+pub spec fn Store.is_parse(self, found: [Handle], items: [Int], round: Size) -> Bool {
+  (every piece in found { piece != empty and @has(piece) })
+    and trees.is_row(@seed(), @trees(found), round)
+    and trees.items_of(@trees(found)) == items
+}
+
 // Two handles from one store are equal exactly when their contents are.
 pub proof fn equal_exactly_when_contents_are(store: Store, first: Handle, second: Handle) {
   require store.has(first), store.has(second)
@@ -308,4 +338,23 @@ pub proof fn equal_exactly_when_contents_are(store: Store, first: Handle, second
   if first.root is some(one) and second.root is some(other) {
     same_items_same_id(store.pieces, one.id, other.id)
   }
+}
+
+// Piece boundaries depend on the contents and the seed alone.
+pub proof fn boundaries_ignore_history(
+  one: Store,
+  first: Handle,
+  other: Store,
+  second: Handle,
+  round: Size,
+) {
+  require one.has(first), other.has(second)
+  require one.seed() == other.seed(), one.contents(first) == other.contents(second)
+
+  spec ours = one.pieces_at(first, round)
+  spec theirs = other.pieces_at(second, round)
+  claim ours.size == theirs.size
+    and every i in 0..ours.size { one.contents(ours[i]) == other.contents(theirs[i]) }
+
+  trees.rows_are_unique(one.seed(), one.trees(ours), other.trees(theirs), round)
 }

@@ -14,6 +14,9 @@ pub data Span { id: Id, copies: Int = 1 }
 // with what the cursor reads after them.
 pub data Entry { span: Span, settled: Round }
 
+// A whole sequence has nothing after it to merge with.
+const last_round: Round = 1 << 56
+
 // The stack has all that's left to read, with the nearest span last.
 pub type Cursor { pub readonly direction: Direction, stack: List<Entry> }
 
@@ -24,13 +27,15 @@ pub fn Cursor.new(pieces: Pieces, root: Id?, direction: Direction, skipped: Int 
   proved require 0 <= skipped <= all.size
   claim result.direction == direction, result.is_sound(pieces)
   claim result.items(pieces) == direction.without_first(all, skipped)
+  claim if skipped == 0 and not result.is_done() { result.next().settled == last_round }
 
   var cursor = Cursor { direction, stack: [] }, left = skipped
-  if root is some(id) { cursor.push(pieces, Span { id }, pieces.round(id)) }
+  if root is some(id) { cursor.push(pieces, Span { id }, last_round) }
 
   while left > 0 {
     invariant cursor.direction == direction, cursor.is_sound(pieces), 0 <= left <= skipped
     invariant cursor.items(pieces) == direction.without_first(all, skipped - left)
+    invariant if skipped == 0 and not cursor.is_done() { cursor.next().settled == last_round }
 
     span = cursor.next().span
     size = pieces.size(span.id)

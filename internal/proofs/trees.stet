@@ -87,7 +87,7 @@ spec fn undone(row: [Tree], round: Round) -> [Tree] {
   if row.size == 0 { [] } else { parts(row[0], round) + undone(row[1..], round) }
 }
 
-pub proof fn items_of_join(one: [Tree], other: [Tree]) {
+proof fn items_of_join(one: [Tree], other: [Tree]) {
   claim items_of(one + other) == items_of(one) + items_of(other)
 }
 
@@ -105,6 +105,18 @@ proof fn rows_join(seed: u64, one: [Tree], other: [Tree], round: Round) {
   require is_row(seed, one, round), is_row(seed, other, round)
   require one.size == 0 or other.size == 0 or stay_apart(seed, one[one.size - 1], other[0], round)
   claim is_row(seed, one + other, round)
+}
+
+pub proof fn one_more_piece(seed: u64, row: [Tree], next: Tree, round: Round) {
+  spec piece = next.edge(:forward, round)
+
+  require is_row(seed, row, round), piece.follows_rule(seed)
+  require if row.last() is some(last) { stay_apart(seed, last, next, round) }
+
+  claim is_row(seed, row + [piece], round), items_of(row + [piece]) == items_of(row) + piece.items()
+
+  if row.last() is some(last) { apart_by_edges(seed, last, next, round) }
+  items_of_join(row, [piece])
 }
 
 proof fn rest_of_row(seed: u64, row: [Tree], round: Round) {
