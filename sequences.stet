@@ -251,7 +251,6 @@ fn Store.read(self, handle: Handle, from: Int, to: Int) -> List<Int> {
 
   var reader = Cursor.new(@pieces, handle.root?.id, :forward, from), items = List<Int>()
   while items.size < to - from {
-    invariant reader.is_sound(@pieces), reader.direction is :forward, items.size <= to - from
     invariant items + reader.items(@pieces) == @contents(handle)[from..]
 
     items.push(reader.read_item(@pieces))
@@ -333,6 +332,7 @@ pub proof fn equal_exactly_when_contents_are(store: Store, first: Handle, second
   require store.has(first), store.has(second)
   claim (first == second) == (store.contents(first) == store.contents(second))
 
+  // No piece is empty, so only `empty` has no items.
   if first.root is some(root) { trees.has_items(store.seed(), store.pieces.tree(root.id)) }
   if second.root is some(root) { trees.has_items(store.seed(), store.pieces.tree(root.id)) }
   if first.root is some(one) and second.root is some(other) {

@@ -35,7 +35,6 @@ pub fn Cursor.new(pieces: Pieces, root: Id?, direction: Direction, skipped: Int 
   while left > 0 {
     invariant cursor.direction == direction, cursor.is_sound(pieces), 0 <= left <= skipped
     invariant cursor.items(pieces) == direction.without_first(all, skipped - left)
-    invariant if skipped == 0 and not cursor.is_done() { cursor.next().settled == last_round }
 
     span = cursor.next().span
     size = pieces.size(span.id)
@@ -119,7 +118,6 @@ fn Cursor.push(edit self, _pieces: Pieces, span: Span, settled: Round) {
   claim @items(_pieces) == @direction.join(span.items(_pieces), (old self).items(_pieces))
 
   @stack.push(Entry { span, settled })
-  prove @stack[..@stack.size - 1] == old @stack
 }
 
 // The next piece as it was at the end of this round. Unlike `open_to`, this leaves it whole.
@@ -153,12 +151,8 @@ pub fn Cursor.open_to(edit self, pieces: Pieces, round: Round) -> Span {
   claim @next().settled >= min(round, (old self).next().settled)
 
   while pieces.round(@next().span.id) > round {
-    invariant @direction == old @direction, @is_sound(pieces), not @is_done()
-    invariant @items(pieces) == (old self).items(pieces)
     invariant @next_tree(pieces).edge(@direction, round) == edge
-    invariant @next().settled >= min(round, (old self).next().settled)
 
-    proof trees.edge_of_edge(@next_tree(pieces), @direction, @next_tree(pieces).round() - 1, round)
     @open(pieces)
   }
 

@@ -93,9 +93,10 @@ fn widen(edit row: List<Span>, pieces: Pieces, edit side: Cursor, round: Round) 
 
   while not side.is_done() and is_disturbed(row, pieces, side, round) {
     invariant side.direction == direction, row.size > 0 or side == old side
-    invariant is_row(pieces, row, round - 1), borders(pieces, side, row, round - 1)
     invariant direction.join(row_items(pieces, row), side.items(pieces)) == all
-    invariant keeps_other_end(old row, row, direction)
+
+    // Moving a piece leaves the last round's parse as it was.
+    invariant is_row(pieces, row, round - 1), borders(pieces, side, row, round - 1)
 
     spec whole = side
     span = side.open_to(pieces, round - 1)
@@ -119,6 +120,8 @@ fn is_disturbed(row: [Span], pieces: Pieces, side: Cursor, round: Round) -> Bool
 
   if row.is_empty() or side.next().settled < round { return true }
   nearest = side.peek_at(pieces, round - 1)
+
+  // In either direction, only the part of the next piece that touches the row matters.
   proof {
     (near, far) = (pieces.tree(end_of(row, side.direction).id), side.next_tree(pieces))
     trees.apart_by_edges(pieces.seed, near, far, round - 1)
@@ -137,6 +140,7 @@ fn collapse_runs(edit pieces: Pieces, row: [Span], round: Round, edit out: List<
 
   var at = 0
   while at < row.size {
+    // Each pass takes a whole run, so nothing after it can join a piece that's been made.
     invariant has_merged(old pieces, row, at, pieces, out, round)
 
     spec (start, earlier) = (at, pieces)

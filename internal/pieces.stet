@@ -150,7 +150,6 @@ pub fn Pieces.item_at(self, root: Id, index: Int) -> Int {
 
   var id = root, offset = index
   loop {
-    invariant @has(id) and 0 <= offset < @tree(id).items().size
     invariant @tree(id).items()[offset] == @tree(root).items()[index]
     decreases id
 

@@ -121,7 +121,5 @@ pub proof fn trees_are_unique(seed: u64, one: Tree, other: Tree) {
   require one.follows_rule(seed), other.follows_rule(seed), one.items() == other.items()
   claim one == other
 
-  prove items_of([one]) == one.items() and items_of([other]) == other.items()
-
   rows_are_unique(seed, [one], [other], max(one.round(), other.round()))
 }

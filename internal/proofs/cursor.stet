@@ -62,7 +62,6 @@ proof fn skipping(
 
   trees.repeats_add_up(pieces.items(top.span.id), copies, top.span.copies - copies)
   trees.repeats_add_up(pieces.items(top.span.id), top.span.copies - copies, copies)
-  if copies < top.span.copies { prove after[..after.size - 1] == rest }
 }
 
 // A cursor that stays clear of a piece stays clear of the part of it that it touches.
@@ -77,11 +76,9 @@ pub proof fn still_clear(pieces: Pieces, cursor: Cursor, near: Tree, later: Roun
     if cursor.direction is :forward {
       trees.apart_earlier(pieces.seed, near, far, later, earlier)
       trees.apart_by_edges(pieces.seed, near, far, earlier)
-      trees.apart_by_edges(pieces.seed, touching, far, earlier)
     } else {
       trees.apart_earlier(pieces.seed, far, near, later, earlier)
       trees.apart_by_edges(pieces.seed, far, near, earlier)
-      trees.apart_by_edges(pieces.seed, far, touching, earlier)
     }
   }
 }

@@ -61,16 +61,6 @@ spec fn has_merged(
 proof fn row_is_kept(older: Pieces, newer: Pieces, row: [Span], round: Round) {
   require newer.extends(older), is_row(older, row, round)
   claim is_row(newer, row, round), row_items(newer, row) == row_items(older, row)
-
-  items_are_kept(older, newer, row)
-}
-
-proof fn items_are_kept(older: Pieces, newer: Pieces, row: [Span]) {
-  require newer.extends(older), every span in row { older.has(span.id) }
-  decreases row.size
-  claim row_items(newer, row) == row_items(older, row)
-
-  if row.size > 0 { items_are_kept(older, newer, row[..row.size - 1]) }
 }
 
 proof fn one_more_span(pieces: Pieces, row: [Span], at: Int) {

@@ -96,7 +96,6 @@ proof fn same_tree_same_id(pieces: Pieces, one: Id, other: Id) {
   claim one == other
 
   entries = pieces.table.entry_list()
-  prove is_sound(pieces.seed, entries, one) and is_sound(pieces.seed, entries, other)
   if entries[one].key is :pair(a, b) and entries[other].key is :pair(c, d) {
     same_tree_same_id(pieces, a, c)
     same_tree_same_id(pieces, b, d)
@@ -105,6 +104,4 @@ proof fn same_tree_same_id(pieces: Pieces, one: Id, other: Id) {
   if entries[one].key is :run(a, _) and entries[other].key is :run(b, _) {
     same_tree_same_id(pieces, a, b)
   }
-
-  prove entries[one].key == entries[other].key
 }

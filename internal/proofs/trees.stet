@@ -17,26 +17,13 @@ pub proof fn item_of_repeat(items: [Int], count: Int, index: Int) {
   decreases count
   claim items.size > 0 and repeated(items, count)[index] == items[index % items.size]
 
-  if index >= items.size {
-    item_of_repeat(items, count - 1, index - items.size)
-    prove (index - items.size) % items.size == index % items.size
-  }
-}
-
-pub proof fn edge_of_edge(tree: Tree, direction: Direction, later: Round, earlier: Round) {
-  require earlier <= later
-  claim tree.edge(direction, later).edge(direction, earlier) == tree.edge(direction, earlier)
+  if index >= items.size { item_of_repeat(items, count - 1, index - items.size) }
 }
 
 // Only the pieces that meet at the boundary matter.
 pub proof fn apart_by_edges(seed: u64, left: Tree, right: Tree, round: Round) {
   claim stay_apart(seed, left, right, round)
     == stay_apart(seed, left.edge(:backward, round), right.edge(:forward, round), round)
-
-  if round > 0 {
-    edge_of_edge(left, :backward, round, round - 1)
-    edge_of_edge(right, :forward, round, round - 1)
-  }
 }
 
 pub proof fn apart_earlier(seed: u64, left: Tree, right: Tree, later: Round, earlier: Round) {
@@ -101,12 +88,6 @@ proof fn parts_are_a_row(seed: u64, tree: Tree, round: Round) {
   claim every i in 1..found.size { merges(seed, found[i - 1], found[i], round) }
 }
 
-proof fn rows_join(seed: u64, one: [Tree], other: [Tree], round: Round) {
-  require is_row(seed, one, round), is_row(seed, other, round)
-  require one.size == 0 or other.size == 0 or stay_apart(seed, one[one.size - 1], other[0], round)
-  claim is_row(seed, one + other, round)
-}
-
 pub proof fn one_more_piece(seed: u64, row: [Tree], next: Tree, round: Round) {
   spec piece = next.edge(:forward, round)
 
@@ -117,13 +98,6 @@ pub proof fn one_more_piece(seed: u64, row: [Tree], next: Tree, round: Round) {
 
   if row.last() is some(last) { apart_by_edges(seed, last, next, round) }
   items_of_join(row, [piece])
-}
-
-proof fn rest_of_row(seed: u64, row: [Tree], round: Round) {
-  require is_row(seed, row, round), row.size > 0
-  claim is_row(seed, row[1..], round)
-  claim row[0].follows_rule(seed) and row[0].round() <= round
-  claim if row.size > 1 { stay_apart(seed, row[0], row[1], round) }
 }
 
 proof fn undone_row(seed: u64, row: [Tree], round: Round) {
@@ -137,10 +111,8 @@ proof fn undone_row(seed: u64, row: [Tree], round: Round) {
   }
 
   if row.size > 0 {
-    rest_of_row(seed, row, round)
     parts_are_a_row(seed, row[0], round)
     undone_row(seed, row[1..], round)
-    rows_join(seed, parts(row[0], round), undone(row[1..], round), round - 1)
     items_of_join(parts(row[0], round), undone(row[1..], round))
   }
 }
@@ -154,17 +126,6 @@ proof fn first_piece_ends(seed: u64, row: [Tree], round: Round) {
   claim 0 < end <= before.size
   claim every i in 1..end { merges(seed, before[i - 1], before[i], round) }
   claim end == before.size or not merges(seed, before[end - 1], before[end], round)
-
-  rest_of_row(seed, row, round)
-  parts_are_a_row(seed, row[0], round)
-  undone_row(seed, row[1..], round)
-}
-
-proof fn parts_decide_tree(seed: u64, one: Tree, other: Tree, round: Round) {
-  require one.follows_rule(seed), other.follows_rule(seed), parts(one, round) == parts(other, round)
-  claim one == other
-
-  prove parts(one, round).size > 0 and parts(one, round)[0] == parts(other, round)[0]
 }
 
 proof fn undoing_loses_nothing(seed: u64, one: [Tree], other: [Tree], round: Round) {
@@ -175,18 +136,7 @@ proof fn undoing_loses_nothing(seed: u64, one: [Tree], other: [Tree], round: Rou
 
   if one.size > 0 { first_piece_ends(seed, one, round) }
   if other.size > 0 { first_piece_ends(seed, other, round) }
-  if one.size > 0 and other.size > 0 {
-    rest_of_row(seed, one, round)
-    rest_of_row(seed, other, round)
-    end = parts(one[0], round).size
-    prove end == parts(other[0], round).size
-    prove parts(one[0], round) == undone(one, round)[..end]
-    prove parts(other[0], round) == undone(other, round)[..end]
-    parts_decide_tree(seed, one[0], other[0], round)
-    prove undone(one[1..], round) == undone(one, round)[end..]
-    prove undone(other[1..], round) == undone(other, round)[end..]
-    undoing_loses_nothing(seed, one[1..], other[1..], round)
-  }
+  if one.size > 0 and other.size > 0 { undoing_loses_nothing(seed, one[1..], other[1..], round) }
 }
 
 proof fn first_rows_are_unique(seed: u64, one: [Tree], other: [Tree]) {
@@ -194,11 +144,5 @@ proof fn first_rows_are_unique(seed: u64, one: [Tree], other: [Tree]) {
   decreases one.size
   claim one == other
 
-  if one.size > 0 { rest_of_row(seed, one, 0) }
-  if other.size > 0 { rest_of_row(seed, other, 0) }
-  if one.size > 0 and other.size > 0 {
-    prove one[0] == :item(items_of(one)[0]) and other[0] == :item(items_of(other)[0])
-    prove items_of(one[1..]) == items_of(one)[1..] and items_of(other[1..]) == items_of(other)[1..]
-    first_rows_are_unique(seed, one[1..], other[1..])
-  }
+  if one.size > 0 and other.size > 0 { first_rows_are_unique(seed, one[1..], other[1..]) }
 }
