@@ -113,6 +113,17 @@ test "a repeat has one handle, wherever its period was taken to start" (seed: u6
   expect repeats != rotated
 }
 
+// A late round's fingerprints have to come from a piece's parts, since it has too many items to
+// read.
+test "enormous pieces that share a fingerprint can be joined" {
+  seed: u64 = each(0, 1, 2)
+  var store = Store.new(seed)
+  (first, second) = collisions.twins(seed)
+  (one, other) = (store.doubled(store.add(first), 39), store.doubled(store.add(second), 39))
+  expect one.root?.stamp == other.root?.stamp
+  expect store.split(store.join(one, other), 1 << 40) == (one, other)
+}
+
 test "a position outside the sequence is refused" {
   var store = Store.new(1)
   handle = store.add([1, 2, 3])
