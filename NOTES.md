@@ -14,3 +14,9 @@
 5. Piece boundaries depend on the contents and the seed alone, and not on what the store did before.
 6. A split or a join only reparses near the cut, so a long sequence costs little more than a short
    one.
+
+## Other rules
+- A handle's value depends on the order in which a store met its pieces. So handles from two stores
+  can't be compared, even if the seeds are the same.
+- A copy of a store accepts the handles that were made before the copy. After that they're two
+  stores.

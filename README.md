@@ -61,15 +61,36 @@ matches. Whether two neighbors merge depends on those two alone, so an edit only
 pieces in each round, and there are about 5 rounds for each doubling of the length.
 
 ## Speed
-These are from bench/main.stet on one core of a small virtual machine, with random bytes as items.
+These are from bench/main.stet, with random bytes as items. It ran on one core of a shared virtual
+machine, where times vary by up to a factor of two.
 
 | | 1 million items | 20 million items |
 |-|-|-|
-| `add`, for the whole sequence | 0.2 s | 6 s |
-| `replace`, `split` or `join` | 17 µs, and about 25 new pieces | 26 µs, and about 35 new pieces |
-| `compare`, `shared_prefix` or `shared_suffix` | 3 µs | 5 µs |
-| `get` | 1.3 µs | 3 µs |
+| `add`, for the whole sequence | 0.3 s | 8 s |
+| `replace`, `split` or `join` | 25 µs, and about 25 new pieces | 30 µs, and about 35 new pieces |
+| `compare`, `shared_prefix` or `shared_suffix` | 5 µs | 7 µs |
+| `get` | 2 µs | 4 µs |
 
-## What's proved, and what's tested
-Nothing is proved yet. The tests compare every call with plain lists, and piece boundaries with a
-plain parser. They also edit and compare sequences of over 2^62 items.
+## What's proved
+These hold for every seed and every series of calls, even if hashes collide.
+- Two handles from one store are equal exactly when their contents are.
+- No call changes the contents of an old handle.
+- `add`, `join`, `split`, `slice` and `replace` give exactly the items that they would on a list. They
+  fail only for a position that's out of range or a result that's too long, and then change nothing.
+- `size`, `get`, `items`, `items_in`, `compare`, `shared_prefix` and `shared_suffix` give the answers
+  that a list would.
+- Two stores with the same seed cut the same contents into the same pieces, in every round, whatever
+  either did before.
+
+The claims are in sequences.stet, and internal/trees.stet says why there's only one parse.
+
+## What's only tested
+- That calls return, and don't panic. The proofs are about the calls that do. How many rounds a parse
+  takes depends on the coins, so it's only few with overwhelming probability.
+- That an edit stays near the cut, and that a comparison skips what's shared. The tests edit and
+  compare sequences of 2^62 items and more, and count the pieces that an edit adds.
+- Turning text into code points, and back.
+- That `has` notices another store's handle. It's checked on every call.
+
+The tests also compare the calls with plain lists, and the boundaries with a plain parser, and they
+make fingerprints collide on purpose.
