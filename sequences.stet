@@ -6,12 +6,12 @@
 
 pub module
 
-import ./internal/cursor { Cursor }
+import ./internal/plain/cursor { Cursor }
 import ./internal/direction { Direction }
-import ./internal/matching
-import ./internal/parser
-import ./internal/pieces { Id, Pieces, same_items_same_id }
-import ./internal/trees { Tree }
+import ./internal/plain/matching
+import ./internal/plain/parser
+import ./internal/plain/pieces { Id, Pieces, same_items_same_id }
+import ./internal/plain/trees { Tree }
 
 // Stands for a sequence of Ints. Two handles from one store are == exactly when their items are,
 // and a handle can be the key of a Map or a Set.

@@ -2,7 +2,7 @@
 
 part proofs/pieces
 
-import ./rule { Round, Salts }
+import ../rule { Round, Salts }
 import ./trees { Tree, first_merge_in }
 
 pub type Id = u32

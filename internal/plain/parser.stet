@@ -6,9 +6,9 @@
 part proofs/parser
 
 import ./cursor { Cursor, Span }
-import ./direction { Direction }
+import ../direction { Direction }
 import ./pieces { Id, Pieces, same_items_same_id }
-import ./rule { Round }
+import ../rule { Round }
 import ./trees { Tree, repeated, stay_apart }
 
 // Returns the piece for what `before` has left, then `items`, and then what `after` has left, or

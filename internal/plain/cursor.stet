@@ -2,9 +2,9 @@
 
 part proofs/cursor
 
-import ./direction { Direction }
+import ../direction { Direction }
 import ./pieces { Id, Pieces }
-import ./rule { Round }
+import ../rule { Round }
 import ./trees { Tree, repeated, stay_apart }
 
 // Some copies of one piece, side by side.

@@ -3,8 +3,8 @@
 
 part proofs/trees
 
-import ./direction { Direction }
-import ./rule { Round, Salts }
+import ../direction { Direction }
+import ../rule { Round, Salts }
 
 pub type Tree = item(Int) | pair(Round, Tree, Tree) | run(Round, Tree, Int)
 

@@ -1,0 +1,168 @@
+// Makes the same calls on the package and on its plain version, and expects the same answers. That
+// includes where the pieces end, and how many each store holds, so a piece that's made twice or
+// made for nothing is caught.
+
+import random { Rng }
+import sequences { Handle, Store }
+import ../internal/collisions
+import ../internal/plain/store as plain
+
+// One sequence's handles in the two stores.
+data Twin { fast: Handle, plain: plain.Handle }
+
+type Both { fast: Store, plain: plain.Store, versions: List<Twin> }
+
+fn Both.new(seed: u64) -> Both {
+  versions: List<Twin> = [Twin { fast: sequences.empty, plain: plain.empty }]
+  Both { fast: Store.new(seed), plain: plain.Store.new(seed), versions }
+}
+
+fn Both.size(self, twin: Twin) -> Int { @plain.size(twin.plain) }
+
+fn Both.keep(edit self, twin: Twin) -> ignorable Twin {
+  expect @fast.piece_count() == @plain.piece_count()
+  expect @fast.size(twin.fast) == @size(twin)
+  @versions.push(twin)
+  twin
+}
+
+fn Both.add(edit self, items: [Int]) -> ignorable Twin {
+  @keep(Twin { fast: @fast.add(items), plain: @plain.add(items) })
+}
+
+fn Both.join(edit self, first: Twin, second: Twin) -> ignorable Twin {
+  fast = @fast.join(first.fast, second.fast)
+  @keep(Twin { fast, plain: @plain.join(first.plain, second.plain) })
+}
+
+fn Both.split(edit self, twin: Twin, at: Int) {
+  (fast, slow) = (@fast.split(twin.fast, at), @plain.split(twin.plain, at))
+  @keep(Twin { fast: fast.0, plain: slow.0 })
+  @keep(Twin { fast: fast.1, plain: slow.1 })
+}
+
+fn Both.slice(edit self, twin: Twin, from: Int, to: Int) {
+  fast = @fast.slice(twin.fast, from, to)
+  @keep(Twin { fast, plain: @plain.slice(twin.plain, from, to) })
+}
+
+fn Both.replace(edit self, twin: Twin, from: Int, to: Int, items: [Int]) {
+  fast = @fast.replace(twin.fast, from, to, items)
+  @keep(Twin { fast, plain: @plain.replace(twin.plain, from, to, items) })
+}
+
+// Favors the last few versions, so that edits build on each other.
+fn Both.pick(self, edit rng: Rng) -> Twin {
+  choices = @versions.last_items(if rng.below(3) == 0 { @versions.size } else { 3 })
+  choices[rng.below(choices.size)]
+}
+
+// Favors the ends of the sequence.
+fn any_position(edit rng: Rng, size: Int) -> Int {
+  match rng.below(6) {
+    0 => rng.between(0, min(size, 10))
+    1 => size - rng.between(0, min(size, 10))
+    else => rng.between(0, size)
+  }
+}
+
+// Makes one edit of any kind, with `fresh` as its new items if it needs some.
+fn Both.edit_at_random(edit self, edit rng: Rng, fresh: [Int]) {
+  (twin, other) = (@pick(edit rng), @pick(edit rng))
+  size = @size(twin)
+  from = any_position(edit rng, size)
+  to = from + any_position(edit rng, size - from)
+  match rng.below(8) {
+    0 => @add(fresh)
+    1 => @split(twin, from)
+    2 => @slice(twin, from, to)
+    3 => @replace(twin, from, to, fresh)
+    4 => @replace(twin, from, min(to, from + rng.below(3)), fresh.first_items(rng.below(3)))
+    else => @join(twin, other)
+  }
+}
+
+fn Both.check_queries(self, edit rng: Rng, twin: Twin) {
+  for other in [@pick(edit rng), @pick(edit rng)] {
+    (a, b, c, d) = (twin.fast, other.fast, twin.plain, other.plain)
+    expect (a == b) == (c == d)
+    expect @fast.compare(a, b).name == @plain.compare(c, d).name
+    expect @fast.shared_prefix(a, b) == @plain.shared_prefix(c, d)
+    expect @fast.shared_suffix(a, b) == @plain.shared_suffix(c, d)
+  }
+
+  from = any_position(edit rng, @size(twin))
+  to = from + rng.between(0, min(@size(twin) - from, 300))
+  expect @fast.get(twin.fast, from) == @plain.get(twin.plain, from)
+  expect @fast.items_in(twin.fast, from, to) == @plain.items_in(twin.plain, from, to)
+}
+
+fn Both.check_pieces(self, twin: Twin, round: Size) {
+  fast = @fast.pieces_at(twin.fast, round).map(piece => @fast.items(piece))
+  expect fast == @plain.pieces_at(twin.plain, round).map(piece => @plain.items(piece))
+}
+
+// Makes this many edits, and checks each new version. `fresh` chooses the new items for each.
+fn Both.explore(edit self, edit rng: Rng, edits: Int, fresh: fn(edit Rng) -> List<Int>) {
+  for _ in 0..edits {
+    items = fresh(edit rng)
+    @edit_at_random(edit rng, items)
+    newest = @versions[@versions.size - 1]
+    @check_queries(edit rng, newest)
+    if @size(newest) <= 500 { @check_pieces(newest, rng.below(40)) }
+  }
+}
+
+// Few kinds of item make runs and repeats, and many make new pieces.
+test "edits of small items agree with the plain version" (seed: u64) {
+  var both = Both.new(seed), rng = random.new(seed)
+  kinds = [1, 2, 3, 40, 256][rng.below(5)]
+  both.explore(edit rng, 60, (edit source) => {
+    List.filled_by(source.below(70), _ => source.below(kinds))
+  })
+}
+
+test "edits of items of every width agree with the plain version" (seed: u64) {
+  var both = Both.new(seed), rng = random.new(seed)
+  both.explore(edit rng, 60, (edit source) => {
+    List.filled_by(source.below(30), _ => {
+      if source.below(3) > 0 { return source.below(2) }
+      (Int.wrap(u64(1) << source.below(64)) -% source.below(2)) ^ -source.below(2)
+    })
+  })
+}
+
+test "edits of enormous repeats agree with the plain version" (seed: u64) {
+  var both = Both.new(seed), rng = random.new(seed)
+  var shorter = both.add([1])
+  var longer = both.add(List.filled_by(1 + rng.below(4), _ => rng.below(2)))
+  for _ in 0..45 {
+    (shorter, longer) =
+      (longer, both.join(longer, if rng.below(2) == 0 { shorter } else { longer }))
+  }
+
+  both.explore(edit rng, 12, (edit source) => List.filled_by(source.below(4), _ => source.below(2)))
+}
+
+test "edits of pieces that share a fingerprint agree with the plain version" (seed: u64) {
+  var both = Both.new(seed), rng = random.new(seed)
+  (first, second) = collisions.twins(seed)
+  both.explore(edit rng, 12, (edit source) => {
+    List
+      .filled_by(source.below(5), _ => if source.below(2) == 0 { first } else { second })
+      .flatten()
+  })
+}
+
+const prose: [u8] = embed "../SPEC.md"
+const source_text: [u8] = embed "../internal/plain/parser.stet"
+
+test "edits of real text agree with the plain version" {
+  var both = Both.new(each(0, 1)), rng = random.new(1)
+  items = sequences.code_points(concat([prose, source_text, "“Olé”, 世界 🌍", prose]).utf8_lossy())
+  document = both.add(items)
+  for round in [0, 1, 2, 9, 20, 41, 100] { both.check_pieces(document, round) }
+  both.explore(edit rng, 200, (edit source) => {
+    copy items[source.below(items.size)..].first_items(source.below(100))
+  })
+}
