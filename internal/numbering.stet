@@ -1,0 +1,50 @@
+// A hash table of piece numbers. It doesn't hold the pieces, so the caller says which one matches.
+
+import hint
+
+// A slot has the top half of a hash, and then a number, which is never 0. An empty slot is 0.
+pub type Numbering { slots: List<u64>, shift: Shift, count: Size }
+
+// A hash's first slot is the hash shifted right by this.
+type Shift = Int where 0 <= it < 64
+
+const tag_mask: u64 = 0xffff_ffff_0000_0000
+
+pub fn Numbering.new() -> Numbering { Numbering { slots: List.filled(64, 0), shift: 58, count: 0 } }
+
+inline fn Numbering.home(self, hash: u64) -> Int { Int.wrap((hash & tag_mask) >> @shift) }
+
+pub inline fn Numbering.prefetch(self, hash: u64) { @slots.prefetch(@home(hash)) }
+
+// Returns the number that has this hash and matches. If there's none, it adds and returns `unused`.
+pub inline fn Numbering.find_or_add(
+  edit self,
+  hash: u64,
+  unused: u32,
+  matches: fn(u32) -> Bool,
+) -> u32 {
+  var at = @home(hash)
+  while @slots[at] != 0 {
+    slot = @slots[at]
+    if (slot ^ hash) & tag_mask == 0 and matches(u32.wrap(slot)) { return u32.wrap(slot) }
+    at = (at + 1) & (@slots.size - 1)
+  }
+
+  @slots[at] = (hash & tag_mask) | u64(unused)
+  @count += 1
+  if @count * 4 > @slots.size * 3 { @grow() }
+  unused
+}
+
+// Slots are nearly in the order of their hashes, so this reads and writes memory in order.
+fn Numbering.grow(edit self) {
+  hint.no_inline()
+  smaller = replace(edit @slots, List.filled(2 * @slots.size, 0))
+  @shift -= 1
+  for slot in smaller {
+    if slot == 0 { continue }
+    var at = @home(slot)
+    while @slots[at] != 0 { at = (at + 1) & (@slots.size - 1) }
+    @slots[at] = slot
+  }
+}

@@ -1,0 +1,227 @@
+// The table that gives each distinct piece one number. Pieces are only ever added to it.
+//
+// A piece doesn't record its own size. A handle has the whole sequence's, and the sizes of the
+// parts follow from that on the way down.
+
+import hint
+import splitmix { mix }
+import ./numbering { Numbering }
+import ./rule { Salts }
+import ./tosses { Link, Marks, Side, Toss, future, past }
+
+pub type Id = u32
+
+// This number stands for no piece at all.
+pub const nothing: Id = 0
+
+// What a piece is made of. Two pieces are the same only if these are, which is why there are no
+// false matches.
+// - A pair has two different parts, and its word is the size of the left one.
+// - A run has its base as both parts, and its word is the number of copies.
+// - An item has `nothing` as both parts, and its word is the item.
+pub data Parts { left: Id, right: Id, word: Int }
+
+pub inline fn Parts.is_pair(self) -> Bool { @left != @right }
+
+pub inline fn Parts.left_size(self) -> Int { @word }
+
+pub inline fn Parts.on(self, side: Side) -> Id {
+  if side is :left { @left } else { @right }
+}
+
+// What parsing needs to know about a piece. The fingerprint is the first era's.
+pub data Facts { fingerprint: u64, marks: Marks }
+
+// A piece's number is its position in both lists. Queries only read `parts`.
+//
+// Most pairs that an edit makes have a part that was only just made, and never need the hash table.
+// A pair is filed under the newer of its two parts, and the first that's filed under a piece is
+// found by that piece's link. Only the others are in `numbering`, with the runs and large items.
+pub type Pieces {
+  pub readonly seed: u64,
+  salts: Salts,
+  pub readonly parts: List<Parts>,
+  pub readonly facts: List<Facts>,
+  numbering: Numbering,
+  byte_ids: [Id; 256],
+}
+
+// A link of 0 means that no pair is filed under the piece, and this one that all are in the table.
+const too_far: Link = 0xfff
+
+pub fn Pieces.new(seed: u64) -> Pieces {
+  // `nothing` is born last, so that no track seems to cover it.
+  facts = Facts { fingerprint: 0, marks: Marks.new(0xffff, 0, 0, 0) }
+  Pieces {
+    seed,
+    salts: Salts.new(seed, 0),
+    parts: [Parts { left: nothing, right: nothing, word: 0 }],
+    facts: [facts],
+    numbering: Numbering.new(),
+    byte_ids: [nothing; 256],
+  }
+}
+
+pub fn Pieces.count(self) -> Size { @parts.size - 1 }
+
+// The number that the next new piece will get.
+pub inline fn Pieces.next_id(self) -> Id { Id(@parts.size) }
+
+pub inline fn Pieces.born(self, id: Id) -> Toss { @facts[id].marks.born() }
+
+// The round that made the piece. Its parts were made in earlier rounds.
+pub inline fn Pieces.round(self, id: Id) -> Int {
+  parts = @parts[id]
+  2 * @born(id) + Int(not parts.is_pair() and parts.left != nothing)
+}
+
+pub inline fn Pieces.add_item(edit self, item: Int) -> Id {
+  if 0 <= item < 256 and @byte_ids[item] != nothing {
+    @byte_ids[item]
+  } else {
+    @add_rare_item(item)
+  }
+}
+
+fn Pieces.add_rare_item(edit self, item: Int) -> Id {
+  hint.no_inline()
+  parts = Parts { left: nothing, right: nothing, word: item }
+  id = @number(parts)
+  if id == @parts.size { @push(parts, @salts.of_item(item), 0, 0, 0) }
+  if 0 <= item < 256 { @byte_ids[item] = id }
+  id
+}
+
+pub fn Pieces.add_run(edit self, base: Id, count: Int) -> Id {
+  parts = Parts { left: base, right: base, word: count }
+  id = @number(parts)
+  if id == @parts.size {
+    Facts { fingerprint, marks } = @facts[base]
+    (left, right) = (marks.track(:left), marks.track(:right))
+    @push(parts, @salts.of_run(fingerprint, count), marks.born(), left, right)
+  }
+
+  id
+}
+
+// The toss isn't compared, because the same parts always merge in the same toss.
+pub inline fn Pieces.add_pair(edit self, left: Id, right: Id, left_size: Int, toss: Toss) -> Id {
+  (newer, unused) = (max(left, right), @next_id())
+  link = @facts[newer].marks.link()
+  if link == 0 and unused - newer < too_far {
+    @facts[newer].marks.set_link(Int(unused - newer))
+  } else {
+    if link == 0 {
+      @facts[newer].marks.set_link(too_far)
+    } else if link != too_far and @has_parts(newer + Id(link), left, right) {
+      return newer + Id(link)
+    }
+
+    all = @parts[..]
+    id = @numbering.find_or_add(@hash(left, right), unused, other => {
+      all[other].left == left and all[other].right == right
+    })
+
+    if id != unused { return id }
+  }
+
+  fingerprint = @salts.of_pair(@facts[left].fingerprint, @facts[right].fingerprint)
+  tracks = (@track_up_to(left, :left, toss), @track_up_to(right, :right, toss))
+  @push(Parts { left, right, word: left_size }, fingerprint, toss, tracks.0, tracks.1)
+  unused
+}
+
+inline fn Pieces.has_parts(self, id: Id, left: Id, right: Id) -> Bool {
+  (@parts[id].left == left) & (@parts[id].right == right)
+}
+
+inline fn Pieces.hash(self, left: Id, right: Id) -> u64 {
+  key = ((u64(left) << 32) | u64(right)) ^ @seed
+  (key *% splitmix.increment) ^ key.mul_high(splitmix.increment).swap_bytes()
+}
+
+// Finds a run or an item, or else files it under the next number.
+fn Pieces.number(edit self, parts: Parts) -> Id {
+  all = @parts[..]
+  hash = mix(@hash(parts.left, parts.right) ^ u64.wrap(parts.word))
+  @numbering.find_or_add(hash, @next_id(), other => all[other] == parts)
+}
+
+inline fn Pieces.push(
+  edit self,
+  parts: Parts,
+  fingerprint: u64,
+  born: Toss,
+  left: u64,
+  right: u64,
+) {
+  id = @next_id()
+  @parts.push(parts)
+  coins = if tosses.are_in_first_era(born) {
+    tosses.coins_after(fingerprint, born)
+  } else {
+    @late_coins(id, born)
+  }
+
+  @facts.push(Facts { fingerprint, marks: Marks.new(born, left, coins, right) })
+}
+
+// The piece's coins for the `future` tosses after this one.
+pub fn Pieces.coins_after(self, id: Id, toss: Toss) -> u64 {
+  hint.no_inline()
+  if not tosses.are_in_first_era(toss) { return @late_coins(id, toss) }
+  tosses.coins_after(@facts[id].fingerprint, toss)
+}
+
+// The piece's track on this side, moved along so that its past ends with this toss.
+inline fn Pieces.track_up_to(self, id: Id, side: Side, toss: Toss) -> u64 {
+  marks = @facts[id].marks
+  age = toss - marks.born()
+  if 0 <= age <= future { marks.track(side) >> age } else { @long_track_up_to(id, side, toss) }
+}
+
+fn Pieces.long_track_up_to(self, id: Id, side: Side, toss: Toss) -> u64 {
+  hint.no_inline()
+  var track = @facts[id].marks.track(side), end = @born(id)
+  while toss - end > future {
+    end += future
+    track = (track >> future) | (@coins_after(id, end) << past)
+  }
+
+  track >> (toss - end)
+}
+
+// Only a fingerprint collision gets as far as needing this.
+fn Pieces.late_coins(self, id: Id, toss: Toss) -> u64 {
+  hint.no_inline()
+  var coins: u64 = 0, fingerprint: u64 = 0
+  for i in 0..future {
+    round = 2 * (toss + 1 + i)
+    if i == 0 or rule.era(round) != rule.era(round - 2) {
+      var known = Map<Id, u64>()
+      fingerprint = @fingerprint_with(Salts.new(@seed, rule.era(round)), id, edit known)
+    }
+
+    coins |= u64(Int(rule.leads(fingerprint, round))) << i
+  }
+
+  coins
+}
+
+// Works out a fingerprint for any era, visiting each distinct part of the piece once.
+// allow(deep-input): each part is from an earlier round, and there are only hundreds of those.
+fn Pieces.fingerprint_with(self, salts: Salts, id: Id, edit known: Map<Id, u64>) -> u64 {
+  parts = @parts[id]
+  if parts.left == nothing { return salts.of_item(parts.word) }
+  if known.get(id) is some(found) { return found }
+
+  first = @fingerprint_with(salts, parts.left, edit known)
+  fingerprint = if parts.is_pair() {
+    salts.of_pair(first, @fingerprint_with(salts, parts.right, edit known))
+  } else {
+    salts.of_run(first, parts.word)
+  }
+
+  known[id] = fingerprint
+  fingerprint
+}
