@@ -14,6 +14,10 @@ pub type Id = u32
 // This number stands for no piece at all.
 pub const nothing: Id = 0
 
+pub data Piece { id: Id, size: Int }
+
+pub const no_piece: Piece = Piece { id: nothing, size: 0 }
+
 // What a piece is made of. Two pieces are the same only if these are, which is why there are no
 // false matches.
 // - A pair has two different parts, and its word is the size of the left one.

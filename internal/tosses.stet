@@ -21,6 +21,10 @@ const future_mask: u64 = (1 << future) - 1
 
 pub type Side = left | right
 
+pub inline fn Side.opposite(self) -> Side {
+  if self is :left { :right } else { :left }
+}
+
 // How far after a piece its first parent is in the table (see pieces.stet).
 pub type Link = Int where 0 <= it < 1 << 12
 
