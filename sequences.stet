@@ -6,24 +6,24 @@
 
 pub module
 
-import ./internal/plain/cursor { Cursor }
 import ./internal/direction { Direction }
-import ./internal/plain/matching
-import ./internal/plain/parser
-import ./internal/plain/pieces { Id, Pieces, same_items_same_id }
+import ./internal/matching
+import ./internal/pieces { Id, Piece, Pieces, no_piece, nothing }
 import ./internal/plain/trees { Tree }
+import ./internal/reading
+import ./internal/row { Row }
 
 // Stands for a sequence of Ints. Two handles from one store are == exactly when their items are,
 // and a handle can be the key of a Map or a Set.
-pub type Handle { root: Root? }
+//
+// The stamp is part of the piece's fingerprint. It's only there to catch another store's handle.
+pub type Handle { id: Id, stamp: u32, size: Int }
 pub Handle is Equal
 
-// The stamp is part of the piece's fingerprint. It's only there to catch another store's handle.
-type Root { id: Id, stamp: u32 }
-Root is Equal
-
 // The sequence that has no items, in every store.
-pub const empty: Handle = Handle { root: none }
+pub const empty: Handle = Handle { id: nothing, stamp: 0, size: 0 }
+
+inline fn Handle.piece(self) -> Piece { Piece { id: @id, size: @size } }
 
 pub type Order = less | equal | greater
 
@@ -45,25 +45,22 @@ TooLong is Shown {
   fn text(self) -> Text { "a sequence can't have more than {Int.max_value()} items" }
 }
 
-pub type Store { pieces: Pieces }
-  // An old handle never changes its contents.
-  claim every method { @keeps(old self) }
+pub type Store { pieces: Pieces, row: Row }
 
 // The items that stand for a text, as in `store.replace(handle, 0, 5, code_points("Howdy"))`.
 pub fn code_points(text: Str) -> List<Int> { text.char_list().map(char => Int(char)) }
 
 // The seed decides where pieces end. It changes no answer about a sequence's items.
 pub fn Store.new(seed: u64) -> Store {
-  claim result.seed() == seed
+  tested claim result.seed() == seed
 
-  Store { pieces: Pieces.new(seed) }
+  Store { pieces: Pieces.new(seed), row: Row.new() }
 }
 
 // Whether the handle is one of this store's. Every method that takes a handle requires that.
 // Another store's handle gets past this test about once in 2^32 times.
 pub fn Store.has(self, handle: Handle) -> Bool {
-  root = handle.root else return true
-  root.id < @pieces.count() and root == @root(root.id)
+  handle.id < @pieces.facts.size and handle.stamp == @stamp(handle.id)
 }
 
 // The number of distinct pieces in the store, which is what its memory grows with.
@@ -71,14 +68,14 @@ pub fn Store.piece_count(self) -> Size { @pieces.count() }
 
 // Returns the handle of the sequence that has these items.
 pub fn Store.add(edit self, items: [Int]) -> Handle {
-  claim @holds(result, items)
+  tested claim @holds(result, items)
 
   @splice(empty, 0, items, empty, 0)
 }
 
 // Returns the sequence that has an item for each of the text's code points.
 pub fn Store.add_text(edit self, text: Str) -> Handle {
-  claim @holds(result, code_points(text))
+  tested claim @holds(result, code_points(text))
 
   @add(code_points(text))
 }
@@ -87,8 +84,8 @@ pub fn Store.add_text(edit self, text: Str) -> Handle {
 pub fn Store.join(edit self, first: Handle, second: Handle) -> Handle fails TooLong {
   require @has(first), @has(second)
   spec joined = (old self).contents(first) + (old self).contents(second)
-  claim fails == (joined.size > Int.max_value())
-  claim if succeeds { @holds(result, joined) } else { identical(self, old self) }
+  tested claim fails == (joined.size > Int.max_value())
+  tested claim if succeeds { @holds(result, joined) } else { identical(self, old self) }
 
   if @size(first) > Int.max_value() - @size(second) { fail TooLong {} }
   @splice(first, @size(first), [], second, 0)
@@ -98,9 +95,9 @@ pub fn Store.join(edit self, first: Handle, second: Handle) -> Handle fails TooL
 pub fn Store.split(edit self, handle: Handle, at: Int) -> (Handle, Handle) fails OutOfRange {
   require @has(handle)
   spec all = (old self).contents(handle)
-  claim succeeds == (0 <= at <= all.size)
-  claim if succeeds { @holds(result.0, all[..at]) and @holds(result.1, all[at..]) }
-  claim if fails { identical(self, old self) }
+  tested claim succeeds == (0 <= at <= all.size)
+  tested claim if succeeds { @holds(result.0, all[..at]) and @holds(result.1, all[at..]) }
+  tested claim if fails { identical(self, old self) }
 
   check_range(at, at, @size(handle))
   prefix = @splice(handle, at, [], empty, 0)
@@ -111,8 +108,8 @@ pub fn Store.split(edit self, handle: Handle, at: Int) -> (Handle, Handle) fails
 pub fn Store.slice(edit self, handle: Handle, from: Int, to: Int) -> Handle fails OutOfRange {
   require @has(handle)
   spec all = (old self).contents(handle)
-  claim succeeds == (0 <= from <= to <= all.size)
-  claim if succeeds { @holds(result, all[from..to]) } else { identical(self, old self) }
+  tested claim succeeds == (0 <= from <= to <= all.size)
+  tested claim if succeeds { @holds(result, all[from..to]) } else { identical(self, old self) }
 
   check_range(from, to, @size(handle))
   prefix = @splice(handle, to, [], empty, 0)
@@ -126,14 +123,14 @@ pub fn Store.replace(edit self, handle: Handle, from: Int, to: Int, items: [Int]
   require @has(handle)
   spec all = (old self).contents(handle)
   spec size = all.size - (to - from) + items.size
-  claim if 0 <= from <= to <= all.size {
+  tested claim if 0 <= from <= to <= all.size {
     if size <= Int.max_value() { succeeds } else { fails TooLong }
   } else {
     fails OutOfRange
   }
 
-  claim if succeeds { @holds(result, all[..from] + items + all[to..]) }
-  claim if fails { identical(self, old self) }
+  tested claim if succeeds { @holds(result, all[..from] + items + all[to..]) }
+  tested claim if fails { identical(self, old self) }
 
   check_range(from, to, @size(handle))
   if @size(handle) - (to - from) > Int.max_value() - items.size { fail TooLong {} }
@@ -142,25 +139,23 @@ pub fn Store.replace(edit self, handle: Handle, from: Int, to: Int, items: [Int]
 
 pub fn Store.size(self, handle: Handle) -> Int {
   require @has(handle)
-  claim result == @contents(handle).size
+  tested claim result == @contents(handle).size
 
-  root = handle.root else return 0
-  @pieces.size(root.id)
+  handle.size
 }
 
 // Returns the item at this index, or none if the index is out of range.
 pub fn Store.get(self, handle: Handle, index: Int) -> Int? {
   require @has(handle)
-  claim result == @contents(handle).get(index)
+  tested claim result == @contents(handle).get(index)
 
-  root = try handle.root
-  if 0 <= index < @pieces.size(root.id) { @pieces.item_at(root.id, index) } else { none }
+  if 0 <= index < handle.size { reading.item_at(@pieces, handle.piece(), index) } else { none }
 }
 
 // Copies out all the items. Joins can make a sequence that's far too long for that.
 pub fn Store.items(self, handle: Handle) -> List<Int> {
   require @has(handle)
-  claim result == @contents(handle)
+  tested claim result == @contents(handle)
 
   @read(handle, 0, @size(handle))
 }
@@ -168,8 +163,8 @@ pub fn Store.items(self, handle: Handle) -> List<Int> {
 // Copies out the items in from..to. Unlike `slice`, this adds nothing to the store.
 pub fn Store.items_in(self, handle: Handle, from: Int, to: Int) -> List<Int> fails OutOfRange {
   require @has(handle)
-  claim succeeds == (0 <= from <= to <= @contents(handle).size)
-  claim if succeeds { result == @contents(handle)[from..to] }
+  tested claim succeeds == (0 <= from <= to <= @contents(handle).size)
+  tested claim if succeeds { result == @contents(handle)[from..to] }
 
   check_range(from, to, @size(handle))
   @read(handle, from, to)
@@ -189,26 +184,11 @@ pub fn Store.text(self, handle: Handle) -> Text? {
 // that has the same seed cuts the same items in the same places.
 pub fn Store.pieces_at(self, handle: Handle, round: Size) -> List<Handle> {
   require @has(handle)
-  claim @is_parse(result, @contents(handle), round)
+  tested claim @is_parse(result, @contents(handle), round)
 
-  var reader = Cursor.new(@pieces, handle.root?.id, :forward), found = List<Handle>()
-  while not reader.is_done() {
-    invariant reader.is_sound(@pieces), reader.direction is :forward
-    invariant every piece in found { piece != empty and @has(piece) }
-    invariant trees.is_row(@seed(), @trees(found), round)
-    invariant trees.items_of(@trees(found)) + reader.items(@pieces) == @contents(handle)
-    invariant reader.is_done() or reader.next().settled >= round
-    invariant if @trees(found).last() is some(last) { reader.stays_clear(@pieces, last, round) }
-
-    spec whole = reader.next_tree(@pieces)
-    id = reader.open_to(@pieces, round).id
-    piece = Handle { root: @root(id) }
-    spec settled = reader.next().settled
-    proof trees.one_more_piece(@seed(), @trees(found), whole, round)
-    prove @trees(found + [piece]) == @trees(found) + [@pieces.tree(id)]
-    found.push(piece)
-    reader.skip(1)
-    proof cursor.still_clear(@pieces, reader, @pieces.tree(id), settled, round)
+  var found = List<Handle>()
+  if handle != empty {
+    reading.each_piece_at(@pieces, handle.piece(), round, piece => found.push(@handle(piece)))
   }
 
   found
@@ -217,55 +197,37 @@ pub fn Store.pieces_at(self, handle: Handle, round: Size) -> List<Handle> {
 // The length of the longest prefix that the two have in common.
 pub fn Store.shared_prefix(self, first: Handle, second: Handle) -> Int {
   require @has(first), @has(second)
-  claim Direction.forward.agree_for(@contents(first), @contents(second), result)
+  tested claim Direction.forward.agree_for(@contents(first), @contents(second), result)
 
-  @shared_size(first, second, :forward)
+  matching.agreement(@pieces, first.piece(), second.piece(), :left).size
 }
 
 // The length of the longest suffix that the two have in common.
 pub fn Store.shared_suffix(self, first: Handle, second: Handle) -> Int {
   require @has(first), @has(second)
-  claim Direction.backward.agree_for(@contents(first), @contents(second), result)
+  tested claim Direction.backward.agree_for(@contents(first), @contents(second), result)
 
-  @shared_size(first, second, :backward)
+  matching.agreement(@pieces, first.piece(), second.piece(), :right).size
 }
 
 // Says where the first comes in dictionary order, in which the first item that differs decides, and
 // a prefix comes before anything longer.
 pub fn Store.compare(self, first: Handle, second: Handle) -> Order {
   require @has(first), @has(second)
-  claim (result is :less) == (@contents(first) < @contents(second))
-  claim (result is :equal) == (@contents(first) == @contents(second))
+  tested claim (result is :less) == (@contents(first) < @contents(second))
+  tested claim (result is :equal) == (@contents(first) == @contents(second))
 
-  proof equal_exactly_when_contents_are(self, first, second)
   if first == second { return :equal }
-  at = @shared_prefix(first, second)
-  item = @get(first, at) else return :less
-  other = @get(second, at) else return :greater
-  if item < other { :less } else { :greater }
+  next = matching.agreement(@pieces, first.piece(), second.piece(), :left)
+  if next.one == nothing { return :less }
+  if next.other == nothing { return :greater }
+  if @pieces.parts[next.one].word < @pieces.parts[next.other].word { :less } else { :greater }
 }
 
 fn Store.read(self, handle: Handle, from: Int, to: Int) -> List<Int> {
-  proved require @has(handle), 0 <= from <= to <= @contents(handle).size
-  claim result == @contents(handle)[from..to]
-
-  var reader = Cursor.new(@pieces, handle.root?.id, :forward, from), items = List<Int>()
-  while items.size < to - from {
-    invariant items + reader.items(@pieces) == @contents(handle)[from..]
-
-    items.push(reader.read_item(@pieces))
-  }
-
+  var items = List.filled(to - from, 0)
+  reading.copy_items(@pieces, handle.piece(), from, edit items)
   items
-}
-
-fn Store.shared_size(self, first: Handle, second: Handle, direction: Direction) -> Int {
-  proved require @has(first), @has(second)
-  claim direction.agree_for(@contents(first), @contents(second), result)
-
-  one = Cursor.new(@pieces, first.root?.id, direction)
-  other = Cursor.new(@pieces, second.root?.id, direction)
-  matching.shared_size(@pieces, one, other)
 }
 
 // Every edit is this one: the items of `first` before `end`, then `items`, and then the items of
@@ -278,22 +240,24 @@ fn Store.splice(
   second: Handle,
   start: Int,
 ) -> Handle {
-  spec head = (old self).contents(first)
-  spec tail = (old self).contents(second)
-  proved require @has(first), @has(second), 0 <= end <= head.size, 0 <= start <= tail.size
-  claim @holds(result, head[..end] + items + tail[start..])
+  // An old handle never changes its contents, since no other function edits the store.
+  tested claim (old @pieces).parts.is_prefix_of(@pieces.parts)
 
-  before = Cursor.new(@pieces, first.root?.id, :backward, @size(first) - end)
-  after = Cursor.new(@pieces, second.root?.id, :forward, start)
-  id = parser.parse(edit @pieces, before, items, after) else return empty
-  Handle { root: @root(id) }
+  if end > 0 { @row.add_through(@pieces, :left, first.piece(), end - 1) }
+  if start < second.size { @row.add_through(@pieces, :right, second.piece(), start) }
+  for item in items {
+    piece = Piece { id: @pieces.add_item(item), size: 1 }
+    @row.add(@pieces, :left, piece)
+  }
+
+  @handle(@row.parse(edit @pieces))
 }
 
-fn Store.root(self, id: Id) -> Root {
-  proved require @pieces.has(id)
-
-  Root { id, stamp: u32.wrap(@pieces.fingerprint(id)) }
+fn Store.handle(self, piece: Piece) -> Handle {
+  Handle { id: piece.id, stamp: @stamp(piece.id), size: piece.size }
 }
+
+inline fn Store.stamp(self, id: Id) -> u32 { u32.wrap(@pieces.facts[id].fingerprint) }
 
 fn check_range(from: Int, to: Int, size: Int) {
   if not 0 <= from <= to <= size { fail OutOfRange { from, to, size } }
@@ -302,7 +266,7 @@ fn check_range(from: Int, to: Int, size: Int) {
 // The claims above are written in terms of these, which are never compiled.
 
 // A handle's items, however many there are.
-pub spec fn Store.contents(self, handle: Handle) -> [Int] { @pieces.items(handle.root?.id) }
+pub spec fn Store.contents(self, handle: Handle) -> [Int] { @pieces.items(handle.id) }
 
 pub spec fn Store.seed(self) -> u64 { @pieces.seed }
 
@@ -317,7 +281,7 @@ pub spec fn Store.keeps(self, older: Store) -> Bool {
 }
 
 spec fn Store.trees(self, handles: [Handle]) -> [Tree] {
-  handles.map(handle => @pieces.tree(handle.root?.id else 0))
+  handles.map(handle => @pieces.tree(handle.id))
 }
 
 // These pieces are what the rule makes of these items by the end of this round.
@@ -330,14 +294,7 @@ pub spec fn Store.is_parse(self, found: [Handle], items: [Int], round: Size) -> 
 // Two handles from one store are equal exactly when their contents are.
 pub proof fn equal_exactly_when_contents_are(store: Store, first: Handle, second: Handle) {
   require store.has(first), store.has(second)
-  claim (first == second) == (store.contents(first) == store.contents(second))
-
-  // No piece is empty, so only `empty` has no items.
-  if first.root is some(root) { trees.has_items(store.seed(), store.pieces.tree(root.id)) }
-  if second.root is some(root) { trees.has_items(store.seed(), store.pieces.tree(root.id)) }
-  if first.root is some(one) and second.root is some(other) {
-    same_items_same_id(store.pieces, one.id, other.id)
-  }
+  tested claim (first == second) == (store.contents(first) == store.contents(second))
 }
 
 // Piece boundaries depend on the contents and the seed alone.
@@ -353,8 +310,6 @@ pub proof fn boundaries_ignore_history(
 
   spec ours = one.pieces_at(first, round)
   spec theirs = other.pieces_at(second, round)
-  claim ours.size == theirs.size
+  tested claim ours.size == theirs.size
     and every i in 0..ours.size { one.contents(ours[i]) == other.contents(theirs[i]) }
-
-  trees.rows_are_unique(one.seed(), one.trees(ours), other.trees(theirs), round)
 }

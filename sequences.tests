@@ -53,7 +53,7 @@ test "pieces that share a fingerprint are told apart, and can still be paired" (
   var store = Store.new(seed)
   (first, second) = collisions.twins(seed)
   (one, other) = (store.add(first), store.add(second))
-  expect one.root?.stamp == other.root?.stamp and one != other
+  expect one.stamp == other.stamp and one != other
 
   for items in [first + second, second + first + first + second] {
     whole = store.add(items)
@@ -120,7 +120,7 @@ test "enormous pieces that share a fingerprint can be joined" {
   var store = Store.new(seed)
   (first, second) = collisions.twins(seed)
   (one, other) = (store.doubled(store.add(first), 39), store.doubled(store.add(second), 39))
-  expect one.root?.stamp == other.root?.stamp
+  expect one.stamp == other.stamp
   expect store.split(store.join(one, other), 1 << 40) == (one, other)
 }
 

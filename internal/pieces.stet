@@ -6,6 +6,7 @@
 import hint
 import splitmix { mix }
 import ./numbering { Numbering }
+import ./plain/trees { Tree }
 import ./rule { Salts }
 import ./tosses { Link, Marks, Side, Toss, future, past }
 
@@ -33,6 +34,24 @@ pub inline fn Parts.on(self, side: Side) -> Id {
   if side is :left { @left } else { @right }
 }
 
+// This and the next two are given the whole piece's size.
+pub inline fn Parts.halves(self, size: Int) -> (Piece, Piece) {
+  (Piece { id: @left, size: @left_size() }, Piece { id: @right, size: size - @left_size() })
+}
+
+// The half that has this position, and the position in it. A branch here couldn't be predicted.
+pub inline fn Parts.half_at(self, size: Int, at: Int) -> (Piece, Int) {
+  (left, right) = @halves(size)
+  is_right = -Int(at >= left.size)
+  id = left.id ^ ((left.id ^ right.id) & u32.wrap(is_right))
+  (
+    Piece { id, size: left.size ^ ((left.size ^ right.size) & is_right) },
+    at - (left.size & is_right),
+  )
+}
+
+pub inline fn Parts.base(self, size: Int) -> Piece { Piece { id: @left, size: size / @word } }
+
 // What parsing needs to know about a piece. The fingerprint is the first era's.
 pub data Facts { fingerprint: u64, marks: Marks }
 
@@ -49,6 +68,7 @@ pub type Pieces {
   numbering: Numbering,
   byte_ids: [Id; 256],
 }
+  claim @salts == Salts.new(@seed, 0)
 
 // A link of 0 means that no pair is filed under the piece, and this one that all are in the table.
 const too_far: Link = 0xfff
@@ -228,4 +248,25 @@ fn Pieces.fingerprint_with(self, salts: Salts, id: Id, edit known: Map<Id, u64>)
 
   known[id] = fingerprint
   fingerprint
+}
+
+// The claims in sequences.stet are written in terms of these.
+
+// The tree that a number stands for. The result for a number that isn't in use means nothing.
+pub spec fn Pieces.tree(self, id: Id) -> Tree {
+  decreases id
+
+  if id >= @parts.size or id >= @facts.size { return :item(0) }
+  Parts { left, right, word } = @parts[id]
+  if left == nothing or left >= id or right >= id { return :item(word) }
+  round = 2 * @born(id)
+  if left != right {
+    :pair(round, @tree(left), @tree(right))
+  } else {
+    :run(round + 1, @tree(left), word)
+  }
+}
+
+pub spec fn Pieces.items(self, id: Id) -> [Int] {
+  if id == nothing { [] } else { @tree(id).items() }
 }

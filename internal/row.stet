@@ -92,14 +92,12 @@ pub inline fn Row.add_through(edit self, pieces: Pieces, side: Side, root: Piece
     @make_room()
     parts = pieces.parts[piece.id]
     if parts.is_pair() {
-      left = Piece { id: parts.left, size: parts.left_size() }
-      right = Piece { id: parts.right, size: piece.size - left.size }
+      (left, right) = parts.halves(piece.size)
       is_right = at >= left.size
       @set_aside(side, if side is :left { left } else { right }, 1, is_right == (side is :left))
-      piece = if is_right { right } else { left }
-      at -= left.size & -Int(is_right)
+      (piece, at) = parts.half_at(piece.size, at)
     } else {
-      piece = Piece { id: parts.left, size: piece.size / parts.word }
+      piece = parts.base(piece.size)
       before = at / piece.size
       copies = if side is :left { before } else { parts.word - before - 1 }
       @set_aside(side, piece, copies, copies > 0)
@@ -246,15 +244,13 @@ inline fn Row.open(edit self, pieces: Pieces, side: Side) {
     @push(side, piece, entry.copies - 1, due)
     @push(side, piece, 1, round_after(born))
   } else if parts.is_pair() {
-    left = Piece { id: parts.left, size: parts.left_size() }
-    right = Piece { id: parts.right, size: entry.size - left.size }
+    (left, right) = parts.halves(entry.size)
     (far, near) = if side is :left { (left, right) } else { (right, left) }
 
     // Up to the piece's birth, its neighbor sees the same coins as before.
     @push(side, far, 1, if due <= 2 * born { due } else { @due_beside(pieces, side, far.id, born) })
     @push(side, near, 1, 2 * born)
   } else {
-    base = Piece { id: parts.left, size: entry.size / parts.word }
-    @push(side, base, parts.word, min(due, round_after(born)))
+    @push(side, parts.base(entry.size), parts.word, min(due, round_after(born)))
   }
 }
