@@ -6,6 +6,7 @@
 
 pub module
 
+import ./internal/batch { Batch }
 import ./internal/direction { Direction }
 import ./internal/matching
 import ./internal/pieces { Id, Piece, Pieces, no_piece, nothing }
@@ -45,7 +46,7 @@ TooLong is Shown {
   fn text(self) -> Text { "a sequence can't have more than {Int.max_value()} items" }
 }
 
-pub type Store { pieces: Pieces, row: Row }
+pub type Store { pieces: Pieces, row: Row, batch: Batch }
 
 // The items that stand for a text, as in `store.replace(handle, 0, 5, code_points("Howdy"))`.
 pub fn code_points(text: Str) -> List<Int> { text.char_list().map(char => Int(char)) }
@@ -54,7 +55,7 @@ pub fn code_points(text: Str) -> List<Int> { text.char_list().map(char => Int(ch
 pub fn Store.new(seed: u64) -> Store {
   tested claim result.seed() == seed
 
-  Store { pieces: Pieces.new(seed), row: Row.new() }
+  Store { pieces: Pieces.new(seed), row: Row.new(), batch: Batch.new() }
 }
 
 // Whether the handle is one of this store's. Every method that takes a handle requires that.
@@ -243,13 +244,13 @@ fn Store.splice(
   // An old handle never changes its contents, since no other function edits the store.
   tested claim (old @pieces).parts.is_prefix_of(@pieces.parts)
 
-  if end > 0 { @row.add_through(@pieces, :left, first.piece(), end - 1) }
-  if start < second.size { @row.add_through(@pieces, :right, second.piece(), start) }
-  for item in items {
-    piece = Piece { id: @pieces.add_item(item), size: 1 }
-    @row.add(@pieces, :left, piece)
+  if end == 0 and start == second.size {
+    return @handle(@batch.parse_alone(edit @pieces, edit @row, items))
   }
 
+  if end > 0 { @row.add_through(@pieces, :left, first.piece(), end - 1) }
+  if start < second.size { @row.add_through(@pieces, :right, second.piece(), start) }
+  @batch.add_to(edit @pieces, edit @row, items)
   @handle(@row.parse(edit @pieces))
 }
 

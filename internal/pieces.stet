@@ -128,6 +128,11 @@ pub fn Pieces.add_run(edit self, base: Id, count: Int) -> Id {
   id
 }
 
+// Starts loading what `add_pair` may need.
+pub inline fn Pieces.expect_pair(self, left: Id, right: Id) {
+  @numbering.prefetch(@hash(left, right))
+}
+
 // The toss isn't compared, because the same parts always merge in the same toss.
 pub inline fn Pieces.add_pair(edit self, left: Id, right: Id, left_size: Int, toss: Toss) -> Id {
   (newer, unused) = (max(left, right), @next_id())

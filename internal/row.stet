@@ -131,7 +131,7 @@ inline fn Row.schedule(edit self, pieces: Pieces, side: Side, done: Size) {
 }
 
 // Parses the row into one piece, and leaves it empty.
-pub fn Row.parse(edit self, edit pieces: Pieces) -> Piece {
+pub simd fn Row.parse(edit self, edit pieces: Pieces) -> Piece {
   (before, after) = (@entries[@left], @entries[@right])
   var due = min(boundary.first_due(pieces, before.id, after.id), @copies_due(pieces))
   loop {

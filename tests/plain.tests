@@ -166,3 +166,18 @@ test "edits of real text agree with the plain version" {
     copy items[source.below(items.size)..].first_items(source.below(100))
   })
 }
+
+// New items are parsed in batches of a few thousand, and runs and repeats may cross their ends.
+test "long lists agree with the plain version" (seed: u64) {
+  var both = Both.new(seed), rng = random.new(seed)
+  kinds = [2, 3, 40, 100_000][rng.below(4)]
+  both.explore(edit rng, 6, (edit source) => {
+    var items = List<Int>()
+    for _ in 0..source.below(5) {
+      period = List.filled_by(1 << source.below(13), _ => source.below(kinds))
+      items.extend(period.repeat(1 + source.below(5000) / period.size))
+    }
+
+    items
+  })
+}
