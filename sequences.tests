@@ -227,3 +227,23 @@ test "a sequence that has other items than characters has no text" {
   var store = Store.new(1)
   expect store.text(store.add([65, each(-1, 0xd800, 0x11_0000, (1 << 32) + 65)])) is none
 }
+
+test "a list that adds few pieces, or none, leaves no copy of itself" {
+  var store = Store.new(1), rng = random.new(1)
+  var items = List.filled_by(10_000, _ => rng.below(256))
+  start = store.pieces.packed.add([])
+  _ = store.add(items)
+  expect store.pieces.packed.bytes_from(start) == items.size
+
+  items[5000] = 256
+  for list in [items, items, List.filled(10_000, 7)] { expect store.items(store.add(list)) == list }
+  expect store.pieces.packed.bytes_from(start) == items.size
+}
+
+test "items on each side of a packed width read back" {
+  var store = Store.new(1)
+  edge = each(-1, 1 << 8, 1 << 16, 1 << 32) - each(0, 1)
+  items = List.filled_by(30, i => if i == 11 { edge } else { i })
+  handle = store.add(items)
+  expect store.items(handle) == items and store.get(handle, 11) == edge
+}

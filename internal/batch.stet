@@ -1,7 +1,8 @@
 // Parses new items a few thousand at a time, one round after another. Nearly every round has many
 // merges then, so a pass over the whole batch is quicker than scheduling each one in a Row.
 
-import ./pieces { Id, Piece, Pieces }
+import ./packed { Place }
+import ./pieces { Id, Piece, Pieces, packed_word }
 import ./row { Row }
 import ./tosses { Toss, future }
 
@@ -16,8 +17,11 @@ data Cell { id: Id, start: u16, coins: u16 }
 data Merge { right: Id, right_start: u16, at: u16 }
 
 // The pieces are `cells[first..end]`, and one more cell marks where the last of them ends. `tail`
-// has the ones that were taken off that end, with their numbers of copies.
+// has the ones that were taken off that end, with their numbers of copies. The items are packed at
+// `place`, and the new pieces have numbers from `first_id` on.
 pub type Batch {
+  place: Place = Place { bits: 0 },
+  first_id: Id = 0,
   cells: List<Cell> = [],
   first: Size = 0,
   end: Size = 0,
@@ -37,15 +41,28 @@ pub fn Batch.parse_alone(edit self, edit pieces: Pieces, edit row: Row, items: [
   var toss = 0, may_repeat = @load(edit pieces, items)
   loop {
     if may_repeat { @collapse_runs(edit pieces) }
-    if @end == 1 { return @piece(0) }
+    if @end == 1 { break }
     toss += 1
     may_repeat = @pair_neighbors(edit pieces, toss)
   }
+
+  pieces.review_packed(@place, @first_id)
+  @piece(0)
 }
 
 // Parses the items as far as that doesn't depend on what's around them, and adds the pieces to the
 // row on the left of its gap.
 pub fn Batch.add_to(edit self, edit pieces: Pieces, edit row: Row, items: [Int]) {
+  // So few would all be taken off the ends before the first toss.
+  if items.size <= 3 {
+    for item in items {
+      piece = Piece { id: pieces.add_item(item), size: 1 }
+      row.add(pieces, :left, piece)
+    }
+
+    return
+  }
+
   for chunk in items.chunks(max_size) {
     var toss = 0, may_repeat = @load(edit pieces, chunk)
     loop {
@@ -63,6 +80,7 @@ pub fn Batch.add_to(edit self, edit pieces: Pieces, edit row: Row, items: [Int])
       may_repeat = @pair_neighbors(edit pieces, toss)
     }
 
+    pieces.review_packed(@place, @first_id)
     while @tail.pop() is some((piece, copies)) { row.add(pieces, :left, piece, copies) }
   }
 }
@@ -100,6 +118,7 @@ inline fn Batch.load(edit self, edit pieces: Pieces, items: [Int]) -> Bool {
   @cells.grow_to(items.size + 1, Cell { id: 0, start: 0, coins: 0 })
   @merges.grow_to(items.size / 2 + 1, Merge { right: 0, right_start: 0, at: 0 })
   (@first, @end) = (0, items.size)
+  (@place, @first_id) = (pieces.packed.add(items), pieces.next_id())
 
   edit cells = @cells[..=items.size]
   var previous: Id = 0, has_run = false
@@ -158,7 +177,8 @@ simd fn Batch.pair_neighbors(edit self, edit pieces: Pieces, toss: Toss) -> Bool
   var may_repeat = false, last: Id = 0
   for merge in merges[..count] {
     edit cell = cells[merge.at]
-    id = pieces.add_pair(cell.id, merge.right, Int(merge.right_start - cell.start), toss)
+    word = packed_word(merge.right_start - cell.start, @place.after(cell.start))
+    id = pieces.add_pair(cell.id, merge.right, word, toss)
     (cell.id, cell.coins) = (id, first_coins(pieces, id))
     may_repeat |= id == last
     last = id

@@ -6,6 +6,7 @@
 import hint
 import splitmix { mix }
 import ./numbering { Numbering }
+import ./packed { Packed, Place }
 import ./plain/trees { Tree }
 import ./rule { Salts }
 import ./tosses { Link, Marks, Side, Toss, future, past }
@@ -21,14 +22,31 @@ pub const no_piece: Piece = Piece { id: nothing, size: 0 }
 
 // What a piece is made of. Two pieces are the same only if these are, which is why there are no
 // false matches.
-// - A pair has two different parts, and its word is the size of the left one.
+// - A pair has two different parts, and its word is the size of the left one. If its items are also
+//   packed, the word is negative, and has their place too.
 // - A run has its base as both parts, and its word is the number of copies.
 // - An item has `nothing` as both parts, and its word is the item.
 pub data Parts { left: Id, right: Id, word: Int }
 
 pub inline fn Parts.is_pair(self) -> Bool { @left != @right }
 
-pub inline fn Parts.left_size(self) -> Int { @word }
+// A packed pair's left part is smaller than this.
+const packed_limit = 1 << 16
+
+pub inline fn packed_word(left_size: u16, place: Place) -> Int {
+  Int.min_value() + place.bits * packed_limit + left_size
+}
+
+// This and the next two are only for pairs.
+pub inline fn Parts.is_packed(self) -> Bool { @word < 0 }
+
+pub inline fn Parts.place(self) -> Place {
+  Place { bits: (@word & Int.max_value()) / packed_limit }
+}
+
+pub inline fn Parts.left_size(self) -> Int {
+  @word & if @is_packed() { packed_limit - 1 } else { Int.max_value() }
+}
 
 pub inline fn Parts.on(self, side: Side) -> Id {
   if side is :left { @left } else { @right }
@@ -65,6 +83,7 @@ pub type Pieces {
   salts: Salts,
   pub readonly parts: List<Parts>,
   pub readonly facts: List<Facts>,
+  pub packed: Packed,
   numbering: Numbering,
   byte_ids: [Id; 256],
 }
@@ -81,6 +100,7 @@ pub fn Pieces.new(seed: u64) -> Pieces {
     salts: Salts.new(seed, 0),
     parts: [Parts { left: nothing, right: nothing, word: 0 }],
     facts: [facts],
+    packed: Packed.new(),
     numbering: Numbering.new(),
     byte_ids: [nothing; 256],
   }
@@ -133,8 +153,8 @@ pub inline fn Pieces.expect_pair(self, left: Id, right: Id) {
   @numbering.prefetch(@hash(left, right))
 }
 
-// The toss isn't compared, because the same parts always merge in the same toss.
-pub inline fn Pieces.add_pair(edit self, left: Id, right: Id, left_size: Int, toss: Toss) -> Id {
+// Only the parts are compared, because the same ones always merge in the same toss.
+pub inline fn Pieces.add_pair(edit self, left: Id, right: Id, word: Int, toss: Toss) -> Id {
   (newer, unused) = (max(left, right), @next_id())
   link = @facts[newer].marks.link()
   if link == 0 and unused - newer < too_far {
@@ -156,8 +176,21 @@ pub inline fn Pieces.add_pair(edit self, left: Id, right: Id, left_size: Int, to
 
   fingerprint = @salts.of_pair(@facts[left].fingerprint, @facts[right].fingerprint)
   tracks = (@track_up_to(left, :left, toss), @track_up_to(right, :right, toss))
-  @push(Parts { left, right, word: left_size }, fingerprint, toss, tracks.0, tracks.1)
+  @push(Parts { left, right, word }, fingerprint, toss, tracks.0, tracks.1)
   unused
+}
+
+// A packed list is only worth its memory if there's a new piece for every so many of its bytes.
+const max_bytes_per_piece = 32
+
+// Takes back the last packed list, if the pieces from `first` on are too few to be worth it. So
+// adding a list that the store already has, or one long run, takes no more memory than its pieces.
+pub fn Pieces.review_packed(edit self, place: Place, first: Id) {
+  if @packed.bytes_from(place) <= max_bytes_per_piece * (@parts.size - first) { return }
+  @packed.remove_from(place)
+  for edit parts in @parts[first..] {
+    if parts.is_pair() { parts.word = parts.left_size() }
+  }
 }
 
 inline fn Pieces.has_parts(self, id: Id, left: Id, right: Id) -> Bool {

@@ -9,6 +9,7 @@ pub fn item_at(pieces: Pieces, root: Piece, index: Int) -> Int {
   while piece.size > 1 {
     parts = pieces.parts[piece.id]
     if parts.is_pair() {
+      if parts.is_packed() { return pieces.packed.item(parts.place().after(at)) }
       (piece, at) = parts.half_at(piece.size, at)
     } else {
       piece = parts.base(piece.size)
@@ -21,7 +22,7 @@ pub fn item_at(pieces: Pieces, root: Piece, index: Int) -> Int {
 
 // Fills `out` with the piece's items, starting at `from`.
 // allow(deep-input): each part is from an earlier round, and there are only hundreds of those.
-pub fn copy_items(pieces: Pieces, root: Piece, from: Int, edit out: [Int]) {
+pub simd fn copy_items(pieces: Pieces, root: Piece, from: Int, edit out: [Int]) {
   var piece = root, at = from, done = 0
   while done < out.size {
     parts = pieces.parts[piece.id]
@@ -30,6 +31,8 @@ pub fn copy_items(pieces: Pieces, root: Piece, from: Int, edit out: [Int]) {
       return
     } else if not parts.is_pair() {
       return copy_repeats(pieces, parts.base(piece.size), at, edit out[done..])
+    } else if parts.is_packed() {
+      return pieces.packed.copy_items(parts.place().after(at), edit out[done..])
     }
 
     (left, right) = parts.halves(piece.size)
