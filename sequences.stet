@@ -13,16 +13,18 @@ import ./internal/pieces { Id, Piece, Pieces, no_piece, nothing }
 import ./internal/plain/trees { Tree }
 import ./internal/reading
 import ./internal/row { Row }
+import ./internal/sort_key
 
 // Stands for a sequence of Ints. Two handles from one store are == exactly when their items are,
 // and a handle can be the key of a Map or a Set.
 //
 // The stamp is part of the piece's fingerprint. It's only there to catch another store's handle.
-pub type Handle { id: Id, stamp: u32, size: Int }
+// The size and the key follow from the items, so equal items still give equal handles.
+pub type Handle { id: Id, stamp: u32, size: Int, key: u64 }
 pub Handle is Equal
 
 // The sequence that has no items, in every store.
-pub const empty: Handle = Handle { id: nothing, stamp: 0, size: 0 }
+pub const empty: Handle = Handle { id: nothing, stamp: 0, size: 0, key: 0 }
 
 inline fn Handle.piece(self) -> Piece { Piece { id: @id, size: @size } }
 
@@ -218,8 +220,15 @@ pub fn Store.compare(self, first: Handle, second: Handle) -> Order {
   tested claim (result is :less) == (@contents(first) < @contents(second))
   tested claim (result is :equal) == (@contents(first) == @contents(second))
 
-  if first == second { return :equal }
-  next = matching.agreement(@pieces, first.piece(), second.piece(), :left)
+  if first.key != second.key {
+    return if first.key < second.key { :less } else { :greater }
+  }
+
+  if first.id == second.id { :equal } else { @compare_pieces(first.piece(), second.piece()) }
+}
+
+fn Store.compare_pieces(self, first: Piece, second: Piece) -> Order {
+  next = matching.agreement(@pieces, first, second, :left)
   if next.one == nothing { return :less }
   if next.other == nothing { return :greater }
   if @pieces.parts[next.one].word < @pieces.parts[next.other].word { :less } else { :greater }
@@ -244,18 +253,32 @@ fn Store.splice(
   // An old handle never changes its contents, since no other function edits the store.
   tested claim (old @pieces).parts.is_prefix_of(@pieces.parts)
 
-  if end == 0 and start == second.size {
-    return @handle(@batch.parse_alone(edit @pieces, edit @row, items))
+  piece = if end == 0 and start == second.size {
+    @batch.parse_alone(edit @pieces, edit @row, items)
+  } else {
+    if end > 0 { @row.add_through(@pieces, :left, first.piece(), end - 1) }
+    if start < second.size { @row.add_through(@pieces, :right, second.piece(), start) }
+    @batch.add_to(edit @pieces, edit @row, items)
+    @row.parse(edit @pieces)
   }
 
-  if end > 0 { @row.add_through(@pieces, :left, first.piece(), end - 1) }
-  if start < second.size { @row.add_through(@pieces, :right, second.piece(), start) }
-  @batch.add_to(edit @pieces, edit @row, items)
-  @handle(@row.parse(edit @pieces))
+  if end >= sort_key.max_items { return @handle_with(piece, first.key) }
+  if end == 0 and items.size >= sort_key.max_items {
+    return @handle_with(piece, sort_key.of(items))
+  }
+
+  @handle(piece)
 }
 
 fn Store.handle(self, piece: Piece) -> Handle {
-  Handle { id: piece.id, stamp: @stamp(piece.id), size: piece.size }
+  var start = [0; sort_key.max_items]
+  count = min(piece.size, start.size)
+  reading.copy_items(@pieces, piece, 0, edit start[..count])
+  @handle_with(piece, sort_key.of(start[..count]))
+}
+
+inline fn Store.handle_with(self, piece: Piece, key: u64) -> Handle {
+  Handle { id: piece.id, stamp: @stamp(piece.id), size: piece.size, key }
 }
 
 inline fn Store.stamp(self, id: Id) -> u32 { u32.wrap(@pieces.facts[id].fingerprint) }
