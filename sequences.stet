@@ -202,7 +202,7 @@ pub fn Store.shared_prefix(self, first: Handle, second: Handle) -> Int {
   require @has(first), @has(second)
   tested claim Direction.forward.agree_for(@contents(first), @contents(second), result)
 
-  matching.agreement(@pieces, first.piece(), second.piece(), :left).size
+  matching.from_start(@pieces, first.piece(), second.piece()).size
 }
 
 // The length of the longest suffix that the two have in common.
@@ -210,7 +210,7 @@ pub fn Store.shared_suffix(self, first: Handle, second: Handle) -> Int {
   require @has(first), @has(second)
   tested claim Direction.backward.agree_for(@contents(first), @contents(second), result)
 
-  matching.agreement(@pieces, first.piece(), second.piece(), :right).size
+  matching.from_end(@pieces, first.piece(), second.piece()).size
 }
 
 // Says where the first comes in dictionary order, in which the first item that differs decides, and
@@ -228,7 +228,7 @@ pub fn Store.compare(self, first: Handle, second: Handle) -> Order {
 }
 
 fn Store.compare_pieces(self, first: Piece, second: Piece) -> Order {
-  next = matching.agreement(@pieces, first, second, :left)
+  next = matching.from_start(@pieces, first, second)
   if next.one == nothing { return :less }
   if next.other == nothing { return :greater }
   if @pieces.parts[next.one].word < @pieces.parts[next.other].word { :less } else { :greater }

@@ -1,6 +1,6 @@
 // Finds how far two sequences agree.
 
-import ./pieces { Id, Parts, Piece, Pieces, no_piece }
+import ./pieces { Id, Parts, Piece, Pieces, no_piece, nothing }
 import ./tosses { Side }
 
 // After `size` items that agree, each sequence has this item, or `nothing` if it has ended.
@@ -9,67 +9,100 @@ pub data Agreement { size: Int, one: Id, other: Id }
 // Some copies of one piece, side by side.
 data Span { piece: Piece, copies: Int }
 
-// Reads a sequence from one side. `rest` has what comes after `next`, with the nearest span last.
-type Reader { next: Span, rest: List<Span> }
+inline fn single(piece: Piece) -> Span { Span { piece, copies: 1 } }
 
-inline fn Reader.new(root: Piece) -> Reader {
-  var rest = List<Span>()
-  rest.reserve(32)
-  Reader { next: Span { piece: root, copies: 1 }, rest }
+// What a sequence has after the piece that's being compared, with the nearest span last.
+type Rest { spans: List<Span> }
+
+inline fn Rest.new() -> Rest {
+  var spans = List<Span>()
+  spans.reserve(32)
+  Rest { spans }
 }
 
-inline fn Reader.skip(edit self, copies: Int) {
-  if copies < @next.copies {
-    @next.copies -= copies
-  } else {
-    @next = @rest.pop() else Span { piece: no_piece, copies: 1 }
-  }
+// Takes the next piece, which is `no_piece` at the end.
+inline fn Rest.take_piece(edit self) -> Piece {
+  edit span = @spans.last() else return no_piece
+  piece = span.piece
+  if span.copies > 1 { span.copies -= 1 } else { @spans.pop() }
+  piece
 }
 
-// The size of the first part that a reader from this side would meet. An item has none.
-inline fn near_size(parts: Parts, size: Int, side: Side) -> Int {
+// Returns the nearest part of a piece, and keeps the others for later.
+inline fn Rest.open(edit self, parts: Parts, size: Int, side: Side) -> Piece {
   if parts.is_pair() {
-    if side is :left { parts.left_size() } else { size - parts.left_size() }
+    (near, far) = parts.halves_from(side, size)
+    @spans.push(single(far))
+    near
   } else {
-    size - 1  // This only has to be an upper bound.
+    @spans.push(Span { piece: parts.base(size), copies: parts.word - 1 })
+    parts.base(size)
   }
 }
 
-inline fn Reader.open(edit self, parts: Parts, side: Side) {
-  Span { piece, copies } = @next
-  if copies > 1 { @rest.push(Span { piece, copies: copies - 1 }) }
-  if parts.is_pair() {
-    (left, right) = parts.halves(piece.size)
-    @rest.push(Span { piece: if side is :left { right } else { left }, copies: 1 })
-    @next = Span { piece: if side is :left { left } else { right }, copies: 1 }
-  } else {
-    @next = Span { piece: parts.base(piece.size), copies: parts.word }
-  }
+// How many copies of this piece come next.
+inline fn Rest.copies_of(self, id: Id) -> Int {
+  if @spans.last() is some(span) and span.piece.id == id { span.copies } else { 0 }
+}
+
+inline fn Rest.skip(edit self, copies: Int) {
+  top = @spans.size - 1
+  if copies < @spans[top].copies { @spans[top].copies -= copies } else { @spans.pop() }
+}
+
+pub simd fn from_start(pieces: Pieces, first: Piece, second: Piece) -> Agreement {
+  agreement(pieces, first, second, :left)
+}
+
+pub simd fn from_end(pieces: Pieces, first: Piece, second: Piece) -> Agreement {
+  agreement(pieces, first, second, :right)
 }
 
 // Reads both from this side until they differ, or one of them ends.
 //
 // Equal stretches are parsed into the same pieces, except near where they end, so this skips almost
 // all of them whole, and opens only a few pieces of each round.
-pub inline fn agreement(pieces: Pieces, first: Piece, second: Piece, side: Side) -> Agreement {
-  var one = Reader.new(first), other = Reader.new(second), size = 0
+inline fn agreement(pieces: Pieces, first: Piece, second: Piece, side: Side) -> Agreement {
+  pieces.expect_walk(first.id)
+  pieces.expect_walk(second.id)
+  var a = first, b = second, a_rest = Rest.new(), b_rest = Rest.new(), size = 0
   loop {
-    (a, b) = (one.next.piece, other.next.piece)
-    if a.size == 0 or b.size == 0 { break }
     if a.id == b.id {
-      copies = min(one.next.copies, other.next.copies)
-      size += copies * a.size
-      one.skip(copies)
-      other.skip(copies)
-    } else if a.size == 1 and b.size == 1 {
-      break
-    } else {
+      if a.id == nothing { break }
+      copies = min(a_rest.copies_of(a.id), b_rest.copies_of(a.id))
+      if copies > 0 {
+        a_rest.skip(copies)
+        b_rest.skip(copies)
+      }
+
+      size += (1 + copies) * a.size
+      (a, b) = (a_rest.take_piece(), b_rest.take_piece())
+      continue
+    }
+
+    (a_parts, b_parts) = (pieces.parts[a.id], pieces.parts[b.id])
+    if a_parts.is_pair() and b_parts.is_pair() {
+      (a_near, a_far) = a_parts.halves_from(side, a.size)
+      (b_near, b_far) = b_parts.halves_from(side, b.size)
+
       // A piece stays whole as long as the other one may start with it.
-      (a_parts, b_parts) = (pieces.parts[a.id], pieces.parts[b.id])
-      if a.size > max(1, near_size(b_parts, b.size, side)) { one.open(a_parts, side) }
-      if b.size > max(1, near_size(a_parts, a.size, side)) { other.open(b_parts, side) }
+      if a_near.id == b_near.id {
+        (a, b, size) = (a_far, b_far, size + a_near.size)
+      } else if a.size <= b_near.size {
+        b = b_rest.open(b_parts, b.size, side)
+      } else if b.size <= a_near.size {
+        a = a_rest.open(a_parts, a.size, side)
+      } else {
+        (a, b) = (a_rest.open(a_parts, a.size, side), b_rest.open(b_parts, b.size, side))
+      }
+    } else if min(a.size, b.size) == 0 or max(a.size, b.size) == 1 {
+      break
+    } else if a.size > b.size {
+      a = a_rest.open(a_parts, a.size, side)
+    } else {
+      b = b_rest.open(b_parts, b.size, side)
     }
   }
 
-  Agreement { size, one: one.next.piece.id, other: other.next.piece.id }
+  Agreement { size, one: a.id, other: b.id }
 }

@@ -52,9 +52,15 @@ pub inline fn Parts.on(self, side: Side) -> Id {
   if side is :left { @left } else { @right }
 }
 
-// This and the next two are given the whole piece's size.
+// This and the next three are given the whole piece's size.
 pub inline fn Parts.halves(self, size: Int) -> (Piece, Piece) {
   (Piece { id: @left, size: @left_size() }, Piece { id: @right, size: size - @left_size() })
+}
+
+// The half on this side, and then the other.
+pub inline fn Parts.halves_from(self, side: Side, size: Int) -> (Piece, Piece) {
+  (left, right) = @halves(size)
+  if side is :left { (left, right) } else { (right, left) }
 }
 
 // The half that has this position, and the position in it. A branch here couldn't be predicted.
@@ -112,6 +118,12 @@ pub fn Pieces.count(self) -> Size { @parts.size - 1 }
 pub inline fn Pieces.next_id(self) -> Id { Id(@parts.size) }
 
 pub inline fn Pieces.born(self, id: Id) -> Toss { @facts[id].marks.born() }
+
+// Starts loading the pieces that were numbered just before this one. An edit numbers its pieces
+// from the cut up, so a walk down from the last of them is likely to want those.
+pub inline fn Pieces.expect_walk(self, root: Id) {
+  for before in 0..32 by 4 { @parts.prefetch(Int(root) - before) }
+}
 
 // The round that made the piece. Its parts were made in earlier rounds.
 pub inline fn Pieces.round(self, id: Id) -> Int {
@@ -271,7 +283,7 @@ fn Pieces.late_coins(self, id: Id, toss: Toss) -> u64 {
 }
 
 // Works out a fingerprint for any era, visiting each distinct part of the piece once.
-// allow(deep-input): each part is from an earlier round, and there are only hundreds of those.
+// allow(may-not-terminate): each part is from an earlier round, and there are only hundreds of those.
 fn Pieces.fingerprint_with(self, salts: Salts, id: Id, edit known: Map<Id, u64>) -> u64 {
   parts = @parts[id]
   if parts.left == nothing { return salts.of_item(parts.word) }

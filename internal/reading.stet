@@ -11,6 +11,7 @@ pub fn item_at(pieces: Pieces, root: Piece, index: Int) -> Int {
     if parts.is_pair() {
       if parts.is_packed() { return pieces.packed.item(parts.place().after(at)) }
       (piece, at) = parts.half_at(piece.size, at)
+      pieces.parts.prefetch(Int(piece.id) - 4)  // Its parts often come just before it.
     } else {
       piece = parts.base(piece.size)
       at %= piece.size
@@ -21,7 +22,7 @@ pub fn item_at(pieces: Pieces, root: Piece, index: Int) -> Int {
 }
 
 // Fills `out` with the piece's items, starting at `from`.
-// allow(deep-input): each part is from an earlier round, and there are only hundreds of those.
+// allow(may-not-terminate): each part is from an earlier round, and there are only hundreds of those.
 pub simd fn copy_items(pieces: Pieces, root: Piece, from: Int, edit out: [Int]) {
   var piece = root, at = from, done = 0
   while done < out.size {
@@ -64,7 +65,7 @@ fn copy_repeats(pieces: Pieces, base: Piece, from: Int, edit out: [Int]) {
 }
 
 // Visits the pieces that this one was in at the end of a round, from first to last.
-// allow(deep-input): as above.
+// allow(may-not-terminate): as above.
 pub fn each_piece_at(pieces: Pieces, piece: Piece, round: Size, visit: fn(Piece)) {
   if pieces.round(piece.id) <= round { return visit(piece) }
   parts = pieces.parts[piece.id]
