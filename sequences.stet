@@ -256,8 +256,7 @@ fn Store.splice(
   piece = if end == 0 and start == second.size {
     @batch.parse_alone(edit @pieces, edit @row, items)
   } else {
-    if end > 0 { @row.add_through(@pieces, :left, first.piece(), end - 1) }
-    if start < second.size { @row.add_through(@pieces, :right, second.piece(), start) }
+    @row.cut(@pieces, first.piece(), end, second.piece(), start)
     @batch.add_to(edit @pieces, edit @row, items)
     @row.parse(edit @pieces)
   }

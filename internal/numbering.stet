@@ -3,26 +3,28 @@
 import hint
 
 // A slot has the top half of a hash, and then a number, which is never 0. An empty slot is 0.
-pub type Numbering { slots: List<u64>, shift: Shift, count: Size }
+//
+// The newest slot waits outside until the next one is added. By then its place in the table has
+// been loaded, so adding doesn't wait for memory.
+pub type Numbering { slots: List<u64>, newest: u64, shift: Shift, count: Size }
 
 // A hash's first slot is the hash shifted right by this.
 type Shift = Int where 0 <= it < 64
 
 const tag_mask: u64 = 0xffff_ffff_0000_0000
 
-pub fn Numbering.new() -> Numbering { Numbering { slots: List.filled(64, 0), shift: 58, count: 0 } }
+pub fn Numbering.new() -> Numbering {
+  Numbering { slots: List.filled(64, 0), newest: 0, shift: 58, count: 0 }
+}
 
 inline fn Numbering.home(self, hash: u64) -> Int { Int.wrap((hash & tag_mask) >> @shift) }
 
 pub inline fn Numbering.prefetch(self, hash: u64) { @slots.prefetch(@home(hash)) }
 
-// Returns the number that has this hash and matches. If there's none, it adds and returns `unused`.
-pub inline fn Numbering.find_or_add(
-  edit self,
-  hash: u64,
-  unused: u32,
-  matches: fn(u32) -> Bool,
-) -> u32 {
+// Returns the number that has this hash and matches, or 0.
+pub inline fn Numbering.find(self, hash: u64, matches: fn(u32) -> Bool) -> u32 {
+  if (@newest ^ hash) & tag_mask == 0 and matches(u32.wrap(@newest)) { return u32.wrap(@newest) }
+
   var at = @home(hash)
   while @slots[at] != 0 {
     slot = @slots[at]
@@ -30,10 +32,20 @@ pub inline fn Numbering.find_or_add(
     at = (at + 1) & (@slots.size - 1)
   }
 
-  @slots[at] = (hash & tag_mask) | u64(unused)
+  0
+}
+
+pub inline fn Numbering.add(edit self, hash: u64, number: u32) {
+  @prefetch(hash)
+  @place(replace(edit @newest, (hash & tag_mask) | u64(number)))
   @count += 1
   if @count * 4 > @slots.size * 3 { @grow() }
-  unused
+}
+
+inline fn Numbering.place(edit self, slot: u64) {
+  var at = @home(slot)
+  while @slots[at] != 0 { at = (at + 1) & (@slots.size - 1) }
+  @slots[at] = slot
 }
 
 // Slots are nearly in the order of their hashes, so this reads and writes memory in order.
@@ -42,9 +54,6 @@ fn Numbering.grow(edit self) {
   smaller = replace(edit @slots, List.filled(2 * @slots.size, 0))
   @shift -= 1
   for slot in smaller {
-    if slot == 0 { continue }
-    var at = @home(slot)
-    while @slots[at] != 0 { at = (at + 1) & (@slots.size - 1) }
-    @slots[at] = slot
+    if slot != 0 { @place(slot) }
   }
 }

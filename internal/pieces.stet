@@ -9,7 +9,7 @@ import ./numbering { Numbering }
 import ./packed { Packed, Place }
 import ./plain/trees { Tree }
 import ./rule { Salts }
-import ./tosses { Link, Marks, Side, Toss, future, past }
+import ./tosses { Marks, Side, Toss, future, max_link, past }
 
 pub type Id = u32
 
@@ -95,9 +95,6 @@ pub type Pieces {
 }
   claim @salts == Salts.new(@seed, 0)
 
-// A link of 0 means that no pair is filed under the piece, and this one that all are in the table.
-const too_far: Link = 0xfff
-
 pub fn Pieces.new(seed: u64) -> Pieces {
   // `nothing` is born last, so that no track seems to cover it.
   facts = Facts { fingerprint: 0, marks: Marks.new(0xffff, 0, 0, 0) }
@@ -123,6 +120,12 @@ pub inline fn Pieces.born(self, id: Id) -> Toss { @facts[id].marks.born() }
 // from the cut up, so a walk down from the last of them is likely to want those.
 pub inline fn Pieces.expect_walk(self, root: Id) {
   for before in 0..32 by 4 { @parts.prefetch(Int(root) - before) }
+}
+
+// Starts loading a piece that's beside an edit's path, which may be paired or opened.
+pub inline fn Pieces.expect_sibling(self, id: Id) {
+  @facts.prefetch(id)
+  @parts.prefetch(id)
 }
 
 // The round that made the piece. Its parts were made in earlier rounds.
@@ -168,22 +171,21 @@ pub inline fn Pieces.expect_pair(self, left: Id, right: Id) {
 // Only the parts are compared, because the same ones always merge in the same toss.
 pub inline fn Pieces.add_pair(edit self, left: Id, right: Id, word: Int, toss: Toss) -> Id {
   (newer, unused) = (max(left, right), @next_id())
-  link = @facts[newer].marks.link()
-  if link == 0 and unused - newer < too_far {
+  marks = @facts[newer].marks
+  if marks.link() != 0 and @has_parts(newer + Id(marks.link()), left, right) {
+    return newer + Id(marks.link())
+  }
+
+  if marks.has_unlinked_parents() {
+    id = @numbering.find(@hash(left, right), other => @has_parts(other, left, right))
+    if id != nothing { return id }
+  }
+
+  if marks.link() == 0 and unused - newer <= max_link {
     @facts[newer].marks.set_link(Int(unused - newer))
   } else {
-    if link == 0 {
-      @facts[newer].marks.set_link(too_far)
-    } else if link != too_far and @has_parts(newer + Id(link), left, right) {
-      return newer + Id(link)
-    }
-
-    all = @parts[..]
-    id = @numbering.find_or_add(@hash(left, right), unused, other => {
-      all[other].left == left and all[other].right == right
-    })
-
-    if id != unused { return id }
+    @facts[newer].marks.note_unlinked_parent()
+    @numbering.add(@hash(left, right), unused)
   }
 
   fingerprint = @salts.of_pair(@facts[left].fingerprint, @facts[right].fingerprint)
@@ -216,9 +218,11 @@ inline fn Pieces.hash(self, left: Id, right: Id) -> u64 {
 
 // Finds a run or an item, or else files it under the next number.
 fn Pieces.number(edit self, parts: Parts) -> Id {
-  all = @parts[..]
   hash = mix(@hash(parts.left, parts.right) ^ u64.wrap(parts.word))
-  @numbering.find_or_add(hash, @next_id(), other => all[other] == parts)
+  id = @numbering.find(hash, other => @parts[other] == parts)
+  if id != nothing { return id }
+  @numbering.add(hash, @next_id())
+  @next_id()
 }
 
 inline fn Pieces.push(
@@ -241,7 +245,7 @@ inline fn Pieces.push(
 }
 
 // The piece's coins for the `future` tosses after this one.
-pub fn Pieces.coins_after(self, id: Id, toss: Toss) -> u64 {
+pub simd fn Pieces.coins_after(self, id: Id, toss: Toss) -> u64 {
   hint.no_inline()
   if not tosses.are_in_first_era(toss) { return @late_coins(id, toss) }
   tosses.coins_after(@facts[id].fingerprint, toss)

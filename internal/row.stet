@@ -83,19 +83,47 @@ inline fn Row.due_beside(self, pieces: Pieces, side: Side, id: Id, now: Toss) ->
   min(boundary.pairing_due(pieces, left, right, now), collapse_due(pieces, top.id, top.copies))
 }
 
-// Fills one side of the gap with the root's item at this index, and all the items on that side of
-// it.
-pub inline fn Row.add_through(edit self, pieces: Pieces, side: Side, root: Piece, index: Int) {
-  first = @top(side)
+// Fills the left of the gap with the first piece's items before `end`, and the right with the
+// second one's from `start` on.
+pub simd fn Row.cut(edit self, pieces: Pieces, first: Piece, end: Int, second: Piece, start: Int) {
+  var one = first, other = second, last = end - 1, next = start
+
+  // An edit's two ends are on the same path for most of the way down.
+  if first.id == second.id and 0 < end <= start < first.size {
+    pieces.expect_walk(first.id)
+    loop {
+      parts = pieces.parts[one.id]
+      if (not parts.is_pair()) | ((last < parts.left_size()) != (next < parts.left_size())) {
+        break
+      }
+
+      @make_room()
+      (left, right) = parts.halves(one.size)
+      @set_aside(:left, left, 1, last >= left.size)
+      @set_aside(:right, right, 1, last < left.size)
+      (half, at) = parts.half_at(one.size, last)
+      (one, last, next) = (half, at, at + (start - end + 1))
+      pieces.expect_sibling(left.id ^ right.id ^ one.id)
+    }
+
+    other = one
+  }
+
+  if end > 0 { @add_through(pieces, :left, one, last) }
+  if start < second.size { @add_through(pieces, :right, other, next) }
+}
+
+// Adds the root's item at this index, and all the items on this side of it.
+inline fn Row.add_through(edit self, pieces: Pieces, side: Side, root: Piece, index: Int) {
   var piece = root, at = index
   while piece.size > 1 {
     @make_room()
     parts = pieces.parts[piece.id]
     if parts.is_pair() {
-      (left, right) = parts.halves(piece.size)
-      is_right = at >= left.size
-      @set_aside(side, if side is :left { left } else { right }, 1, is_right == (side is :left))
+      (outer, _) = parts.halves_from(side, piece.size)
+      @set_aside(side, outer, 1, (at >= parts.left_size()) == (side is :left))
       (piece, at) = parts.half_at(piece.size, at)
+      pieces.expect_sibling(outer.id)
     } else {
       piece = parts.base(piece.size)
       before = at / piece.size
@@ -105,7 +133,7 @@ pub inline fn Row.add_through(edit self, pieces: Pieces, side: Side, root: Piece
     }
   }
 
-  @schedule(pieces, side, first)
+  @schedule(pieces, side)
   @add(pieces, side, piece)
 }
 
@@ -117,16 +145,18 @@ inline fn Row.set_aside(edit self, side: Side, piece: Piece, copies: Int, is_wan
   if side is :left { @left += Int(is_wanted) } else { @right -= Int(is_wanted) }
 }
 
-// Works out when the entries after position `done` are due. They were neighbors in an old parse,
-// and none of them is a whole copy of the one before, so no two can be in one run.
-inline fn Row.schedule(edit self, pieces: Pieces, side: Side, done: Size) {
-  last = @top(side)
-  if side is :left { @left = done } else { @right = done }
-  while @top(side) != last {
-    entry = @entries[if side is :left { @left + 1 } else { @right - 1 }]
-    due = @due_beside(pieces, side, entry.id, pieces.born(entry.id))
-    piece = Piece { id: entry.id, size: entry.size }
-    @push(side, piece, entry.copies, min(due, collapse_due(pieces, entry.id, entry.copies)))
+// Works out when the entries on this side are due. They were neighbors in an old parse, and none of
+// them is a whole copy of the one before, so no two can be in one run.
+inline fn Row.schedule(edit self, pieces: Pieces, side: Side) {
+  var beyond = nothing, beyond_collapses = never_due, soonest = never_due
+  for i in 1..=(if side is :left { @left } else { @entries.size - 1 - @right }) {
+    edit entry = @entries[if side is :left { i } else { @entries.size - 1 - i }]
+    (left, right) = if side is :left { (beyond, entry.id) } else { (entry.id, beyond) }
+    collapses = collapse_due(pieces, entry.id, entry.copies)
+    pairs = boundary.pairing_due(pieces, left, right, pieces.born(entry.id))
+    due = min(pairs, min(collapses, beyond_collapses))
+    (beyond, beyond_collapses, soonest) = (entry.id, collapses, min(soonest, due))
+    (entry.due, entry.soonest) = (u32(due), u32(soonest))
   }
 }
 

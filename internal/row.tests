@@ -19,8 +19,7 @@ fn check_edits(seed: u64, choices: [List<Int>]) {
   for _ in 0..30 {
     (end, start) = (rng.between(0, min(items.size, 300)), rng.between(0, items.size))
     fresh = List.filled_by(rng.below(5), _ => choices[rng.below(choices.size)]).flatten()
-    if end > 0 { row.add_through(pieces, :left, root, end - 1) }
-    if start < items.size { row.add_through(pieces, :right, root, start) }
+    row.cut(pieces, root, end, root, start)
     root = parse_items(edit pieces, edit row, fresh)
 
     items = items[..end] + fresh + items[start..]

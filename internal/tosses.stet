@@ -4,6 +4,7 @@
 // Only even rounds toss coins, so toss k is round 2k. A pair is born in the toss that makes it, and
 // an item in toss 0. A run counts as born with its base, since it's made in the very next round.
 
+import masks
 import ./rule
 
 // A sequence takes a few hundred tosses at most, and 256 more for each era of colliding
@@ -13,8 +14,8 @@ pub type Toss = Int where 0 <= it < 1 << 16
 // A track is a piece's coins as its neighbor on one side sees them, with a 1 where it leads. The
 // low bits are for the tosses up to its birth, and come from whichever of its parts was on that
 // edge. The rest are for the tosses after its birth, and are its own coins.
-pub const past = 14
-pub const future = 8
+pub const past = 12
+pub const future = 12
 
 const past_mask: u64 = (1 << past) - 1
 const future_mask: u64 = (1 << future) - 1
@@ -26,14 +27,17 @@ pub inline fn Side.opposite(self) -> Side {
 }
 
 // How far after a piece its first parent is in the table (see pieces.stet).
-pub type Link = Int where 0 <= it < 1 << 12
+pub type Link = Int where 0 <= it <= max_link
 
-// From the lowest bit, these are the left edge's past, the future, the right edge's past, the link
-// and the birth.
+pub const max_link = (1 << (47 - link_shift)) - 1
+
+// From the lowest bit, these are the left edge's past, the future, the right edge's past, the link,
+// whether there are unlinked parents, and the birth.
 pub type Marks { bits: u64 }
 
 const right_shift = past + future
-const link_shift = 36
+const link_shift = right_shift + past
+const unlinked_bit: u64 = 1 << 47
 const birth_shift = 48
 
 pub inline fn Marks.new(born: Toss, left_track: u64, coins: u64, right_track: u64) -> Marks {
@@ -51,19 +55,18 @@ pub inline fn Marks.track(self, side: Side) -> u64 {
   (edge & past_mask) | (@bits & (future_mask << past))
 }
 
-pub inline fn Marks.link(self) -> Link { Int((@bits >> link_shift) & 0xfff) }
+pub inline fn Marks.link(self) -> Link { Int((@bits >> link_shift) & max_link) }
+
+pub inline fn Marks.has_unlinked_parents(self) -> Bool { @bits & unlinked_bit != 0 }
+
+pub inline fn Marks.note_unlinked_parent(edit self) { @bits |= unlinked_bit }
 
 // The link starts as 0, and is set once.
 pub inline fn Marks.set_link(edit self, link: Link) { @bits |= u64(link) << link_shift }
 
 // The coins for the `future` tosses after this one. They all have to be in the fingerprint's era.
 pub inline fn coins_after(fingerprint: u64, toss: Toss) -> u64 {
-  var coins: u64 = 0
-  for i in 0..future {
-    coins |= u64(Int(rule.leads(fingerprint, 2 * (toss + 1 + i)))) << i
-  }
-
-  coins
+  u64(masks.bitmask_x16(i => rule.leads(fingerprint, 2 * (toss + 1 + i)))) & future_mask
 }
 
 pub inline fn are_in_first_era(toss: Toss) -> Bool { rule.era(2 * (toss + future)) == 0 }
