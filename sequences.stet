@@ -79,8 +79,11 @@ pub fn Store.add(edit self, items: [Int]) -> Handle {
 // Returns the sequence that has an item for each of the text's code points.
 pub fn Store.add_text(edit self, text: Str) -> Handle {
   tested claim @holds(result, code_points(text))
+  tested claim @only_added_to(old self)
 
-  @add(code_points(text))
+  if text.size <= batch.max_size { return @add(code_points(text)) }
+  @batch.add_text_to(edit @pieces, edit @row, text)
+  @handle(@row.parse(edit @pieces))
 }
 
 // Returns the sequence that has the first one's items and then the second's.
@@ -250,8 +253,7 @@ fn Store.splice(
   second: Handle,
   start: Int,
 ) -> Handle {
-  // An old handle never changes its contents, since no other function edits the store.
-  tested claim (old @pieces).parts.is_prefix_of(@pieces.parts)
+  tested claim @only_added_to(old self)
 
   piece = if end == 0 and start == second.size {
     @batch.parse_alone(edit @pieces, edit @row, items)
@@ -295,6 +297,11 @@ pub spec fn Store.seed(self) -> u64 { @pieces.seed }
 
 pub spec fn Store.holds(self, handle: Handle, items: [Int]) -> Bool {
   @has(handle) and @contents(handle) == items
+}
+
+// An old handle never changes its contents. Every edit claims this, or goes through `splice`.
+spec fn Store.only_added_to(self, older: Store) -> Bool {
+  older.pieces.parts.is_prefix_of(@pieces.parts)
 }
 
 pub spec fn Store.keeps(self, older: Store) -> Bool {

@@ -247,3 +247,14 @@ test "items on each side of a packed width read back" {
   handle = store.add(items)
   expect store.items(handle) == items and store.get(handle, 11) == edge
 }
+
+test "a long text gets the handle that its code points do, wherever its batches end" {
+  var store = Store.new(1), rng = random.new(1)
+  letters: List<Text> = ["a", "b", "é", "世", "🌍"]
+  text =
+    List.filled_by(5000, _ => letters[rng.below(letters.size)]).join("") + "a".repeat(each(0, 9000))
+  handle = store.add_text(text)
+  piece_count = store.piece_count()
+  expect store.add(code_points(text)) == handle and store.piece_count() == piece_count
+  expect store.text(handle) == text
+}

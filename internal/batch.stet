@@ -7,14 +7,14 @@ import ./row { Row }
 import ./tosses { Toss, future }
 
 // A batch this size stays in the processor's nearest caches.
-const max_size = 4000
+pub const max_size = 4000
 
 // A piece ends where the next one starts. `coins` has its coins from the next toss on, and then a 1
 // that shows where they run out.
 data Cell { id: Id, start: u16, coins: u16 }
 
 // The cell at `at` is to be paired with `right`, which has been taken out of the batch.
-data Merge { right: Id, right_start: u16, at: u16 }
+data Merge { right: Id, right_start: u16, at: u16, guess: Id = 0 }
 
 // The pieces are `cells[first..end]`, and one more cell marks where the last of them ends. `tail`
 // has the ones that were taken off that end, with their numbers of copies. The items are packed at
@@ -82,6 +82,18 @@ pub fn Batch.add_to(edit self, edit pieces: Pieces, edit row: Row, items: [Int])
 
     pieces.review_packed(@place, @first_id)
     while @tail.pop() is some((piece, copies)) { row.add(pieces, :left, piece, copies) }
+  }
+}
+
+// Does the same with a text's code points, without making a list of them all.
+pub fn Batch.add_text_to(edit self, edit pieces: Pieces, edit row: Row, text: Str) {
+  var rest = text, items = List<Int>()
+  while not rest.is_empty() {
+    chunk = rest.first_bytes(max_size)
+    items.clear()
+    for char in chunk.chars { items.push(Int(char)) }
+    @add_to(edit pieces, edit row, items)
+    rest = rest[chunk.size..]
   }
 }
 
@@ -174,11 +186,21 @@ simd fn Batch.pair_neighbors(edit self, edit pieces: Pieces, toss: Toss) -> Bool
   @end = kept
   for merge in merges[..count] { pieces.expect_pair(cells[merge.at].id, merge.right) }
 
+  // A guess has to wait for the hash table, which only pays if many can wait together.
+  for edit merge in merges[..if count >= 32 { count } else { 0 }] {
+    merge.guess = pieces.guess_pair(cells[merge.at].id, merge.right)
+  }
+
   var may_repeat = false, last: Id = 0
   for merge in merges[..count] {
     edit cell = cells[merge.at]
-    word = packed_word(merge.right_start - cell.start, @place.after(cell.start))
-    id = pieces.add_pair(cell.id, merge.right, word, toss)
+    id = if pieces.has_parts(merge.guess, cell.id, merge.right) {
+      merge.guess
+    } else {
+      word = packed_word(merge.right_start - cell.start, @place.after(cell.start))
+      pieces.add_pair(cell.id, merge.right, word, toss)
+    }
+
     (cell.id, cell.coins) = (id, first_coins(pieces, id))
     may_repeat |= id == last
     last = id

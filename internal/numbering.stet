@@ -21,6 +21,17 @@ inline fn Numbering.home(self, hash: u64) -> Int { Int.wrap((hash & tag_mask) >>
 
 pub inline fn Numbering.prefetch(self, hash: u64) { @slots.prefetch(@home(hash)) }
 
+// The number in one of this hash's first slots that has its tag, or else `otherwise`.
+pub inline fn Numbering.guess(self, hash: u64, otherwise: u32) -> u32 {
+  var found = otherwise
+  for step in 0..3 {
+    slot = @slots[(@home(hash) + step) & (@slots.size - 1)]
+    found ^= (found ^ u32.wrap(slot)) & u32.wrap(-Int((slot ^ hash) & tag_mask == 0))
+  }
+
+  found
+}
+
 // Returns the number that has this hash and matches, or 0.
 pub inline fn Numbering.find(self, hash: u64, matches: fn(u32) -> Bool) -> u32 {
   if (@newest ^ hash) & tag_mask == 0 and matches(u32.wrap(@newest)) { return u32.wrap(@newest) }

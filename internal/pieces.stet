@@ -168,6 +168,14 @@ pub inline fn Pieces.expect_pair(self, left: Id, right: Id) {
   @numbering.prefetch(@hash(left, right))
 }
 
+// Returns the pair's likeliest number, without a branch, and starts loading that piece.
+pub inline fn Pieces.guess_pair(self, left: Id, right: Id) -> Id {
+  newer = max(left, right)
+  id = @numbering.guess(@hash(left, right), newer + Id(@facts[newer].marks.link()))
+  @expect_sibling(id)
+  id
+}
+
 // Only the parts are compared, because the same ones always merge in the same toss.
 pub inline fn Pieces.add_pair(edit self, left: Id, right: Id, word: Int, toss: Toss) -> Id {
   (newer, unused) = (max(left, right), @next_id())
@@ -207,7 +215,7 @@ pub fn Pieces.review_packed(edit self, place: Place, first: Id) {
   }
 }
 
-inline fn Pieces.has_parts(self, id: Id, left: Id, right: Id) -> Bool {
+pub inline fn Pieces.has_parts(self, id: Id, left: Id, right: Id) -> Bool {
   (@parts[id].left == left) & (@parts[id].right == right)
 }
 
