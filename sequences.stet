@@ -239,7 +239,12 @@ fn Store.compare_pieces(self, first: Piece, second: Piece) -> Order {
 
 fn Store.read(self, handle: Handle, from: Int, to: Int) -> List<Int> {
   var items = List.filled(to - from, 0)
-  reading.copy_items(@pieces, handle.piece(), from, edit items)
+  if items.size <= 64 {
+    reading.copy_items(@pieces, handle.piece(), from, edit items)
+  } else {
+    reading.copy_range(@pieces, handle.piece(), from, edit items)
+  }
+
   items
 }
 

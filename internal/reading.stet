@@ -21,6 +21,54 @@ pub fn item_at(pieces: Pieces, root: Piece, index: Int) -> Int {
   pieces.parts[piece.id].word
 }
 
+// A piece whose first item belongs at this position of the output, which may be outside it.
+data Placed { piece: Piece, at: Int }
+
+const max_stretch = 4096
+
+// Does what `copy_items` does, and is quicker for a long range. It goes down all the paths to a
+// stretch together, so that they wait for memory at the same time.
+pub simd fn copy_range(pieces: Pieces, root: Piece, from: Int, edit all: [Int]) {
+  var queue = List<Placed>(), leaves = List<Placed>()
+  queue.reserve(min(all.size, max_stretch) / 2)
+  leaves.reserve(min(all.size, max_stretch) / 4)
+  for start in 0..all.size by max_stretch {
+    edit out = all[start..].first_items(max_stretch)
+    queue.push(Placed { piece: root, at: -(from + start) })
+    var done = 0
+    while done < queue.size {
+      Placed { piece, at } = queue[done]
+      done += 1
+      parts = pieces.parts[piece.id]
+      if parts.is_pair() & (not parts.is_packed()) {
+        (left, right) = parts.halves(piece.size)
+        pieces.parts.prefetch(left.id)
+        pieces.parts.prefetch(right.id)
+        if at + left.size > 0 { queue.push(Placed { piece: left, at }) }
+        if at + left.size < out.size { queue.push(Placed { piece: right, at: at + left.size }) }
+      } else if piece.size == 1 {
+        out[at] = parts.word
+      } else {
+        if parts.is_pair() { pieces.packed.prefetch(parts.place().after(max(-at, 0))) }
+        leaves.push(Placed { piece, at })
+      }
+    }
+
+    for Placed { piece, at } in leaves {
+      (first, end) = (max(at, 0), min(at + piece.size, out.size))
+      parts = pieces.parts[piece.id]
+      if parts.is_pair() {
+        pieces.packed.copy_items(parts.place().after(first - at), edit out[first..end])
+      } else {
+        copy_items(pieces, piece, first - at, edit out[first..end])
+      }
+    }
+
+    queue.clear()
+    leaves.clear()
+  }
+}
+
 // Fills `out` with the piece's items, starting at `from`.
 // allow(may-not-terminate): each part is from an earlier round, and there are only hundreds of those.
 pub simd fn copy_items(pieces: Pieces, root: Piece, from: Int, edit out: [Int]) {
