@@ -66,12 +66,10 @@ pub inline fn Parts.halves_from(self, side: Side, size: Int) -> (Piece, Piece) {
 // The half that has this position, and the position in it. A branch here couldn't be predicted.
 pub inline fn Parts.half_at(self, size: Int, at: Int) -> (Piece, Int) {
   (left, right) = @halves(size)
-  is_right = -Int(at >= left.size)
-  id = left.id ^ ((left.id ^ right.id) & u32.wrap(is_right))
-  (
-    Piece { id, size: left.size ^ ((left.size ^ right.size) & is_right) },
-    at - (left.size & is_right),
-  )
+  is_right = at >= left.size
+  id = if is_right { right.id } else { left.id }
+  skipped = if is_right { left.size } else { 0 }
+  (Piece { id, size: if is_right { right.size } else { left.size } }, at - skipped)
 }
 
 pub inline fn Parts.base(self, size: Int) -> Piece { Piece { id: @left, size: size / @word } }

@@ -86,11 +86,12 @@ inline fn Row.due_beside(self, pieces: Pieces, side: Side, id: Id, now: Toss) ->
 // Fills the left of the gap with the first piece's items before `end`, and the right with the
 // second one's from `start` on.
 pub simd fn Row.cut(edit self, pieces: Pieces, first: Piece, end: Int, second: Piece, start: Int) {
+  pieces.expect_walk(first.id)
+  pieces.expect_walk(second.id)
   var one = first, other = second, last = end - 1, next = start
 
   // An edit's two ends are on the same path for most of the way down.
   if first.id == second.id and 0 < end <= start < first.size {
-    pieces.expect_walk(first.id)
     loop {
       parts = pieces.parts[one.id]
       if (not parts.is_pair()) | ((last < parts.left_size()) != (next < parts.left_size())) {
