@@ -9,7 +9,8 @@ pub module
 import ./internal/batch { Batch }
 import ./internal/direction { Direction }
 import ./internal/matching
-import ./internal/pieces { Id, Piece, Pieces, no_piece, nothing }
+import ./internal/pieces { Pieces }
+import ./internal/shapes { Id, Piece, no_piece, nothing }
 import ./internal/plain/trees { Tree }
 import ./internal/reading
 import ./internal/row { Row }
@@ -234,7 +235,7 @@ fn Store.compare_pieces(self, first: Piece, second: Piece) -> Order {
   next = matching.from_start(@pieces, first, second)
   if next.one == nothing { return :less }
   if next.other == nothing { return :greater }
-  if @pieces.parts[next.one].word < @pieces.parts[next.other].word { :less } else { :greater }
+  if @pieces.parts(next.one).word < @pieces.parts(next.other).word { :less } else { :greater }
 }
 
 fn Store.read(self, handle: Handle, from: Int, to: Int) -> List<Int> {
@@ -306,7 +307,7 @@ pub spec fn Store.holds(self, handle: Handle, items: [Int]) -> Bool {
 
 // An old handle never changes its contents. Every edit claims this, or goes through `splice`.
 spec fn Store.only_added_to(self, older: Store) -> Bool {
-  older.pieces.parts.is_prefix_of(@pieces.parts)
+  @pieces.shapes.extends(older.pieces.shapes)
 }
 
 pub spec fn Store.keeps(self, older: Store) -> Bool {

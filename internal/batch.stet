@@ -2,7 +2,8 @@
 // merges then, so a pass over the whole batch is quicker than scheduling each one in a Row.
 
 import ./packed { Place }
-import ./pieces { Id, Piece, Pieces, packed_word }
+import ./pieces { Pieces }
+import ./shapes { Id, Piece }
 import ./row { Row }
 import ./tosses { Toss, future }
 
@@ -194,11 +195,13 @@ simd fn Batch.pair_neighbors(edit self, edit pieces: Pieces, toss: Toss) -> Bool
   var may_repeat = false, last: Id = 0
   for merge in merges[..count] {
     edit cell = cells[merge.at]
-    id = if pieces.has_parts(merge.guess, cell.id, merge.right) {
+    id = if pieces.shapes.has_parts(merge.guess, cell.id, merge.right) {
       merge.guess
     } else {
-      word = packed_word(merge.right_start - cell.start, @place.after(cell.start))
-      pieces.add_pair(cell.id, merge.right, word, toss)
+      unused = pieces.next_id()
+      found = pieces.add_pair(cell.id, merge.right, Int(merge.right_start - cell.start), toss)
+      if found == unused { pieces.shapes.pack(found, @place, cell.start) }
+      found
     }
 
     (cell.id, cell.coins) = (id, first_coins(pieces, id))

@@ -1,7 +1,8 @@
 // Says when the boundary between two neighboring pieces disappears, if nothing else touches them.
 
 import hint
-import ./pieces { Id, Pieces, nothing }
+import ./pieces { Pieces }
+import ./shapes { Id, nothing }
 import ./tosses { Marks, Side, Toss, future, past }
 
 // The next round in which a boundary needs attention. If it's even, the pieces on its two edges are
@@ -43,7 +44,7 @@ pub fn distant_pairing(pieces: Pieces, left: Id, right: Id, now: Toss) -> Due {
 // Its low bits are the coins on this edge for the `future` tosses after this one.
 inline fn edge_coins(pieces: Pieces, root: Id, side: Side, toss: Toss) -> u64 {
   var id = root
-  while pieces.born(id) > toss + past { id = pieces.parts[id].on(side) }
+  while pieces.born(id) > toss + past { id = pieces.shapes.part_on(id, side) }
   if pieces.born(id) < toss { return pieces.coins_after(id, toss) }
   pieces.facts[id].marks.track(side) >> (toss + past - pieces.born(id))
 }
@@ -51,7 +52,7 @@ inline fn edge_coins(pieces: Pieces, root: Id, side: Side, toss: Toss) -> u64 {
 // The piece that was on this edge just after this toss, and before its runs were collapsed.
 pub inline fn edge(pieces: Pieces, root: Id, side: Side, toss: Toss) -> Id {
   var id = root
-  while id != nothing and pieces.round(id) > 2 * toss { id = pieces.parts[id].on(side) }
+  while id != nothing and pieces.round(id) > 2 * toss { id = pieces.shapes.part_on(id, side) }
   id
 }
 

@@ -1,6 +1,7 @@
 // Finds how far two sequences agree.
 
-import ./pieces { Id, Parts, Piece, Pieces, no_piece, nothing }
+import ./pieces { Pieces }
+import ./shapes { Id, Parts, Piece, no_piece, nothing }
 import ./tosses { Side }
 
 // After `size` items that agree, each sequence has this item, or `nothing` if it has ended.
@@ -80,7 +81,7 @@ inline fn agreement(pieces: Pieces, first: Piece, second: Piece, side: Side) -> 
       continue
     }
 
-    (a_parts, b_parts) = (pieces.parts[a.id], pieces.parts[b.id])
+    (a_parts, b_parts) = (pieces.parts(a.id), pieces.parts(b.id))
     if a_parts.is_pair() and b_parts.is_pair() {
       (a_near, a_far) = a_parts.halves_from(side, a.size)
       (b_near, b_far) = b_parts.halves_from(side, b.size)

@@ -19,14 +19,14 @@ test "the same parts always get the same number, and other parts get another" (s
     }
 
     expect known.get_or_insert(parts, id) == id
-    expect pieces.parts[id] == parts and pieces.count() == known.size
+    expect pieces.parts(id) == parts and pieces.count() == known.size
   }
 }
 
 // Whether the piece on this edge leads in this toss, found by walking down to it.
 fn Pieces.plain_leads(self, root: Id, side: Side, toss: Toss) -> Bool {
   var id = root, known = Map<Id, u64>()
-  while @born(id) >= toss { id = @parts[id].on(side) }
+  while @born(id) >= toss { id = @shapes.part_on(id, side) }
   rule.leads(@fingerprint_with(Salts.new(@seed, rule.era(2 * toss)), id, edit known), 2 * toss)
 }
 

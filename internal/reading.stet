@@ -1,24 +1,28 @@
 // Reads the items and the smaller pieces out of a piece.
 
-import ./pieces { Id, Piece, Pieces }
+import ./pieces { Pieces }
+import ./shapes { Id, Piece }
 
 pub fn item_at(pieces: Pieces, root: Piece, index: Int) -> Int {
   require 0 <= index < root.size
 
   var piece = root, at = index
   while piece.size > 1 {
-    parts = pieces.parts[piece.id]
+    parts = pieces.parts(piece.id)
     if parts.is_pair() {
-      if parts.is_packed() { return pieces.packed.item(parts.place().after(at)) }
+      if parts.is_packed() {
+        return pieces.packed.item(pieces.shapes.place(piece.id).after(at))
+      }
+
       (piece, at) = parts.half_at(piece.size, at)
-      pieces.parts.prefetch(Int(piece.id) - 4)  // Its parts often come just before it.
+      pieces.shapes.prefetch(Int(piece.id) - 5)  // Its parts often come just before it.
     } else {
       piece = parts.base(piece.size)
       at %= piece.size
     }
   }
 
-  pieces.parts[piece.id].word
+  pieces.parts(piece.id).word
 }
 
 // A piece whose first item belongs at this position of the output, which may be outside it.
@@ -39,26 +43,32 @@ pub simd fn copy_range(pieces: Pieces, root: Piece, from: Int, edit all: [Int]) 
     while done < queue.size {
       Placed { piece, at } = queue[done]
       done += 1
-      parts = pieces.parts[piece.id]
+      parts = pieces.parts(piece.id)
       if parts.is_pair() & (not parts.is_packed()) {
         (left, right) = parts.halves(piece.size)
-        pieces.parts.prefetch(left.id)
-        pieces.parts.prefetch(right.id)
+        pieces.shapes.prefetch(left.id)
+        pieces.shapes.prefetch(right.id)
         if at + left.size > 0 { queue.push(Placed { piece: left, at }) }
         if at + left.size < out.size { queue.push(Placed { piece: right, at: at + left.size }) }
       } else if piece.size == 1 {
         out[at] = parts.word
       } else {
-        if parts.is_pair() { pieces.packed.prefetch(parts.place().after(max(-at, 0))) }
+        if parts.is_pair() {
+          pieces.packed.prefetch(pieces.shapes.place(piece.id).after(max(-at, 0)))
+        }
+
         leaves.push(Placed { piece, at })
       }
     }
 
     for Placed { piece, at } in leaves {
       (first, end) = (max(at, 0), min(at + piece.size, out.size))
-      parts = pieces.parts[piece.id]
+      parts = pieces.parts(piece.id)
       if parts.is_pair() {
-        pieces.packed.copy_items(parts.place().after(first - at), edit out[first..end])
+        pieces.packed.copy_items(
+          pieces.shapes.place(piece.id).after(first - at),
+          edit out[first..end],
+        )
       } else {
         copy_items(pieces, piece, first - at, edit out[first..end])
       }
@@ -74,14 +84,14 @@ pub simd fn copy_range(pieces: Pieces, root: Piece, from: Int, edit all: [Int]) 
 pub simd fn copy_items(pieces: Pieces, root: Piece, from: Int, edit out: [Int]) {
   var piece = root, at = from, done = 0
   while done < out.size {
-    parts = pieces.parts[piece.id]
+    parts = pieces.parts(piece.id)
     if piece.size == 1 {
       out[done] = parts.word
       return
     } else if not parts.is_pair() {
       return copy_repeats(pieces, parts.base(piece.size), at, edit out[done..])
     } else if parts.is_packed() {
-      return pieces.packed.copy_items(parts.place().after(at), edit out[done..])
+      return pieces.packed.copy_items(pieces.shapes.place(piece.id).after(at), edit out[done..])
     }
 
     (left, right) = parts.halves(piece.size)
@@ -90,7 +100,7 @@ pub simd fn copy_items(pieces: Pieces, root: Piece, from: Int, edit out: [Int]) 
     } else if out.size - done <= left.size - at {
       piece = left
     } else {
-      pieces.parts.prefetch(right.id)
+      pieces.shapes.prefetch(right.id)
       end = done + left.size - at
       copy_items(pieces, left, at, edit out[done..end])
       (piece, at, done) = (right, 0, end)
@@ -116,7 +126,7 @@ fn copy_repeats(pieces: Pieces, base: Piece, from: Int, edit out: [Int]) {
 // allow(may-not-terminate): as above.
 pub fn each_piece_at(pieces: Pieces, piece: Piece, round: Size, visit: fn(Piece)) {
   if pieces.round(piece.id) <= round { return visit(piece) }
-  parts = pieces.parts[piece.id]
+  parts = pieces.parts(piece.id)
   if parts.is_pair() {
     (left, right) = parts.halves(piece.size)
     each_piece_at(pieces, left, round, visit)

@@ -7,7 +7,8 @@
 
 import hint
 import ./boundary { Due, never_due, round_after }
-import ./pieces { Id, Piece, Pieces, no_piece, nothing }
+import ./pieces { Pieces }
+import ./shapes { Id, Piece, no_piece, nothing }
 import ./tosses { Side, Toss }
 
 // Some copies of one piece, side by side. `size` is one copy's. `due` is for the boundary that
@@ -93,7 +94,7 @@ pub simd fn Row.cut(edit self, pieces: Pieces, first: Piece, end: Int, second: P
   // An edit's two ends are on the same path for most of the way down.
   if first.id == second.id and 0 < end <= start < first.size {
     loop {
-      parts = pieces.parts[one.id]
+      parts = pieces.parts(one.id)
       if (not parts.is_pair()) | ((last < parts.left_size()) != (next < parts.left_size())) {
         break
       }
@@ -119,7 +120,7 @@ inline fn Row.add_through(edit self, pieces: Pieces, side: Side, root: Piece, in
   var piece = root, at = index
   while piece.size > 1 {
     @make_room()
-    parts = pieces.parts[piece.id]
+    parts = pieces.parts(piece.id)
     if parts.is_pair() {
       (outer, _) = parts.halves_from(side, piece.size)
       @set_aside(side, outer, 1, (at >= parts.left_size()) == (side is :left))
@@ -268,7 +269,7 @@ inline fn Row.put(edit self, piece: Piece, before: Due, after: Due) -> Due {
 inline fn Row.open(edit self, pieces: Pieces, side: Side) {
   @make_room()
   entry = @entries[@top(side)]
-  (parts, born, due) = (pieces.parts[entry.id], pieces.born(entry.id), Int(entry.due))
+  (parts, born, due) = (pieces.parts(entry.id), pieces.born(entry.id), Int(entry.due))
   @pop(side)
   if entry.copies > 1 {
     piece = Piece { id: entry.id, size: entry.size }
