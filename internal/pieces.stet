@@ -1,7 +1,6 @@
 // The table that gives each distinct piece one number. Pieces are only ever added to it.
 
 import hint
-import splitmix { mix }
 import ./numbering { Numbering }
 import ./packed { Packed, Place }
 import ./plain/trees { Tree }
@@ -37,7 +36,7 @@ pub fn Pieces.new(seed: u64) -> Pieces {
     shapes: Shapes.new(),
     facts: [facts],
     packed: Packed.new(),
-    numbering: Numbering.new(),
+    numbering: Numbering.new(seed),
     byte_ids: [nothing; 256],
   }
 }
@@ -97,13 +96,13 @@ pub fn Pieces.add_run(edit self, base: Id, count: Int) -> Id {
 
 // Starts loading what `add_pair` may need.
 pub inline fn Pieces.expect_pair(self, left: Id, right: Id) {
-  @numbering.prefetch(@hash(left, right))
+  @numbering.prefetch(@numbering.pair_hash(left, right))
 }
 
 // Returns the pair's likeliest number, without a branch, and starts loading that piece.
 pub inline fn Pieces.guess_pair(self, left: Id, right: Id) -> Id {
   newer = max(left, right)
-  id = @numbering.guess(@hash(left, right), newer + Id(@facts[newer].marks.link()))
+  id = @numbering.guess(@numbering.pair_hash(left, right), newer + Id(@facts[newer].marks.link()))
   @expect_sibling(id)
   id
 }
@@ -117,7 +116,10 @@ pub inline fn Pieces.add_pair(edit self, left: Id, right: Id, left_size: Int, to
   }
 
   if marks.has_unlinked_parents() {
-    id = @numbering.find(@hash(left, right), other => @shapes.has_parts(other, left, right))
+    id = @numbering.find(
+      @numbering.pair_hash(left, right),
+      other => @shapes.has_parts(other, left, right),
+    )
     if id != nothing { return id }
   }
 
@@ -125,7 +127,7 @@ pub inline fn Pieces.add_pair(edit self, left: Id, right: Id, left_size: Int, to
     @facts[newer].marks.set_link(Int(unused - newer))
   } else {
     @facts[newer].marks.note_unlinked_parent()
-    @numbering.add(@hash(left, right), unused)
+    @numbering.add(@shapes, @numbering.pair_hash(left, right), unused)
   }
 
   fingerprint = @salts.of_pair(@facts[left].fingerprint, @facts[right].fingerprint)
@@ -145,17 +147,12 @@ pub fn Pieces.review_packed(edit self, place: Place, first: Id) {
   @shapes.unpack_from(first)
 }
 
-inline fn Pieces.hash(self, left: Id, right: Id) -> u64 {
-  key = ((u64(left) << 32) | u64(right)) ^ @seed
-  (key *% splitmix.increment) ^ key.mul_high(splitmix.increment).swap_bytes()
-}
-
 // Finds a run or an item, or else files it under the next number.
 fn Pieces.number(edit self, parts: Parts) -> Id {
-  hash = mix(@hash(parts.left, parts.right) ^ u64.wrap(parts.word))
+  hash = @numbering.hash(parts)
   id = @numbering.find(hash, other => @parts(other) == parts)
   if id != nothing { return id }
-  @numbering.add(hash, @next_id())
+  @numbering.add(@shapes, hash, @next_id())
   @next_id()
 }
 
