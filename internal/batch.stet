@@ -199,7 +199,7 @@ simd fn Batch.pair_neighbors(edit self, edit pieces: Pieces, toss: Toss) -> Bool
       merge.guess
     } else {
       unused = pieces.next_id()
-      found = pieces.add_pair(cell.id, merge.right, Int(merge.right_start - cell.start), toss)
+      (found, _) = pieces.add_pair(cell.id, merge.right, Int(merge.right_start - cell.start), toss)
       if found == unused { pieces.shapes.pack(found, @place, cell.start) }
       found
     }

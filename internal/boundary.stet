@@ -23,8 +23,34 @@ pub inline fn pairing_due(pieces: Pieces, left: Id, right: Id, now: Toss) -> Due
   }
 
   pairings = (one.track(:right) >> one_passed) & ~(other.track(:left) >> other_passed)
-  horizon = round_after(min(one.born(), other.born()) + future)
-  min(2 * (now + 1 + (pairings | (1 << 32)).trailing_zeros()), horizon)
+  first_pairing(pairings, now, min(one.born(), other.born()))
+}
+
+// `pairings` has a bit for each toss after `now`, but only as far as the older piece's track goes.
+inline fn first_pairing(pairings: u64, now: Toss, older_birth: Toss) -> Due {
+  min(2 * (now + 1 + (pairings | (1 << 32)).trailing_zeros()), round_after(older_birth + future))
+}
+
+// The same for a pair that was born in toss `now`, and its neighbor on this side. An edit waits on
+// this answer after every merge, so it's given the pair's marks instead of reading them back.
+pub inline fn newborn_due(
+  pieces: Pieces,
+  side: Side,
+  neighbor: Id,
+  id: Id,
+  marks: Marks,
+  now: Toss,
+) -> Due {
+  theirs = pieces.facts[neighbor].marks
+  passed = now + past - theirs.born()
+  if not 0 <= passed < past + future {
+    (left, right) = if side is :left { (neighbor, id) } else { (id, neighbor) }
+    return distant_pairing(pieces, left, right, now)
+  }
+
+  track = theirs.track(side.opposite()) >> passed
+  pairings = if side is :left { track & ~marks.coins() } else { marks.coins() & ~track }
+  first_pairing(pairings, now, min(theirs.born(), now))
 }
 
 // For pieces whose own tracks don't reach `now`.

@@ -107,20 +107,26 @@ pub inline fn Pieces.guess_pair(self, left: Id, right: Id) -> Id {
   id
 }
 
-// Only the parts are compared, because the same ones always merge in the same toss.
-pub inline fn Pieces.add_pair(edit self, left: Id, right: Id, left_size: Int, toss: Toss) -> Id {
+// Returns the pair's number and marks. Only the parts are compared, because the same ones always
+// merge in the same toss.
+pub inline fn Pieces.add_pair(
+  edit self,
+  left: Id,
+  right: Id,
+  left_size: Int,
+  toss: Toss,
+) -> (Id, Marks) {
   (newer, unused) = (max(left, right), @next_id())
   marks = @facts[newer].marks
-  if marks.link() != 0 and @shapes.has_parts(newer + Id(marks.link()), left, right) {
-    return newer + Id(marks.link())
+  linked = newer + Id(marks.link())
+  if linked != newer and @shapes.has_parts(linked, left, right) {
+    return (linked, @facts[linked].marks)
   }
 
   if marks.has_unlinked_parents() {
-    id = @numbering.find(
-      @numbering.pair_hash(left, right),
-      other => @shapes.has_parts(other, left, right),
-    )
-    if id != nothing { return id }
+    hash = @numbering.pair_hash(left, right)
+    id = @numbering.find(hash, other => @shapes.has_parts(other, left, right))
+    if id != nothing { return (id, @facts[id].marks) }
   }
 
   if marks.link() == 0 and unused - newer <= max_link {
@@ -132,8 +138,7 @@ pub inline fn Pieces.add_pair(edit self, left: Id, right: Id, left_size: Int, to
 
   fingerprint = @salts.of_pair(@facts[left].fingerprint, @facts[right].fingerprint)
   tracks = (@track_up_to(left, :left, toss), @track_up_to(right, :right, toss))
-  @push(Parts { left, right, word: left_size }, fingerprint, toss, tracks.0, tracks.1)
-  unused
+  (unused, @push(Parts { left, right, word: left_size }, fingerprint, toss, tracks.0, tracks.1))
 }
 
 // A packed list is only worth its memory if there's a new piece for every so many of its bytes.
@@ -163,7 +168,7 @@ inline fn Pieces.push(
   born: Toss,
   left: u64,
   right: u64,
-) {
+) -> ignorable Marks {
   id = @next_id()
   @shapes.push(parts)
   coins = if tosses.are_in_first_era(born) {
@@ -172,7 +177,9 @@ inline fn Pieces.push(
     @late_coins(id, born)
   }
 
-  @facts.push(Facts { fingerprint, marks: Marks.new(born, left, coins, right) })
+  marks = Marks.new(born, left, coins, right)
+  @facts.push(Facts { fingerprint, marks })
+  marks
 }
 
 // The piece's coins for the `future` tosses after this one.

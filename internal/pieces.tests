@@ -15,7 +15,7 @@ test "the same parts always get the same number, and other parts get another" (s
       (Parts { left, right, word: count }, pieces.add_run(left, count))
     } else {
       toss = max(pieces.born(left), pieces.born(right)) + 1
-      (Parts { left, right, word: 1 }, pieces.add_pair(left, right, 1, toss))
+      (Parts { left, right, word: 1 }, pieces.add_pair(left, right, 1, toss).0)
     }
 
     expect known.get_or_insert(parts, id) == id
@@ -37,7 +37,7 @@ test "a track has the coins of the pieces on its edge, in any era" (seed: u64) {
     toss = pieces.born(id) + rng.between(1, 20)
     other = pieces.add_item(item)
     (left, right) = if rng.below(2) == 0 { (id, other) } else { (other, id) }
-    id = pieces.add_pair(left, right, 1, toss)
+    id = pieces.add_pair(left, right, 1, toss).0
     if rng.below(4) == 0 { id = pieces.add_run(id, 3) }
 
     for side in Side.all {

@@ -9,7 +9,7 @@ import hint
 import ./boundary { Due, never_due, round_after }
 import ./pieces { Pieces }
 import ./shapes { Id, Piece, no_piece, nothing }
-import ./tosses { Side, Toss }
+import ./tosses { Marks, Side, Toss }
 
 // Some copies of one piece, side by side. `size` is one copy's. `due` is for the boundary that
 // faces away from the gap, and `soonest` is the earliest of that one and all those beyond it.
@@ -207,12 +207,12 @@ inline fn Row.pair(edit self, edit pieces: Pieces, toss: Toss) -> Due {
   @pop(:right)
 
   unused = pieces.next_id()
-  id = pieces.add_pair(left.id, right.id, left.size, toss)
+  (id, marks) = pieces.add_pair(left.id, right.id, left.size, toss)
 
   // A piece that's new to the store can't be equal to a neighbor.
   may_repeat = id != unused
-  before = @due_beside_pair(pieces, :left, id, toss, may_repeat)
-  after = @due_beside_pair(pieces, :right, id, toss, may_repeat)
+  before = @due_beside_pair(pieces, :left, id, marks, toss, may_repeat)
+  after = @due_beside_pair(pieces, :right, id, marks, toss, may_repeat)
   @put(Piece { id, size: left.size + right.size }, before, after)
 }
 
@@ -248,15 +248,17 @@ inline fn Row.due_beside_pair(
   pieces: Pieces,
   side: Side,
   id: Id,
+  marks: Marks,
   toss: Toss,
   may_repeat: Bool,
 ) -> Due {
-  neighbor = @entries[@top(side)].id
-  if may_repeat and boundary.has_on_edge(pieces, neighbor, side.opposite(), id, toss) {
+  top = @entries[@top(side)]
+  if may_repeat and boundary.has_on_edge(pieces, top.id, side.opposite(), id, toss) {
     return round_after(toss)
   }
 
-  @due_beside(pieces, side, id, toss)
+  pairs = boundary.newborn_due(pieces, side, top.id, id, marks, toss)
+  min(pairs, collapse_due(pieces, top.id, top.copies))
 }
 
 // Puts a piece in the gap, and leaves the gap at whichever of its boundaries is due first.
