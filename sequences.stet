@@ -278,6 +278,10 @@ fn Store.splice(
 }
 
 fn Store.handle(self, piece: Piece) -> Handle {
+  if piece.size == 1 {
+    return @handle_with(piece, sort_key.of([@pieces.parts(piece.id).word]))
+  }
+
   var start = [0; sort_key.max_items]
   count = min(piece.size, start.size)
   reading.copy_items(@pieces, piece, 0, edit start[..count])

@@ -27,10 +27,13 @@ const end_marker: Entry = Entry {
 // work is done at the gap between them. A store keeps its row, so that an edit allocates nothing.
 pub type Row { entries: List<Entry>, left: Size, right: Size }
 
-const usual_room = 128
+const first_room = 8
+
+// An edit needs far fewer entries than this. A row that a long list made larger isn't kept.
+const max_kept_room = 2048
 
 pub fn Row.new() -> Row {
-  Row { entries: List.filled(usual_room, end_marker), left: 0, right: usual_room - 1 }
+  Row { entries: List.filled(first_room, end_marker), left: 0, right: first_room - 1 }
 }
 
 // Makes room for two more entries.
@@ -181,7 +184,7 @@ pub simd fn Row.parse(edit self, edit pieces: Pieces) -> Piece {
 
   whole = @entries[if @left > 0 { @left } else { @right }]
   (@left, @right) = (0, @entries.size - 1)
-  if @entries.size > 16 * usual_room { self = Row.new() }
+  if @entries.size > max_kept_room { self = Row.new() }
   Piece { id: whole.id, size: whole.size }
 }
 

@@ -58,19 +58,33 @@ pub inline fn Parts.half_at(self, size: Int, at: Int) -> (Piece, Int) {
 
 pub inline fn Parts.base(self, size: Int) -> Piece { Piece { id: @left, size: size / @word } }
 
-// Parts as they're stored. The few words that don't fit are kept in `wide`.
+// Parts as they're stored. A word that doesn't fit is kept in `wide`. Its node then looks like a
+// packed pair's with a left size of 0, and has its position there as the offset.
 data Node { left: Id, right: Id, word: i32 }
 
-const is_wide = i32.min_value()
+inline fn offset_word(offset: Int, left_size: Int) -> i32 {
+  i32(Int(i32.min_value()) + offset * packed_limit + left_size)
+}
 
-// A packed pair's place counts from the origin of its block of this many pieces.
+inline fn offset_in(word: i32) -> Int { Int(word & i32.max_value()) / packed_limit }
+
+inline fn is_wide(word: i32) -> Bool {
+  word & offset_word(0, packed_limit - 1) == offset_word(0, 0)
+}
+
+// An offset counts from the origin of its block of this many pieces.
 const block_size = 1024
 
 // A piece's number is its position in `nodes`.
-pub type Shapes { nodes: List<Node>, wide: Map<Id, Int>, origins: List<Place> }
+pub type Shapes {
+  nodes: List<Node>,
+  wide: List<Int> = [],
+  wide_origins: List<Int> = [],
+  packed_origins: List<Place> = [],
+}
 
 pub fn Shapes.new() -> Shapes {
-  Shapes { nodes: [Node { left: nothing, right: nothing, word: 0 }], wide: Map(), origins: [] }
+  Shapes { nodes: [Node { left: nothing, right: nothing, word: 0 }] }
 }
 
 // The number that the next new piece will get.
@@ -80,13 +94,12 @@ pub inline fn Shapes.prefetch(self, id: Int) { @nodes.prefetch(id) }
 
 pub inline fn Shapes.parts(self, id: Id) -> Parts {
   Node { left, right, word } = @nodes[id]
-  Parts { left, right, word: if word != is_wide { Int(word) } else { @wide_word(id) } }
+  Parts { left, right, word: if is_wide(word) { @wide_word(id) } else { Int(word) } }
 }
 
-fn Shapes.wide_word(self, id: Id) -> Int {
-  hint.no_inline()
+inline fn Shapes.wide_word(self, id: Id) -> Int {
   hint.cold_path()
-  @wide.get(id) else panic("a wide word is stored with its node")
+  @wide[@wide_origins[id / block_size] + offset_in(@nodes[id].word)]
 }
 
 pub inline fn Shapes.part_on(self, id: Id, side: Side) -> Id {
@@ -102,31 +115,37 @@ pub inline fn Shapes.is_run(self, id: Id) -> Bool {
 }
 
 pub inline fn Shapes.push(edit self, parts: Parts) {
-  word = i32.of(parts.word) else is_wide
-  if word == is_wide { @keep_wide(parts.word) }
+  word = if i32.of(parts.word) is some(small) and not is_wide(small) {
+    small
+  } else {
+    @keep_wide(parts.word)
+  }
+
   @nodes.push(Node { left: parts.left, right: parts.right, word })
 }
 
-fn Shapes.keep_wide(edit self, word: Int) {
+fn Shapes.keep_wide(edit self, word: Int) -> i32 {
   hint.no_inline()
-  @wide[@next_id()] = word
+  block = Int(@next_id() / block_size)
+  @wide_origins.grow_to(block + 1, @wide.size)
+  @wide.push(word)
+  offset_word(@wide.size - 1 - @wide_origins[block], 0)
 }
 
 // Where a packed pair's items are.
 pub inline fn Shapes.place(self, id: Id) -> Place {
-  offset = (Int(@nodes[id].word) & Int(i32.max_value())) / packed_limit
-  Place { bits: @origins[id / block_size].bits + offset }
+  Place { bits: @packed_origins[id / block_size].bits + offset_in(@nodes[id].word) }
 }
 
 // Records that a new pair's items start at this index of the packed list. A pair that there's no
 // room to say that of is just left as it was.
 pub inline fn Shapes.pack(edit self, id: Id, list: Place, index: Int) {
   block = Int(id / block_size)
-  if block >= @origins.size { @origins.grow_to(block + 1, list) }
-  offset = list.after(index).bits - @origins[block].bits
+  if block >= @packed_origins.size { @packed_origins.grow_to(block + 1, list) }
+  offset = list.after(index).bits - @packed_origins[block].bits
   left_size = Int(@nodes[id].word)
   if 0 < left_size < packed_limit and 0 <= offset < (1 << 31) / packed_limit {
-    @nodes[id].word = i32(Int(is_wide) + offset * packed_limit + left_size)
+    @nodes[id].word = offset_word(offset, left_size)
   }
 }
 
@@ -140,6 +159,7 @@ pub fn Shapes.unpack_from(edit self, first: Id) {
 // Each of the older numbers still has the same parts.
 pub spec fn Shapes.extends(self, older: Shapes) -> Bool {
   older.nodes.is_prefix_of(@nodes)
-    and older.wide.entry_list().is_prefix_of(@wide.entry_list())
-    and older.origins.is_prefix_of(@origins)
+    and older.wide.is_prefix_of(@wide)
+    and older.wide_origins.is_prefix_of(@wide_origins)
+    and older.packed_origins.is_prefix_of(@packed_origins)
 }

@@ -1,9 +1,17 @@
-test "a word on either side of what a node holds reads back" {
-  var shapes = Shapes.new()
-  word = each(0, -(1 << 31), 1 << 31, Int.min_value() + 1, Int.max_value() - 1) + each(-1, 0, 1)
-  parts = Parts { left: nothing, right: nothing, word }
-  shapes.push(parts)
-  expect shapes.parts(1) == parts
+test "words on either side of what a node holds read back, in several blocks" {
+  var shapes = Shapes.new(), words = List<Int>()
+  for edge in [0, -4096, -(1 << 31), 1 << 31, Int.min_value() + 1, Int.max_value() - 1] {
+    words.extend([edge - 1, edge, edge + 1])
+  }
+
+  all = (words.repeat(100) + List.filled(3000, 5) + words).map(word => Parts {
+    left: nothing,
+    right: nothing,
+    word,
+  })
+
+  for parts in all { shapes.push(parts) }
+  for i, parts in all { expect shapes.parts(Id(i + 1)) == parts }
 }
 
 test "a pair is packed only if its place is near its block's origin, and keeps its left size" {
