@@ -56,7 +56,7 @@ pub fn code_points(text: Str) -> List<Int> { text.char_list().map(char => Int(ch
 
 // The seed decides where pieces end. It changes no answer about a sequence's items.
 pub fn Store.new(seed: u64) -> Store {
-  tested claim result.seed() == seed
+  claim result.seed() == seed
 
   Store { pieces: Pieces.new(seed), row: Row.new(), batch: Batch.new() }
 }
@@ -91,8 +91,11 @@ pub fn Store.add_text(edit self, text: Str) -> Handle {
 pub fn Store.join(edit self, first: Handle, second: Handle) -> Handle fails TooLong {
   require @has(first), @has(second)
   spec joined = (old self).contents(first) + (old self).contents(second)
-  tested claim fails == (joined.size > Int.max_value())
-  tested claim if succeeds { @holds(result, joined) } else { identical(self, old self) }
+  claim fails == (@size(first) + @size(second) > Int.max_value())
+  claim if fails { identical(self, old self) }
+  tested claim if succeeds and (old self).made(first) and (old self).made(second) {
+    @holds(result, joined)
+  }
 
   if @size(first) > Int.max_value() - @size(second) { fail TooLong {} }
   @splice(first, @size(first), [], second, 0)
@@ -102,9 +105,11 @@ pub fn Store.join(edit self, first: Handle, second: Handle) -> Handle fails TooL
 pub fn Store.split(edit self, handle: Handle, at: Int) -> (Handle, Handle) fails OutOfRange {
   require @has(handle)
   spec all = (old self).contents(handle)
-  tested claim succeeds == (0 <= at <= all.size)
-  tested claim if succeeds { @holds(result.0, all[..at]) and @holds(result.1, all[at..]) }
-  tested claim if fails { identical(self, old self) }
+  claim succeeds == (0 <= at <= @size(handle))
+  claim if fails { identical(self, old self) }
+  tested claim if succeeds and (old self).made(handle) {
+    @holds(result.0, all[..at]) and @holds(result.1, all[at..])
+  }
 
   check_range(at, at, @size(handle))
   prefix = @splice(handle, at, [], empty, 0)
@@ -115,8 +120,9 @@ pub fn Store.split(edit self, handle: Handle, at: Int) -> (Handle, Handle) fails
 pub fn Store.slice(edit self, handle: Handle, from: Int, to: Int) -> Handle fails OutOfRange {
   require @has(handle)
   spec all = (old self).contents(handle)
-  tested claim succeeds == (0 <= from <= to <= all.size)
-  tested claim if succeeds { @holds(result, all[from..to]) } else { identical(self, old self) }
+  claim succeeds == (0 <= from <= to <= @size(handle))
+  claim if fails { identical(self, old self) }
+  tested claim if succeeds and (old self).made(handle) { @holds(result, all[from..to]) }
 
   check_range(from, to, @size(handle))
   prefix = @splice(handle, to, [], empty, 0)
@@ -129,15 +135,17 @@ pub fn Store.replace(edit self, handle: Handle, from: Int, to: Int, items: [Int]
     fails OutOfRange | TooLong {
   require @has(handle)
   spec all = (old self).contents(handle)
-  spec size = all.size - (to - from) + items.size
-  tested claim if 0 <= from <= to <= all.size {
+  spec size = (old self).size(handle) - (to - from) + items.size
+  claim if 0 <= from <= to <= @size(handle) {
     if size <= Int.max_value() { succeeds } else { fails TooLong }
   } else {
     fails OutOfRange
   }
 
-  tested claim if succeeds { @holds(result, all[..from] + items + all[to..]) }
-  tested claim if fails { identical(self, old self) }
+  claim if fails { identical(self, old self) }
+  tested claim if succeeds and (old self).made(handle) {
+    @holds(result, all[..from] + items + all[to..])
+  }
 
   check_range(from, to, @size(handle))
   if @size(handle) - (to - from) > Int.max_value() - items.size { fail TooLong {} }
@@ -146,7 +154,7 @@ pub fn Store.replace(edit self, handle: Handle, from: Int, to: Int, items: [Int]
 
 pub fn Store.size(self, handle: Handle) -> Int {
   require @has(handle)
-  tested claim result == @contents(handle).size
+  claim if @made(handle) { result == @contents(handle).size }
 
   handle.size
 }
@@ -154,7 +162,8 @@ pub fn Store.size(self, handle: Handle) -> Int {
 // Returns the item at this index, or none if the index is out of range.
 pub fn Store.get(self, handle: Handle, index: Int) -> Int? {
   require @has(handle)
-  tested claim result == @contents(handle).get(index)
+  claim (result is not none) == (0 <= index < @size(handle))
+  tested claim if @made(handle) { result == @contents(handle).get(index) }
 
   if 0 <= index < handle.size { reading.item_at(@pieces, handle.piece(), index) } else { none }
 }
@@ -162,7 +171,7 @@ pub fn Store.get(self, handle: Handle, index: Int) -> Int? {
 // Copies out all the items. Joins can make a sequence that's far too long for that.
 pub fn Store.items(self, handle: Handle) -> List<Int> {
   require @has(handle)
-  tested claim result == @contents(handle)
+  tested claim if @made(handle) { result == @contents(handle) }
 
   @read(handle, 0, @size(handle))
 }
@@ -170,8 +179,8 @@ pub fn Store.items(self, handle: Handle) -> List<Int> {
 // Copies out the items in from..to. Unlike `slice`, this adds nothing to the store.
 pub fn Store.items_in(self, handle: Handle, from: Int, to: Int) -> List<Int> fails OutOfRange {
   require @has(handle)
-  tested claim succeeds == (0 <= from <= to <= @contents(handle).size)
-  tested claim if succeeds { result == @contents(handle)[from..to] }
+  claim succeeds == (0 <= from <= to <= @size(handle))
+  tested claim if succeeds and @made(handle) { result == @contents(handle)[from..to] }
 
   check_range(from, to, @size(handle))
   @read(handle, from, to)
@@ -191,7 +200,7 @@ pub fn Store.text(self, handle: Handle) -> Text? {
 // that has the same seed cuts the same items in the same places.
 pub fn Store.pieces_at(self, handle: Handle, round: Size) -> List<Handle> {
   require @has(handle)
-  tested claim @is_parse(result, @contents(handle), round)
+  tested claim if @made(handle) { @is_parse(result, @contents(handle), round) }
 
   var found = List<Handle>()
   if handle != empty {
@@ -204,7 +213,9 @@ pub fn Store.pieces_at(self, handle: Handle, round: Size) -> List<Handle> {
 // The length of the longest prefix that the two have in common.
 pub fn Store.shared_prefix(self, first: Handle, second: Handle) -> Int {
   require @has(first), @has(second)
-  tested claim Direction.forward.agree_for(@contents(first), @contents(second), result)
+  tested claim if @made(first) and @made(second) {
+    Direction.forward.agree_for(@contents(first), @contents(second), result)
+  }
 
   matching.from_start(@pieces, first.piece(), second.piece()).size
 }
@@ -212,7 +223,9 @@ pub fn Store.shared_prefix(self, first: Handle, second: Handle) -> Int {
 // The length of the longest suffix that the two have in common.
 pub fn Store.shared_suffix(self, first: Handle, second: Handle) -> Int {
   require @has(first), @has(second)
-  tested claim Direction.backward.agree_for(@contents(first), @contents(second), result)
+  tested claim if @made(first) and @made(second) {
+    Direction.backward.agree_for(@contents(first), @contents(second), result)
+  }
 
   matching.from_end(@pieces, first.piece(), second.piece()).size
 }
@@ -221,8 +234,10 @@ pub fn Store.shared_suffix(self, first: Handle, second: Handle) -> Int {
 // a prefix comes before anything longer.
 pub fn Store.compare(self, first: Handle, second: Handle) -> Order {
   require @has(first), @has(second)
-  tested claim (result is :less) == (@contents(first) < @contents(second))
-  tested claim (result is :equal) == (@contents(first) == @contents(second))
+  tested claim if @made(first) and @made(second) {
+    (result is :less) == (@contents(first) < @contents(second))
+      and (result is :equal) == (@contents(first) == @contents(second))
+  }
 
   if first.key != second.key {
     return if first.key < second.key { :less } else { :greater }
@@ -306,8 +321,15 @@ pub spec fn Store.contents(self, handle: Handle) -> [Int] { @pieces.items(handle
 pub spec fn Store.seed(self) -> u64 { @pieces.seed }
 
 pub spec fn Store.holds(self, handle: Handle, items: [Int]) -> Bool {
-  @has(handle) and @contents(handle) == items
+  @has(handle)
+    and @contents(handle) == items
+    and handle.size == items.size
+    and handle.key == sort_key.of(items.first_items(sort_key.max_items))
 }
+
+// True of every handle that this store returns. `has` only tests the number and the stamp, so in
+// the rare case that it lets another store's handle through, the size and the key may be wrong.
+pub spec fn Store.made(self, handle: Handle) -> Bool { @holds(handle, @contents(handle)) }
 
 // An old handle never changes its contents. Every edit claims this, or goes through `splice`.
 spec fn Store.only_added_to(self, older: Store) -> Bool {
@@ -316,7 +338,7 @@ spec fn Store.only_added_to(self, older: Store) -> Bool {
 
 pub spec fn Store.keeps(self, older: Store) -> Bool {
   @seed() == older.seed() and every handle: Handle {
-    if older.has(handle) { @holds(handle, older.contents(handle)) }
+    if older.made(handle) { @holds(handle, older.contents(handle)) }
   }
 }
 
@@ -326,14 +348,16 @@ spec fn Store.trees(self, handles: [Handle]) -> [Tree] {
 
 // These pieces are what the rule makes of these items by the end of this round.
 pub spec fn Store.is_parse(self, found: [Handle], items: [Int], round: Size) -> Bool {
-  (every piece in found { piece != empty and @has(piece) })
+  (every piece in found { piece != empty and @made(piece) })
     and trees.is_row(@seed(), @trees(found), round)
     and trees.items_of(@trees(found)) == items
 }
 
+// No test can call these two, so tests/model.tests and tests/boundaries.tests check what they say.
+
 // Two handles from one store are equal exactly when their contents are.
 pub proof fn equal_exactly_when_contents_are(store: Store, first: Handle, second: Handle) {
-  require store.has(first), store.has(second)
+  require store.made(first), store.made(second)
   tested claim (first == second) == (store.contents(first) == store.contents(second))
 }
 
@@ -345,7 +369,7 @@ pub proof fn boundaries_ignore_history(
   second: Handle,
   round: Size,
 ) {
-  require one.has(first), other.has(second)
+  require one.made(first), other.made(second)
   require one.seed() == other.seed(), one.contents(first) == other.contents(second)
 
   spec ours = one.pieces_at(first, round)

@@ -248,8 +248,8 @@ fn Pieces.fingerprint_with(self, salts: Salts, id: Id, edit known: Map<Id, u64>)
 pub spec fn Pieces.tree(self, id: Id) -> Tree {
   decreases id
 
-  if id >= @next_id() or id >= @facts.size { return :item(0) }
-  Parts { left, right, word } = @parts(id)
+  if id >= @facts.size { return :item(0) }
+  Parts { left, right, word } = @shapes.parts_if_any(id) else return :item(0)
   if left == nothing or left >= id or right >= id { return :item(word) }
   round = 2 * @born(id)
   if left != right {

@@ -156,6 +156,14 @@ pub fn Shapes.unpack_from(edit self, first: Id) {
   }
 }
 
+// What `parts` returns, if the number is in use.
+pub spec fn Shapes.parts_if_any(self, id: Id) -> Parts? {
+  Node { left, right, word } = try @nodes.get(id)
+  if not is_wide(word) { return Parts { left, right, word: Int(word) } }
+  origin = try @wide_origins.get(id / block_size)
+  Parts { left, right, word: try @wide.get(origin + offset_in(word)) }
+}
+
 // Each of the older numbers still has the same parts.
 pub spec fn Shapes.extends(self, older: Shapes) -> Bool {
   older.nodes.is_prefix_of(@nodes)
