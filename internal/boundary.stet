@@ -1,6 +1,5 @@
 // Says when the boundary between two neighboring pieces disappears, if nothing else touches them.
 
-import hint
 import ./pieces { Pieces }
 import ./shapes { Id, nothing }
 import ./tosses { Marks, Side, Toss, future, past }
@@ -55,7 +54,6 @@ pub inline fn newborn_due(
 
 // For pieces whose own tracks don't reach `now`.
 pub fn distant_pairing(pieces: Pieces, left: Id, right: Id, now: Toss) -> Due {
-  hint.no_inline()
   if left == nothing or right == nothing { return never_due }
 
   var toss = now

@@ -1,6 +1,5 @@
 // A hash table that finds a piece's number by its parts. It holds only the numbers.
 
-import hint
 import splitmix
 import ./shapes { Id, Parts, Shapes }
 
@@ -90,7 +89,6 @@ inline fn Numbering.place(edit self, hash: u64, number: Id) {
 
 // Gives up as many of the tags' bits as the newest number needs.
 fn Numbering.shorten_tags(edit self) {
-  hint.no_inline()
   kept = u32.wrap(~u64(0) <<% @newest.bit_width())
   dropped = @tag_mask & ~kept
   for edit slot in @slots { slot &= ~dropped }
@@ -98,7 +96,6 @@ fn Numbering.shorten_tags(edit self) {
 }
 
 fn Numbering.grow(edit self, shapes: Shapes) {
-  hint.no_inline()
   var smaller = replace(edit @slots, List.filled(2 * @slots.size, 0))
   @shift -= 1
 

@@ -1,6 +1,5 @@
 // The table that gives each distinct piece one number. Pieces are only ever added to it.
 
-import hint
 import ./numbering { Numbering }
 import ./packed { Packed, Place }
 import ./plain/trees { Tree }
@@ -74,7 +73,6 @@ pub inline fn Pieces.add_item(edit self, item: Int) -> Id {
 }
 
 fn Pieces.add_rare_item(edit self, item: Int) -> Id {
-  hint.no_inline()
   parts = Parts { left: nothing, right: nothing, word: item }
   id = @number(parts)
   if id == @next_id() { @push(parts, @salts.of_item(item), 0, 0, 0) }
@@ -184,7 +182,6 @@ inline fn Pieces.push(
 
 // The piece's coins for the `future` tosses after this one.
 pub simd fn Pieces.coins_after(self, id: Id, toss: Toss) -> u64 {
-  hint.no_inline()
   if not tosses.are_in_first_era(toss) { return @late_coins(id, toss) }
   tosses.coins_after(@facts[id].fingerprint, toss)
 }
@@ -197,7 +194,6 @@ inline fn Pieces.track_up_to(self, id: Id, side: Side, toss: Toss) -> u64 {
 }
 
 fn Pieces.long_track_up_to(self, id: Id, side: Side, toss: Toss) -> u64 {
-  hint.no_inline()
   var track = @facts[id].marks.track(side), end = @born(id)
   while toss - end > future {
     end += future
@@ -209,7 +205,6 @@ fn Pieces.long_track_up_to(self, id: Id, side: Side, toss: Toss) -> u64 {
 
 // Only a fingerprint collision gets as far as needing this.
 fn Pieces.late_coins(self, id: Id, toss: Toss) -> u64 {
-  hint.no_inline()
   var coins: u64 = 0, fingerprint: u64 = 0
   for i in 0..future {
     round = 2 * (toss + 1 + i)

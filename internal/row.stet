@@ -5,7 +5,6 @@
 // merge to the next, in the order of their rounds, and opens a piece only if a merge takes its
 // edge. That makes exactly the pieces that going through every round would.
 
-import hint
 import ./boundary { Due, never_due, round_after }
 import ./pieces { Pieces }
 import ./shapes { Id, Piece, no_piece, nothing }
@@ -42,7 +41,6 @@ inline fn Row.make_room(edit self) {
 }
 
 fn Row.grow(edit self) {
-  hint.no_inline()
   size = @entries.size
   @entries.grow_by(size, end_marker)
   @entries.copy_items(@right, @right + size, size - @right)
@@ -220,7 +218,6 @@ inline fn Row.pair(edit self, edit pieces: Pieces, toss: Toss) -> Due {
 }
 
 fn Row.collapse(edit self, edit pieces: Pieces, toss: Toss) -> Due {
-  hint.no_inline()
   (left, right) = (@entries[@left], @entries[@right])
   var base = boundary.edge(pieces, left.id, :right, toss)
   if collapse_due(pieces, right.id, right.copies) == round_after(toss) {

@@ -3,7 +3,6 @@
 // A piece doesn't record its own size. A handle has the whole sequence's, and the sizes of the
 // parts follow from that on the way down.
 
-import hint
 import ./packed { Place }
 import ./tosses { Side }
 
@@ -98,7 +97,6 @@ pub inline fn Shapes.parts(self, id: Id) -> Parts {
 }
 
 inline fn Shapes.wide_word(self, id: Id) -> Int {
-  hint.cold_path()
   @wide[@wide_origins[id / block_size] + offset_in(@nodes[id].word)]
 }
 
@@ -125,7 +123,6 @@ pub inline fn Shapes.push(edit self, parts: Parts) {
 }
 
 fn Shapes.keep_wide(edit self, word: Int) -> i32 {
-  hint.no_inline()
   block = Int(@next_id() / block_size)
   @wide_origins.grow_to(block + 1, @wide.size)
   @wide.push(word)
