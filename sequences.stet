@@ -10,10 +10,10 @@ import ./internal/batch { Batch }
 import ./internal/direction { Direction }
 import ./internal/matching
 import ./internal/pieces { Pieces }
-import ./internal/shapes { Id, Piece, no_piece, nothing }
 import ./internal/plain/trees { Tree }
 import ./internal/reading
 import ./internal/row { Row }
+import ./internal/shapes { Id, Piece, no_piece, nothing }
 import ./internal/sort_key
 
 // Stands for a sequence of Ints. Two handles from one store are == exactly when their items are,

@@ -3,8 +3,8 @@
 
 import ./packed { Place }
 import ./pieces { Pieces }
-import ./shapes { Id, Piece }
 import ./row { Row }
+import ./shapes { Id, Piece }
 import ./tosses { Toss, future }
 
 // A batch this size stays in the processor's nearest caches.
@@ -14,8 +14,9 @@ pub const max_size = 4000
 // that shows where they run out.
 data Cell { id: Id, start: u16, coins: u16 }
 
-// The cell at `at` is to be paired with `right`, which has been taken out of the batch.
-data Merge { right: Id, right_start: u16, at: u16, guess: Id = 0 }
+// The cell before `end` is to be paired with `right`, which has been taken out of the batch.
+// `guess` may be the pair's number.
+data Merge { right: Id, right_start: u16, end: u16, guess: Id = 0 }
 
 // The pieces are `cells[first..end]`, and one more cell marks where the last of them ends. `tail`
 // has the ones that were taken off that end, with their numbers of copies. The items are packed at
@@ -129,7 +130,7 @@ inline fn first_coins(pieces: Pieces, id: Id) -> u16 { with_end(pieces.facts[id]
 // Makes a cell for each item, and returns whether any two neighbors are equal.
 inline fn Batch.load(edit self, edit pieces: Pieces, items: [Int]) -> Bool {
   @cells.grow_to(items.size + 1, Cell { id: 0, start: 0, coins: 0 })
-  @merges.grow_to(items.size / 2 + 1, Merge { right: 0, right_start: 0, at: 0 })
+  @merges.grow_to(items.size / 2 + 1, Merge { right: 0, right_start: 0, end: 0 })
   (@first, @end) = (0, items.size)
   (@place, @first_id) = (pieces.packed.add(items), pieces.next_id())
 
@@ -179,22 +180,24 @@ simd fn Batch.pair_neighbors(edit self, edit pieces: Pieces, toss: Toss) -> Bool
     coins = coins_at(pieces, cell, toss)
     is_paired = previous & ~Int(coins) & 1
     cells[kept] = Cell { ..cell, coins: coins >> 1 }
-    merges[count] = Merge { right: cell.id, right_start: cell.start, at: u16.wrap(kept - 1) }
+    merges[count] = Merge { right: cell.id, right_start: cell.start, end: u16(kept) }
     (kept, count, previous) = (kept + 1 - is_paired, count + is_paired, Int(coins))
   }
 
   cells[kept] = cells[@end]
   @end = kept
-  for merge in merges[..count] { pieces.expect_pair(cells[merge.at].id, merge.right) }
+  for merge in merges[..count] {
+    pieces.expect_pair(cells[Int(merge.end) - 1].id, merge.right)
+  }
 
   // A guess has to wait for the hash table, which only pays if many can wait together.
   for edit merge in merges[..if count >= 32 { count } else { 0 }] {
-    merge.guess = pieces.guess_pair(cells[merge.at].id, merge.right)
+    merge.guess = pieces.guess_pair(cells[Int(merge.end) - 1].id, merge.right)
   }
 
   var may_repeat = false, last: Id = 0
   for merge in merges[..count] {
-    edit cell = cells[merge.at]
+    edit cell = cells[Int(merge.end) - 1]
     id = if pieces.shapes.has_parts(merge.guess, cell.id, merge.right) {
       merge.guess
     } else {

@@ -19,7 +19,7 @@ pub type Numbering {
 }
 
 // A hash's first slot is the hash shifted right by this.
-type Shift = Int where 0 <= it < 64
+type Shift = Int where 0 < it < 64
 
 pub fn Numbering.new(seed: u64) -> Numbering {
   slots = List.filled(64, u32(0))
@@ -36,7 +36,7 @@ pub inline fn Numbering.hash(self, parts: Parts) -> u64 {
   if parts.is_pair() { hash } else { splitmix.mix(hash ^ u64.wrap(parts.word)) }
 }
 
-inline fn Numbering.home(self, hash: u64) -> Int { Int.wrap(hash >> @shift) }
+inline fn Numbering.home(self, hash: u64) -> Int { Int(hash >> @shift) }
 
 inline fn Numbering.after(self, at: Int) -> Int { (at + 1) & (@slots.size - 1) }
 
