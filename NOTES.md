@@ -5,6 +5,8 @@
   token numbers and hashes. A caller with richer items numbers them first.
 - **Is memory ever given back?** The spec says that old handles keep their contents, and has no way
   to release one. So a store only grows, until it's dropped.
+- **Which version does the ticket's editor read and index?** The ticket doesn't say, so
+  bench/load.stet uses the last one. Old versions are slower to index, since less of them is cached.
 
 ## Rules that must always hold
 1. Two handles from one store are equal exactly when their contents are, whatever edits made them.
@@ -20,3 +22,6 @@
   can't be compared, even if the seeds are the same.
 - A copy of a store accepts the handles that were made before the copy. After that they're two
   stores.
+- A piece records its round in 16 bits, so a parse of more than about 131,000 rounds panics. The
+  longest sequence takes about 310, and each collision of fingerprints adds up to 512, so it would take
+  pieces that were crafted to collide under 256 different hashes.

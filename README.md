@@ -45,9 +45,11 @@ An item is any `Int`. A text is stored as its code points, so its positions coun
 - A position outside the sequence fails with `OutOfRange`. More than 2^63 - 1 items fails with
   `TooLong`. A call that fails changes nothing.
 - Use a handle only with the store that made it. Another store's handle causes a panic, except about
-  once in 2^32 times, or if this store gave the same handle to the same items.
-- A store only grows, by about 60 bytes for each piece, up to 2^32 - 1 pieces. To drop old versions,
-  add the items that you still need to a new store.
+  once in 2^32 times, or if this store gave the same handle to the same items. One that gets through
+  by chance gives wrong answers, and an edit of it can damage the store.
+- A store only grows, by about 30 bytes for each piece, up to 2^32 - 1 pieces. It also keeps a packed
+  copy of new items, which is a byte each for ASCII text. To drop old versions, add the items that you
+  still need to a new store.
 - If other people choose the items, use a random seed and keep it secret. Someone who knows it can
   make a sequence slow to edit, but can't cause a wrong answer.
 
@@ -60,33 +62,74 @@ A table numbers the pieces by their exact parts and never by a hash alone, so th
 matches. Whether two neighbors merge depends on those two alone, so an edit only reparses a few
 pieces in each round, and there are about 5 rounds for each doubling of the length.
 
+These make it quick, and none of them changes where a piece ends:
+
+| In internal/ | What it does |
+|-|-|
+| tosses.stet, boundary.stet | A piece remembers the coins along its edges, so a few bit operations say in which round two pieces merge. |
+| row.stet | An edit goes straight from one merge to the next, instead of through every round. |
+| batch.stet | New items are parsed a few thousand at a time. |
+| pieces.stet, numbering.stet | A piece links to its first parent, so most new pieces never touch the hash table. |
+| shapes.stet, packed.stet | A query reads 12 bytes a piece, and stops at the first piece whose items are packed. |
+| sort_key.stet | A handle has its first few items in it, which settles most comparisons. |
+
+internal/plain/ is the same package written plainly. It isn't built into your program.
+
 ## Speed
-These are from bench/main.stet, with random bytes as items. It ran on one core of a shared virtual
-machine, where times vary by up to a factor of two.
+These ran on one core of a shared virtual machine, where times vary by up to a factor of two.
+
+bench/load.stet is the load in TICKET.md. It takes 2 to 3 s and 357 MB, where the plain version takes
+8 to 11 s and 648 MB. These are the two in turn, while the machine was busy:
+
+| | Plain | Now |
+|-|-|-|
+| Add 5 million characters | 624 ms | 202 ms |
+| Type 200,000 characters and deletions | 2,609 ms | 676 ms |
+| Move 20,000 blocks | 1,261 ms | 361 ms |
+| Find each version's shared prefix and suffix | 556 ms | 281 ms |
+| Compare each version with an earlier one | 180 ms | 94 ms |
+| Read 10,000 stretches of the last version | 859 ms | 67 ms |
+| Index it at a million positions | 1,796 ms | 694 ms |
+| Add 100,000 terms | 651 ms | 323 ms |
+| Join and slice 100,000 more | 398 ms | 208 ms |
+| Remove duplicates, and sort | 1,650 ms | 81 ms |
+
+bench/main.stet times each call at scattered places, with random bytes as items:
 
 | | 1 million items | 20 million items |
 |-|-|-|
-| `add`, for the whole sequence | 0.3 s | 8 s |
-| `replace`, `split` or `join` | 25 µs, and about 25 new pieces | 30 µs, and about 35 new pieces |
-| `compare`, `shared_prefix` or `shared_suffix` | 5 µs | 7 µs |
-| `get` | 2 µs | 4 µs |
+| `add`, for the whole sequence | 0.05 s | 1 to 2 s |
+| `replace`, `split` or `join` | 4 µs, and about 25 new pieces | 8 µs, and about 35 new pieces |
+| `compare`, `shared_prefix` or `shared_suffix` | 1 µs | 2 µs |
+| `get`, before any edit | 0.1 µs | 1 µs |
+
+bench/unusual.stet has tiny stores, 64-bit items, long repeats and enormous sequences. Only
+`pieces_at` is slower there than in the plain version, taking twice as long, since it makes each handle's key.
 
 ## What's proved
-These hold for every seed and every series of calls, even if hashes collide.
+These hold for every seed, and for the calls that return.
+- `split`, `slice`, `replace` and `items_in` fail with `OutOfRange`, and `get` returns none, exactly when
+  a position is outside the size that `size` reports. That the size is right is only tested.
+- `join` and `replace` fail with `TooLong` exactly when those sizes would add up to too much.
+- A call that fails changes nothing.
+
+## What's only tested
 - Two handles from one store are equal exactly when their contents are.
 - No call changes the contents of an old handle.
-- `add`, `join`, `split`, `slice` and `replace` give exactly the items that they would on a list. They
-  fail only for a position that's out of range or a result that's too long, and then change nothing.
+- `add`, `join`, `split`, `slice` and `replace` give exactly the items that they would on a list.
 - `size`, `get`, `items`, `items_in`, `compare`, `shared_prefix` and `shared_suffix` give the answers
   that a list would.
 - Two stores with the same seed cut the same contents into the same pieces, in every round, whatever
   either did before.
 
-The claims are in sequences.stet, and internal/trees.stet says why there's only one parse.
+Those five are proved of the plain version, even if hashes collide, but not yet of the code that you
+run. They're the `tested claim`s in sequences.stet. tests/plain.tests makes the same calls on both
+versions, and expects the same answers, the same boundaries and the same number of pieces. test/load.sh
+expects the plain version's answers for the whole load.
 
-## What's only tested
-- That calls return, and don't panic. The proofs are about the calls that do. How many rounds a parse
-  takes depends on the coins, so it's only few with overwhelming probability.
+These are only tested in either version:
+- That calls return, and don't panic. How many rounds a parse takes depends on the coins, so it's only
+  few with overwhelming probability.
 - That an edit stays near the cut, and that a comparison skips what's shared. The tests edit and
   compare sequences of 2^62 items and more, and count the pieces that an edit adds.
 - Turning text into code points, and back.
