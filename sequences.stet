@@ -11,6 +11,7 @@ import ./internal/direction { Direction }
 import ./internal/matching
 import ./internal/pieces { Pieces }
 import ./internal/plain/trees { Tree }
+import ./internal/ranks { Ranks }
 import ./internal/reading
 import ./internal/row { Row }
 import ./internal/shapes { Id, Piece, no_piece, nothing }
@@ -49,7 +50,9 @@ TooLong is Shown {
   fn text(self) -> Text { "a sequence can't have more than {Int.max_value()} items" }
 }
 
-pub type Store { pieces: Pieces, row: Row, batch: Batch }
+// `issued` has the handles that edits have returned for new pieces, in the order of their numbers,
+// and `ranks` finds one there. They only make `has` quick.
+pub type Store { pieces: Pieces, row: Row, batch: Batch, issued: List<Handle>, ranks: Ranks }
 
 // The items that stand for a text, as in `store.replace(handle, 0, 5, code_points("Howdy"))`.
 pub fn code_points(text: Str) -> List<Int> { text.char_list().map(char => Int(char)) }
@@ -58,13 +61,24 @@ pub fn code_points(text: Str) -> List<Int> { text.char_list().map(char => Int(ch
 pub fn Store.new(seed: u64) -> Store {
   claim result.seed() == seed
 
-  Store { pieces: Pieces.new(seed), row: Row.new(), batch: Batch.new() }
+  Store {
+    pieces: Pieces.new(seed),
+    row: Row.new(),
+    batch: Batch.new(),
+    issued: [],
+    ranks: Ranks.new(),
+  }
 }
 
 // Whether the handle is one of this store's. Every method that takes a handle requires that.
-// Another store's handle gets past this test about once in 2^32 times.
+// Another store's handle only passes if it's equal to one of this store's in every part.
 pub fn Store.has(self, handle: Handle) -> Bool {
-  handle.id < @pieces.facts.size and handle.stamp == @stamp(handle.id)
+  @issued.get(@ranks.of(handle.id)) == handle or @would_make(handle)
+}
+
+fn Store.would_make(self, handle: Handle) -> Bool {
+  if handle.id == nothing { return handle == empty }
+  handle.id <= @piece_count() and handle == @handle(reading.measured(@pieces, handle.id))
 }
 
 // The number of distinct pieces in the store, which is what its memory grows with.
@@ -84,7 +98,7 @@ pub fn Store.add_text(edit self, text: Str) -> Handle {
 
   if text.size <= batch.max_size { return @add(code_points(text)) }
   @batch.add_text_to(edit @pieces, edit @row, text)
-  @handle(@row.parse(edit @pieces))
+  @issue(@handle(@row.parse(edit @pieces)))
 }
 
 // Returns the sequence that has the first one's items and then the second's.
@@ -93,9 +107,7 @@ pub fn Store.join(edit self, first: Handle, second: Handle) -> Handle fails TooL
   spec joined = (old self).contents(first) + (old self).contents(second)
   claim fails == (@size(first) + @size(second) > Int.max_value())
   claim if fails { identical(self, old self) }
-  tested claim if succeeds and (old self).made(first) and (old self).made(second) {
-    @holds(result, joined)
-  }
+  tested claim if succeeds { @holds(result, joined) }
 
   if @size(first) > Int.max_value() - @size(second) { fail TooLong {} }
   @splice(first, @size(first), [], second, 0)
@@ -107,9 +119,7 @@ pub fn Store.split(edit self, handle: Handle, at: Int) -> (Handle, Handle) fails
   spec all = (old self).contents(handle)
   claim succeeds == (0 <= at <= @size(handle))
   claim if fails { identical(self, old self) }
-  tested claim if succeeds and (old self).made(handle) {
-    @holds(result.0, all[..at]) and @holds(result.1, all[at..])
-  }
+  tested claim if succeeds { @holds(result.0, all[..at]) and @holds(result.1, all[at..]) }
 
   check_range(at, at, @size(handle))
   prefix = @splice(handle, at, [], empty, 0)
@@ -122,7 +132,7 @@ pub fn Store.slice(edit self, handle: Handle, from: Int, to: Int) -> Handle fail
   spec all = (old self).contents(handle)
   claim succeeds == (0 <= from <= to <= @size(handle))
   claim if fails { identical(self, old self) }
-  tested claim if succeeds and (old self).made(handle) { @holds(result, all[from..to]) }
+  tested claim if succeeds { @holds(result, all[from..to]) }
 
   check_range(from, to, @size(handle))
   prefix = @splice(handle, to, [], empty, 0)
@@ -143,9 +153,7 @@ pub fn Store.replace(edit self, handle: Handle, from: Int, to: Int, items: [Int]
   }
 
   claim if fails { identical(self, old self) }
-  tested claim if succeeds and (old self).made(handle) {
-    @holds(result, all[..from] + items + all[to..])
-  }
+  tested claim if succeeds { @holds(result, all[..from] + items + all[to..]) }
 
   check_range(from, to, @size(handle))
   if @size(handle) - (to - from) > Int.max_value() - items.size { fail TooLong {} }
@@ -154,7 +162,7 @@ pub fn Store.replace(edit self, handle: Handle, from: Int, to: Int, items: [Int]
 
 pub fn Store.size(self, handle: Handle) -> Int {
   require @has(handle)
-  claim if @made(handle) { result == @contents(handle).size }
+  tested claim result == @contents(handle).size
 
   handle.size
 }
@@ -163,7 +171,7 @@ pub fn Store.size(self, handle: Handle) -> Int {
 pub fn Store.get(self, handle: Handle, index: Int) -> Int? {
   require @has(handle)
   claim (result is not none) == (0 <= index < @size(handle))
-  tested claim if @made(handle) { result == @contents(handle).get(index) }
+  tested claim result == @contents(handle).get(index)
 
   if 0 <= index < handle.size { reading.item_at(@pieces, handle.piece(), index) } else { none }
 }
@@ -171,7 +179,7 @@ pub fn Store.get(self, handle: Handle, index: Int) -> Int? {
 // Copies out all the items. Joins can make a sequence that's far too long for that.
 pub fn Store.items(self, handle: Handle) -> List<Int> {
   require @has(handle)
-  tested claim if @made(handle) { result == @contents(handle) }
+  tested claim result == @contents(handle)
 
   @read(handle, 0, @size(handle))
 }
@@ -180,7 +188,7 @@ pub fn Store.items(self, handle: Handle) -> List<Int> {
 pub fn Store.items_in(self, handle: Handle, from: Int, to: Int) -> List<Int> fails OutOfRange {
   require @has(handle)
   claim succeeds == (0 <= from <= to <= @size(handle))
-  tested claim if succeeds and @made(handle) { result == @contents(handle)[from..to] }
+  tested claim if succeeds { result == @contents(handle)[from..to] }
 
   check_range(from, to, @size(handle))
   @read(handle, from, to)
@@ -200,7 +208,7 @@ pub fn Store.text(self, handle: Handle) -> Text? {
 // that has the same seed cuts the same items in the same places.
 pub fn Store.pieces_at(self, handle: Handle, round: Size) -> List<Handle> {
   require @has(handle)
-  tested claim if @made(handle) { @is_parse(result, @contents(handle), round) }
+  tested claim @is_parse(result, @contents(handle), round)
 
   var found = List<Handle>()
   if handle != empty {
@@ -213,9 +221,7 @@ pub fn Store.pieces_at(self, handle: Handle, round: Size) -> List<Handle> {
 // The length of the longest prefix that the two have in common.
 pub fn Store.shared_prefix(self, first: Handle, second: Handle) -> Int {
   require @has(first), @has(second)
-  tested claim if @made(first) and @made(second) {
-    Direction.forward.agree_for(@contents(first), @contents(second), result)
-  }
+  tested claim Direction.forward.agree_for(@contents(first), @contents(second), result)
 
   matching.from_start(@pieces, first.piece(), second.piece()).size
 }
@@ -223,9 +229,7 @@ pub fn Store.shared_prefix(self, first: Handle, second: Handle) -> Int {
 // The length of the longest suffix that the two have in common.
 pub fn Store.shared_suffix(self, first: Handle, second: Handle) -> Int {
   require @has(first), @has(second)
-  tested claim if @made(first) and @made(second) {
-    Direction.backward.agree_for(@contents(first), @contents(second), result)
-  }
+  tested claim Direction.backward.agree_for(@contents(first), @contents(second), result)
 
   matching.from_end(@pieces, first.piece(), second.piece()).size
 }
@@ -234,10 +238,8 @@ pub fn Store.shared_suffix(self, first: Handle, second: Handle) -> Int {
 // a prefix comes before anything longer.
 pub fn Store.compare(self, first: Handle, second: Handle) -> Order {
   require @has(first), @has(second)
-  tested claim if @made(first) and @made(second) {
-    (result is :less) == (@contents(first) < @contents(second))
-      and (result is :equal) == (@contents(first) == @contents(second))
-  }
+  tested claim (result is :less) == (@contents(first) < @contents(second))
+    and (result is :equal) == (@contents(first) == @contents(second))
 
   if first.key != second.key {
     return if first.key < second.key { :less } else { :greater }
@@ -284,12 +286,21 @@ fn Store.splice(
     @row.parse(edit @pieces)
   }
 
-  if end >= sort_key.max_items { return @handle_with(piece, first.key) }
+  if end >= sort_key.max_items { return @issue(@handle_with(piece, first.key)) }
   if end == 0 and items.size >= sort_key.max_items {
-    return @handle_with(piece, sort_key.of(items))
+    return @issue(@handle_with(piece, sort_key.of(items)))
   }
 
-  @handle(piece)
+  @issue(@handle(piece))
+}
+
+fn Store.issue(edit self, handle: Handle) -> Handle {
+  if handle.id > (@issued.last()?.id else nothing) {
+    @ranks.add(handle.id)
+    @issued.push(handle)
+  }
+
+  handle
 }
 
 fn Store.handle(self, piece: Piece) -> Handle {
@@ -327,10 +338,6 @@ pub spec fn Store.holds(self, handle: Handle, items: [Int]) -> Bool {
     and handle.key == sort_key.of(items.first_items(sort_key.max_items))
 }
 
-// True of every handle that this store returns. `has` only tests the number and the stamp, so in
-// the rare case that it lets another store's handle through, the size and the key may be wrong.
-pub spec fn Store.made(self, handle: Handle) -> Bool { @holds(handle, @contents(handle)) }
-
 // An old handle never changes its contents. Every edit claims this, or goes through `splice`.
 spec fn Store.only_added_to(self, older: Store) -> Bool {
   @pieces.shapes.extends(older.pieces.shapes)
@@ -338,7 +345,7 @@ spec fn Store.only_added_to(self, older: Store) -> Bool {
 
 pub spec fn Store.keeps(self, older: Store) -> Bool {
   @seed() == older.seed() and every handle: Handle {
-    if older.made(handle) { @holds(handle, older.contents(handle)) }
+    if older.has(handle) { @holds(handle, older.contents(handle)) }
   }
 }
 
@@ -348,7 +355,7 @@ spec fn Store.trees(self, handles: [Handle]) -> [Tree] {
 
 // These pieces are what the rule makes of these items by the end of this round.
 pub spec fn Store.is_parse(self, found: [Handle], items: [Int], round: Size) -> Bool {
-  (every piece in found { piece != empty and @made(piece) })
+  (every piece in found { piece != empty and @has(piece) })
     and trees.is_row(@seed(), @trees(found), round)
     and trees.items_of(@trees(found)) == items
 }
@@ -357,7 +364,7 @@ pub spec fn Store.is_parse(self, found: [Handle], items: [Int], round: Size) -> 
 
 // Two handles from one store are equal exactly when their contents are.
 pub proof fn equal_exactly_when_contents_are(store: Store, first: Handle, second: Handle) {
-  require store.made(first), store.made(second)
+  require store.has(first), store.has(second)
   tested claim (first == second) == (store.contents(first) == store.contents(second))
 }
 
@@ -369,7 +376,7 @@ pub proof fn boundaries_ignore_history(
   second: Handle,
   round: Size,
 ) {
-  require one.made(first), other.made(second)
+  require one.has(first), other.has(second)
   require one.seed() == other.seed(), one.contents(first) == other.contents(second)
 
   spec ours = one.pieces_at(first, round)

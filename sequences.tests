@@ -49,6 +49,36 @@ test "a store knows another store's handles from its own" {
   expect not ours.has(theirs.add([3, 4, 5]))
 }
 
+// Anyone who knows the seed can make these. Editing one used to damage the store.
+test "another store's handle is refused even if its number and stamp are ours" (seed: u64) {
+  var ours = Store.new(seed), theirs = Store.new(seed)
+  (pair, single) = collisions.twins(seed)
+  for item in pair { _ = ours.add([item]) }
+  (own, foreign) = (ours.add(single), theirs.add(pair))
+  expect own.id == foreign.id and own.stamp == foreign.stamp
+  expect not ours.has(foreign) and not theirs.has(own)
+}
+
+test "a handle is refused if any part of it is wrong" (seed: u64, text: Text, round: u8) {
+  var store = Store.new(seed)
+  whole = store.add_text(text)
+  for handle in store.pieces_at(whole, round % 20) + [whole, empty] {
+    expect store.has(handle)
+    expect not store.has(Handle { ..handle, stamp: handle.stamp ^ 1 })
+    expect not store.has(Handle { ..handle, size: handle.size + 1 })
+    expect not store.has(Handle { ..handle, size: handle.size - 1 })
+    expect not store.has(Handle { ..handle, key: handle.key ^ 1 })
+  }
+}
+
+test "a new version's handle is found without a walk" {
+  var store = Store.new(1), handle = empty
+  for item in 0..200 {
+    handle = store.replace(handle, item / 2, item / 2, [item])
+    expect store.issued[store.ranks.of(handle.id)] == handle
+  }
+}
+
 test "pieces that share a fingerprint are told apart, and can still be paired" (seed: u64) {
   var store = Store.new(seed)
   (first, second) = collisions.twins(seed)

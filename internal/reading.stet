@@ -1,7 +1,18 @@
 // Reads the items and the smaller pieces out of a piece.
 
 import ./pieces { Pieces }
-import ./shapes { Id, Piece }
+import ./shapes { Id, Piece, nothing }
+
+// Works out a piece's size, by going down its right edge.
+pub fn measured(pieces: Pieces, root: Id) -> Piece {
+  var id = root, copies = 1, others = 0
+  loop {
+    parts = pieces.parts(id)
+    if parts.right == nothing { return Piece { id: root, size: others + copies } }
+    if parts.is_pair() { others += copies * parts.left_size() } else { copies *= parts.word }
+    id = parts.right
+  }
+}
 
 pub fn item_at(pieces: Pieces, root: Piece, index: Int) -> Int {
   require 0 <= index < root.size
