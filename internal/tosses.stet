@@ -41,6 +41,10 @@ const unlinked_bit: u64 = 1 << 47
 const birth_shift = 48
 
 pub inline fn Marks.new(born: Toss, left_track: u64, coins: u64, right_track: u64) -> Marks {
+  claim result.born() == born, result.link() == 0, not result.has_unlinked_parents()
+  claim result.track(:left) == track_of(left_track, coins)
+  claim result.track(:right) == track_of(right_track, coins)
+
   edges = (left_track & past_mask) | ((right_track & past_mask) << right_shift)
   Marks { bits: edges | ((coins & future_mask) << past) | (u64(born) << birth_shift) }
 }
@@ -59,14 +63,66 @@ pub inline fn Marks.link(self) -> Link { Int((@bits >> link_shift) & max_link) }
 
 pub inline fn Marks.has_unlinked_parents(self) -> Bool { @bits & unlinked_bit != 0 }
 
-pub inline fn Marks.note_unlinked_parent(edit self) { @bits |= unlinked_bit }
+pub inline fn Marks.note_unlinked_parent(edit self) {
+  claim @has_coins_of(old self), @link() == (old self).link(), @has_unlinked_parents()
+
+  @bits |= unlinked_bit
+}
 
 // The link starts as 0, and is set once.
-pub inline fn Marks.set_link(edit self, link: Link) { @bits |= u64(link) << link_shift }
+pub inline fn Marks.set_link(edit self, link: Link) {
+  proved require @link() == 0
+  claim @has_coins_of(old self), @link() == link
+  claim @has_unlinked_parents() == (old self).has_unlinked_parents()
+
+  @bits |= u64(link) << link_shift
+}
 
 // The coins for the `future` tosses after this one. They all have to be in the fingerprint's era.
 pub inline fn coins_after(fingerprint: u64, toss: Toss) -> u64 {
+  claim result < 1 << future
+  claim every i in 0..future {
+    bit(result, i) == rule.leads(fingerprint, 2 * (toss + 1 + i))
+  }
+
   u64(masks.bitmask_x16(i => rule.leads(fingerprint, 2 * (toss + 1 + i)))) & future_mask
 }
 
 pub inline fn are_in_first_era(toss: Toss) -> Bool { rule.era(2 * (toss + future)) == 0 }
+
+// The rest is for proofs.
+
+pub spec fn bit(bits: u64, i: Int) -> Bool {
+  opaque
+  0 <= i < 64 and (bits >> i) & 1 == 1
+}
+
+pub spec fn track_of(earlier: u64, coins: u64) -> u64 {
+  (earlier & past_mask) | ((coins & future_mask) <<% past)
+}
+
+pub spec fn Marks.has_coins_of(self, other: Marks) -> Bool {
+  @born() == other.born()
+    and @track(:left) == other.track(:left)
+    and @track(:right) == other.track(:right)
+}
+
+pub proof fn shifted_bit(bits: u64, passed: Int, i: Int) {
+  require 0 <= passed < 64, 0 <= i
+  claim bit(bits >> passed, i) == bit(bits, i + passed)
+}
+
+pub proof fn bit_of_difference(one: u64, other: u64, i: Int) {
+  claim bit(one & ~other, i) == (bit(one, i) and not bit(other, i))
+}
+
+pub proof fn bits_of_track(earlier: u64, coins: u64) {
+  claim every i in 0..past + future {
+    bit(track_of(earlier, coins), i)
+      == if i < past { bit(earlier, i) } else { bit(coins, i - past) }
+  }
+}
+
+pub proof fn coins_end_track(marks: Marks, side: Side) {
+  claim marks.coins() == marks.track(side) >> past, marks.track(side) < 1 << (past + future)
+}
