@@ -62,28 +62,49 @@ pub inline fn Parts.base(self, size: Int) -> Piece { Piece { id: @left, size: si
 data Node { left: Id, right: Id, word: i32 }
 
 inline fn offset_word(offset: Int, left_size: Int) -> i32 {
+  claim if 0 <= offset < (1 << 31) / packed_limit and 0 <= left_size < packed_limit {
+    result < 0 and offset_in(result) == offset and Int(result) & (packed_limit - 1) == left_size
+  }
+
   i32(Int(i32.min_value()) + offset * packed_limit + left_size)
 }
 
 inline fn offset_in(word: i32) -> Int { Int(word & i32.max_value()) / packed_limit }
 
 inline fn is_wide(word: i32) -> Bool {
+  claim result == (word < 0 and Int(word) & (packed_limit - 1) == 0)
+
   word & offset_word(0, packed_limit - 1) == offset_word(0, 0)
 }
 
 // An offset counts from the origin of its block of this many pieces.
 const block_size = 1024
 
-// A piece's number is its position in `nodes`.
+// A piece's number is its position in `nodes`. For proofs, `all` has the parts as they were pushed,
+// and `places` says where the packed pairs are.
 pub type Shapes {
   nodes: List<Node>,
   wide: List<Int> = [],
   wide_origins: List<Int> = [],
   packed_origins: List<Place> = [],
+  pub readonly all: ProofOnly<List<Parts>>,
+  pub readonly places: ProofOnly<List<Place?>>,
 }
+  claim @all.size == @nodes.size, @places.size == @nodes.size
+  claim every id in 0..@nodes.size { @stores(id) }
+  // A block has no more wide words than pieces, so their offsets fit.
+  claim if @wide_origins.last() is some(origin) {
+    0 <= @wide.size - origin <= @nodes.size - block_size * (@wide_origins.size - 1)
+  }
 
 pub fn Shapes.new() -> Shapes {
-  Shapes { nodes: [Node { left: nothing, right: nothing, word: 0 }] }
+  claim result.all == [Parts { left: nothing, right: nothing, word: 0 }], result.places[0] is none
+
+  Shapes {
+    nodes: [Node { left: nothing, right: nothing, word: 0 }],
+    all: proof_only([Parts { left: nothing, right: nothing, word: 0 }]),
+    places: proof_only([none]),
+  }
 }
 
 // The number that the next new piece will get.
@@ -92,6 +113,10 @@ pub inline fn Shapes.next_id(self) -> Id { Id(@nodes.size) }
 pub inline fn Shapes.prefetch(self, id: Int) { @nodes.prefetch(id) }
 
 pub inline fn Shapes.parts(self, id: Id) -> Parts {
+  claim id < @all.size, result.left == @all[id].left, result.right == @all[id].right
+  claim @all[id].word == if result.is_pair() { result.left_size() } else { result.word }
+  claim (result.is_pair() and result.is_packed()) == (@places[id] is not none)
+
   Node { left, right, word } = @nodes[id]
   Parts { left, right, word: if is_wide(word) { @wide_word(id) } else { Int(word) } }
 }
@@ -113,44 +138,73 @@ pub inline fn Shapes.is_run(self, id: Id) -> Bool {
 }
 
 pub inline fn Shapes.push(edit self, parts: Parts) {
+  proved require if parts.is_pair() { parts.word > 0 }
+  claim @all == old @all + [parts], @places == old @places + [none]
+
   word = if i32.of(parts.word) is some(small) and not is_wide(small) {
     small
   } else {
-    @keep_wide(parts.word)
+    keep_wide(edit @wide, edit @wide_origins, @nodes.size / block_size, parts.word)
   }
 
   @nodes.push(Node { left: parts.left, right: parts.right, word })
+  @all = proof_only(@all + [parts])
+  @places = proof_only(@places + [none])
 }
 
-fn Shapes.keep_wide(edit self, word: Int) -> i32 {
-  block = Int(@next_id() / block_size)
-  @wide_origins.grow_to(block + 1, @wide.size)
-  @wide.push(word)
-  offset_word(@wide.size - 1 - @wide_origins[block], 0)
+fn keep_wide(edit wide: List<Int>, edit origins: List<Int>, block: Size, word: Int) -> i32 {
+  origins.grow_to(block + 1, wide.size)
+  wide.push(word)
+  offset_word(wide.size - 1 - origins[block], 0)
 }
 
 // Where a packed pair's items are.
 pub inline fn Shapes.place(self, id: Id) -> Place {
+  claim if @places.get(id) is some(some(place)) { result == place }
+
   Place { bits: @packed_origins[id / block_size].bits + offset_in(@nodes[id].word) }
 }
 
 // Records that a new pair's items start at this index of the packed list. A pair that there's no
 // room to say that of is just left as it was.
 pub inline fn Shapes.pack(edit self, id: Id, list: Place, index: Int) {
+  proved require id < @all.size, @all[id].is_pair()
+  claim @all == old @all, @places == (old @places).with_item_at(id, @places[id])
+  claim @places[id] == (old @places)[id] or (@places[id] is some(at) and at.is_after(list, index))
+
   block = Int(id / block_size)
   if block >= @packed_origins.size { @packed_origins.grow_to(block + 1, list) }
-  offset = list.after(index).bits - @packed_origins[block].bits
+  place = list.after(index)
+  offset = place.bits - @packed_origins[block].bits
   left_size = Int(@nodes[id].word)
   if 0 < left_size < packed_limit and 0 <= offset < (1 << 31) / packed_limit {
     @nodes[id].word = offset_word(offset, left_size)
+    @places = proof_only(@places.with_item_at(id, some(place)))
   }
 }
 
 pub fn Shapes.unpack_from(edit self, first: Id) {
-  for id in first..@next_id() {
-    parts = @parts(id)
-    if parts.is_pair() and parts.is_packed() { @nodes[id].word = i32(parts.left_size()) }
+  claim @all == old @all
+  claim every id in 0..@all.size {
+    @places[id] == if id < first { (old @places)[id] } else { none }
   }
+
+  for id in first..@next_id() {
+    invariant @all == old @all
+    invariant every i in 0..@all.size {
+      @places[i] == if first <= i < id { none } else { (old @places)[i] }
+    }
+
+    @unpack(id)
+  }
+}
+
+inline fn Shapes.unpack(edit self, id: Id) {
+  claim id < @all.size, @all == old @all, @places == (old @places).with_item_at(id, none)
+
+  parts = @parts(id)
+  if parts.is_pair() and parts.is_packed() { @nodes[id].word = i32(parts.left_size()) }
+  @places = proof_only(@places.with_item_at(id, none))
 }
 
 // What `parts` returns, if the number is in use.
@@ -167,4 +221,25 @@ pub spec fn Shapes.extends(self, older: Shapes) -> Bool {
     and older.wide.is_prefix_of(@wide)
     and older.wide_origins.is_prefix_of(@wide_origins)
     and older.packed_origins.is_prefix_of(@packed_origins)
+}
+
+// The node with this number says what `all` and `places` do.
+spec fn Shapes.stores(self, id: Int) -> Bool {
+  require 0 <= id < @nodes.size, id < @all.size, id < @places.size
+
+  (node, parts) = (@nodes[id], @all[id])
+  if node.left != parts.left or node.right != parts.right { return false }
+  if parts.is_pair() and parts.word <= 0 { return false }
+  if @places[id] is some(place) {
+    origin = @packed_origins.get(id / block_size) else return false
+    parts.is_pair()
+      and node.word < 0
+      and Int(node.word) & (packed_limit - 1) == parts.word
+      and place.bits == origin.bits + offset_in(node.word)
+  } else if is_wide(node.word) {
+    origin = @wide_origins.get(id / block_size) else return false
+    @wide.get(origin + offset_in(node.word)) == parts.word
+  } else {
+    node.word == parts.word
+  }
 }
