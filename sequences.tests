@@ -261,7 +261,7 @@ test "a sequence that has other items than characters has no text" {
 test "a list that adds few pieces, or none, leaves no copy of itself" {
   var store = Store.new(1), rng = random.new(1)
   var items = List.filled_by(10_000, _ => rng.below(256))
-  start = store.pieces.packed.add([])
+  start = store.pieces.pack_list([])
   _ = store.add(items)
   expect store.pieces.packed.bytes_from(start) == items.size
 

@@ -132,7 +132,7 @@ inline fn Batch.load(edit self, edit pieces: Pieces, items: [Int]) -> Bool {
   @cells.grow_to(items.size + 1, Cell { id: 0, start: 0, coins: 0 })
   @merges.grow_to(items.size / 2 + 1, Merge { right: 0, right_start: 0, end: 0 })
   (@first, @end) = (0, items.size)
-  (@place, @first_id) = (pieces.packed.add(items), pieces.next_id())
+  (@place, @first_id) = (pieces.pack_list(items), pieces.next_id())
 
   edit cells = @cells[..=items.size]
   var previous: Id = 0, has_run = false
@@ -203,7 +203,7 @@ simd fn Batch.pair_neighbors(edit self, edit pieces: Pieces, toss: Toss) -> Bool
     } else {
       unused = pieces.next_id()
       (found, _) = pieces.add_pair(cell.id, merge.right, Int(merge.right_start - cell.start), toss)
-      if found == unused { pieces.shapes.pack(found, @place, cell.start) }
+      if found == unused { pieces.pack(found, @place, cell.start) }
       found
     }
 

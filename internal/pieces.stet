@@ -1,11 +1,14 @@
 // The table that gives each distinct piece one number. Pieces are only ever added to it.
 
+part proofs/pieces
+
 import ./numbering { Numbering }
 import ./packed { Packed, Place }
-import ./plain/trees { Tree }
+import ./plain/trees { Tree, first_merge_in }
+import ./proofs/edges { are_coins, are_own_coins, can_repeat }
 import ./rule { Salts }
-import ./shapes { Id, Parts, Shapes, nothing }
-import ./tosses { Marks, Side, Toss, future, max_link, past }
+import ./shapes { Id, Parts, Piece, Shapes, nothing }
+import ./tosses { Marks, Side, Toss, future, last_birth, max_link, past }
 
 // What parsing needs to know about a piece. The fingerprint is the first era's.
 pub data Facts { fingerprint: u64, marks: Marks }
@@ -15,18 +18,36 @@ pub data Facts { fingerprint: u64, marks: Marks }
 // Most pairs that an edit makes have a part that was only just made, and never need the hash table.
 // A pair is filed under the newer of its two parts, and the first that's filed under a piece is
 // found by that piece's link. Only the others are in `numbering`, with the runs and large items.
+//
+// For proofs, `known` has the tree that each number stands for.
 pub type Pieces {
   pub readonly seed: u64,
   salts: Salts,
-  pub shapes: Shapes,
+  pub readonly shapes: Shapes,
   pub readonly facts: List<Facts>,
-  pub packed: Packed,
+  pub readonly packed: Packed,
   numbering: Numbering,
   byte_ids: [Id; 256],
+  pub readonly known: ProofOnly<List<Tree>>,
+  pub readonly last_list: ProofOnly<PackedList>,
 }
   claim @salts == Salts.new(@seed, 0)
+  claim 0 < @known.size <= 1 << 32, @facts.size == @known.size, @shapes.all.size == @known.size
+  claim @shapes.all[0].left == nothing,
+    @shapes.all[0].right == nothing,
+    @facts[0].marks.born() == 0xffff
+  claim are_sound(@seed, @shapes.all, @known)
+  claim are_described(@seed, @facts, @known)
+  claim are_findable(@facts, @numbering, @shapes.all)
+  claim are_packed(@packed, @shapes.places, @known, @last_list)
+  claim every byte, id in @byte_ids { id == nothing or @known.get(id) == some(Tree.item(byte)) }
+
+// The last list that was packed. Only pieces from `first_id` on can point into it.
+pub spec data PackedList { place: Place, first_id: Id, items: List<Int> }
 
 pub fn Pieces.new(seed: u64) -> Pieces {
+  claim result.seed == seed
+
   // `nothing` is born last, so that no track seems to cover it.
   facts = Facts { fingerprint: 0, marks: Marks.new(0xffff, 0, 0, 0) }
   Pieces {
@@ -37,6 +58,8 @@ pub fn Pieces.new(seed: u64) -> Pieces {
     packed: Packed.new(),
     numbering: Numbering.new(seed),
     byte_ids: [nothing; 256],
+    known: proof_only([Tree.item(0)]),
+    last_list: proof_only(PackedList { place: Place { bits: 0 }, first_id: nothing, items: [] }),
   }
 }
 
@@ -45,9 +68,43 @@ pub fn Pieces.count(self) -> Size { @facts.size - 1 }
 // The number that the next new piece will get.
 pub inline fn Pieces.next_id(self) -> Id { @shapes.next_id() }
 
-pub inline fn Pieces.parts(self, id: Id) -> Parts { @shapes.parts(id) }
+pub inline fn Pieces.parts(self, id: Id) -> Parts {
+  claim if @has(id) {
+    @builds(result, @tree(id))
+  } else {
+    result.left == nothing and result.right == nothing
+  }
 
-pub inline fn Pieces.born(self, id: Id) -> Toss { @facts[id].marks.born() }
+  claim if result.is_pair() { result.left_size() == @items(result.left).size }
+  claim (result.is_pair() and result.is_packed()) == @is_packed(id)
+
+  proof entry_is_sound(self, id)
+
+  @shapes.parts(id)
+}
+
+// Where a packed pair's items are, from this index on.
+pub inline fn Pieces.place(self, id: Id, from: Int) -> Place {
+  proved require @has(id), @is_packed(id), 0 <= from <= @items(id).size
+  claim @packed.holds(result, @items(id)[from..])
+
+  start = @shapes.place(id)
+  place = start.after(from)
+  proof {
+    unfold are_packed(@packed, @shapes.places, @known, @last_list)
+    packed.holds_part(@packed, start, @items(id), place, from, @items(id).size)
+  }
+
+  place
+}
+
+pub inline fn Pieces.born(self, id: Id) -> Toss {
+  claim if @has(id) { result == @birth(id) and result <= last_birth } else { result == 0xffff }
+
+  proof facts_are_right(self, id)
+
+  @facts[id].marks.born()
+}
 
 // Starts loading the pieces that were numbered just before this one. An edit numbers its pieces
 // from the cut up, so a walk down from the last of them is likely to want those.
@@ -62,9 +119,25 @@ pub inline fn Pieces.expect_sibling(self, id: Id) {
 }
 
 // The round that made the piece. Its parts were made in earlier rounds.
-pub inline fn Pieces.round(self, id: Id) -> Int { 2 * @born(id) + Int(@shapes.is_run(id)) }
+pub inline fn Pieces.round(self, id: Id) -> Int {
+  claim if @has(id) { result == @tree(id).round() }
+
+  proof entry_is_sound(self, id)
+
+  2 * @born(id) + Int(@shapes.is_run(id))
+}
+
+pub inline fn Pieces.part_on(self, id: Id, side: Side) -> Id {
+  proved require @has(id), @tree(id).round() > 0
+  claim @has(result), @tree(result) == @tree(id).edge(edges.from_side(side), @tree(id).round() - 1)
+
+  proof entry_is_sound(self, id)
+  @shapes.part_on(id, side)
+}
 
 pub inline fn Pieces.add_item(edit self, item: Int) -> Id {
+  claim @adds_to(old self), @has(result), @tree(result) == :item(item)
+
   if 0 <= item < 256 and @byte_ids[item] != nothing {
     @byte_ids[item]
   } else {
@@ -73,20 +146,37 @@ pub inline fn Pieces.add_item(edit self, item: Int) -> Id {
 }
 
 fn Pieces.add_rare_item(edit self, item: Int) -> Id {
+  claim @adds_to(old self), @has(result), @tree(result) == :item(item)
+
   parts = Parts { left: nothing, right: nothing, word: item }
   id = @number(parts)
-  if id == @next_id() { @push(parts, @salts.of_item(item), 0, 0, 0) }
+  proof if @has(id) { same_parts_same_tree(self, id, parts, :item(item)) }
+  if id == @next_id() {
+    @push(parts, @salts.of_item(item), 0, 0, 0, proof_only(Tree.item(item)))
+  }
+
   if 0 <= item < 256 { @byte_ids[item] = id }
   id
 }
 
 pub fn Pieces.add_run(edit self, base: Id, count: Int) -> Id {
+  spec copied = (old self).tree(base)
+  proved require @has(base), can_repeat(@seed, copied), count >= 2
+  claim @adds_to(old self), @has(result)
+  claim @tree(result) is :run(round, part, copies)
+    and round == copied.round() + 1
+    and part == copied
+    and copies == count
+
   parts = Parts { left: base, right: base, word: count }
   id = @number(parts)
+  proof facts_are_right(self, base)
+  spec run = Tree.run(copied.round() + 1, copied, count)
+  proof if @has(id) { same_parts_same_tree(self, id, parts, run) }
   if id == @next_id() {
     Facts { fingerprint, marks } = @facts[base]
     (left, right) = (marks.track(:left), marks.track(:right))
-    @push(parts, @salts.of_run(fingerprint, count), marks.born(), left, right)
+    @push(parts, @salts.of_run(fingerprint, count), marks.born(), left, right, proof_only(run))
   }
 
   id
@@ -114,29 +204,107 @@ pub inline fn Pieces.add_pair(
   left_size: Int,
   toss: Toss,
 ) -> (Id, Marks) {
-  (newer, unused) = (max(left, right), @next_id())
-  marks = @facts[newer].marks
-  linked = newer + Id(marks.link())
-  if linked != newer and @shapes.has_parts(linked, left, right) {
-    return (linked, @facts[linked].marks)
+  spec pair = Tree.pair(2 * toss, (old self).tree(left), (old self).tree(right))
+  proved require @has(left), @has(right), left_size == @items(left).size
+  proved require first_merge_in(@seed, @tree(left), @tree(right), 2 * toss)
+  claim @adds_to(old self),
+    @has(result.0),
+    @tree(result.0) == pair,
+    are_marks_of(@seed, result.1, pair)
+
+  parts = Parts { left, right, word: left_size }
+  id = @number_pair(parts)
+  proof if @has(id) {
+    same_parts_same_tree(self, id, parts, pair)
+    facts_are_right(self, id)
   }
 
-  if marks.has_unlinked_parents() {
-    hash = @numbering.pair_hash(left, right)
-    id = @numbering.find(hash, other => @shapes.has_parts(other, left, right))
-    if id != nothing { return (id, @facts[id].marks) }
-  }
+  if id != @next_id() { return (id, @facts[id].marks) }
 
-  if marks.link() == 0 and unused - newer <= max_link {
-    @facts[newer].marks.set_link(Int(unused - newer))
-  } else {
-    @facts[newer].marks.note_unlinked_parent()
-    @numbering.add(@shapes, @numbering.pair_hash(left, right), unused)
+  proof {
+    facts_are_right(self, left)
+    facts_are_right(self, right)
   }
 
   fingerprint = @salts.of_pair(@facts[left].fingerprint, @facts[right].fingerprint)
   tracks = (@track_up_to(left, :left, toss), @track_up_to(right, :right, toss))
-  (unused, @push(Parts { left, right, word: left_size }, fingerprint, toss, tracks.0, tracks.1))
+  (id, @push(parts, fingerprint, toss, tracks.0, tracks.1, proof_only(pair)))
+}
+
+// Finds a pair, or else files it under the next number.
+inline fn Pieces.number_pair(edit self, parts: Parts) -> Id {
+  proved require parts.is_pair()
+  claim @has_table_of(old self), @is_number_for(parts, result)
+
+  (left, right) = (parts.left, parts.right)
+  (newer, unused) = (max(left, right), @next_id())
+  marks = @facts[newer].marks
+  linked = newer + Id(marks.link())
+  if linked != newer and @shapes.has_parts(linked, left, right) { return linked }
+
+  if marks.has_unlinked_parents() {
+    id = @numbering.find(@shapes, @numbering.pair_hash(left, right), parts)
+    if id != nothing { return id }
+  }
+
+  proof unfold are_findable(@facts, @numbering, @shapes.all)
+  prove every id: Id { id == nothing or not @shapes.is_made_of(id, parts) } by {
+    entry_is_sound(self, id)
+    unfold numbering.hash_of(@numbering.seed, @shapes.all[id])
+  }
+
+  @file_pair(parts, marks, unused)
+  unused
+}
+
+// `marks` are the newer part's.
+inline fn Pieces.file_pair(edit self, parts: Parts, marks: Marks, id: Id) {
+  proved require parts.is_pair(), id == @known.size
+  proved require @facts.get(max(parts.left, parts.right)) is some(facts)
+    and identical(facts.marks, marks)
+  claim @has_table_of(old self), is_findable(@facts, @numbering, parts, id)
+
+  newer = max(parts.left, parts.right)
+  if marks.link() == 0 and id - newer <= max_link {
+    @facts[newer].marks.set_link(Int(id - newer))
+  } else {
+    @facts[newer].marks.note_unlinked_parent()
+    @numbering.add(@shapes, @numbering.pair_hash(parts.left, parts.right), id)
+  }
+
+  proof {
+    unfold numbering.hash_of(@numbering.seed, parts)
+    filing_loses_nothing(old self, newer, @facts, @numbering)
+  }
+}
+
+// Keeps a packed copy of a list that's about to be parsed.
+pub inline fn Pieces.pack_list(edit self, items: [Int]) -> Place {
+  claim @seed == old @seed, @known == old @known
+  claim @last_list.place == result, @last_list.first_id == @known.size, @last_list.items == items
+
+  _first_id = @next_id()
+  place = @packed.add(items)
+  @last_list = proof_only(PackedList { place, first_id: _first_id, items })
+  proof repacking(old self, @packed, @shapes.places, @last_list)
+  place
+}
+
+// Records that a new pair's items start at this index of the last packed list.
+pub inline fn Pieces.pack(edit self, id: Id, list: Place, index: Int) {
+  spec end = index + (old self).items(id).size
+  proved require @has(id),
+    @tree(id) is :pair(_, _, _),
+    id >= @last_list.first_id,
+    list == @last_list.place
+  proved require 0 <= index,
+    end <= @last_list.items.size,
+    @items(id) == @last_list.items[index..end]
+  claim @adds_to(old self)
+
+  proof entry_is_sound(self, id)
+  @shapes.pack(id, list, index)
+  proof packing(old self, @shapes.places, id, index)
 }
 
 // A packed list is only worth its memory if there's a new piece for every so many of its bytes.
@@ -145,17 +313,32 @@ const max_bytes_per_piece = 32
 // Takes back the last packed list, if the pieces from `first` on are too few to be worth it. So
 // adding a list that the store already has, or one long run, takes no more memory than its pieces.
 pub fn Pieces.review_packed(edit self, place: Place, first: Id) {
+  proved require place == @last_list.place, first == @last_list.first_id
+  claim @extends(old self)
+
   if @packed.bytes_from(place) <= max_bytes_per_piece * Int(@next_id() - first) { return }
+  proof unfold are_packed(@packed, @shapes.places, @known, @last_list)
   @packed.remove_from(place)
   @shapes.unpack_from(first)
+  @last_list = proof_only(PackedList { place, first_id: first, items: [] })
+  proof repacking(old self, @packed, @shapes.places, @last_list)
 }
 
 // Finds a run or an item, or else files it under the next number.
 fn Pieces.number(edit self, parts: Parts) -> Id {
+  proved require not parts.is_pair()
+  claim @has_table_of(old self), @is_number_for(parts, result)
+
   hash = @numbering.hash(parts)
-  id = @numbering.find(hash, other => @parts(other) == parts)
+  id = @numbering.find(@shapes, hash, parts)
   if id != nothing { return id }
+  proof unfold are_findable(@facts, @numbering, @shapes.all)
+  prove every other: Id { other == nothing or not @shapes.is_made_of(other, parts) } by {
+    prove @shapes.all[other] == parts
+  }
+
   @numbering.add(@shapes, hash, @next_id())
+  proof filing_loses_nothing(old self, nothing, @facts, @numbering)
   @next_id()
 }
 
@@ -166,54 +349,139 @@ inline fn Pieces.push(
   born: Toss,
   left: u64,
   right: u64,
+  tree: ProofOnly<Tree>,
 ) -> ignorable Marks {
-  id = @next_id()
-  @shapes.push(parts)
+  proved require @known.size < 1 << 32, @is_number_for(parts, Id(@known.size))
+  proved require @builds(parts, tree), tree.follows_rule(@seed)
+  proved require if parts.is_pair() { parts.word == @items(parts.left).size }
+  proved require fingerprint == tree.fingerprint(@salts), born == tree.round() / 2
+  proved require if parts.left != nothing {
+    are_coins(@seed, @tree(parts.left), :left, born - past, past, left)
+      and are_coins(@seed, @tree(parts.right), :right, born - past, past, right)
+  }
+
+  claim @adds_to(old self), @known == old @known + [tree], are_marks_of(@seed, result, tree)
+
   coins = if tosses.are_in_first_era(born) {
     tosses.coins_after(fingerprint, born)
+  } else if born <= last_birth {
+    @late_coins(parts, born, tree)
   } else {
-    @late_coins(id, born)
+    panic("a parse took too many rounds")
   }
 
   marks = Marks.new(born, left, coins, right)
+  proof {
+    if tosses.are_in_first_era(born) { first_era_coins(@seed, tree, born, coins) }
+    if parts.left != nothing {
+      edges.part_coins_show(@seed, tree, :left, left)
+      edges.part_coins_show(@seed, tree, :right, right)
+    }
+
+    longer_track(@seed, tree, :left, born, left, coins)
+    longer_track(@seed, tree, :right, born, right, coins)
+    still_sound(self, parts, tree)
+    still_described(self, Facts { fingerprint, marks }, tree)
+    still_findable(self, Facts { fingerprint, marks }, parts, Id(@known.size))
+    still_packed(self, tree)
+  }
+
+  @shapes.push(parts)
   @facts.push(Facts { fingerprint, marks })
+  @known = proof_only(@known + [tree])
   marks
 }
 
 // The piece's coins for the `future` tosses after this one.
 pub simd fn Pieces.coins_after(self, id: Id, toss: Toss) -> u64 {
-  if not tosses.are_in_first_era(toss) { return @late_coins(id, toss) }
-  tosses.coins_after(@facts[id].fingerprint, toss)
+  proved require @has(id)
+  claim result < 1 << future, are_own_coins(@seed, @tree(id), toss, result)
+
+  if not tosses.are_in_first_era(toss) {
+    return @late_coins(@parts(id), toss, proof_only(@tree(id)))
+  }
+
+  coins = tosses.coins_after(@facts[id].fingerprint, toss)
+  proof {
+    facts_are_right(self, id)
+    first_era_coins(@seed, @tree(id), toss, coins)
+  }
+
+  coins
 }
 
 // The piece's track on this side, moved along so that its past ends with this toss.
 inline fn Pieces.track_up_to(self, id: Id, side: Side, toss: Toss) -> u64 {
+  proved require @has(id), @birth(id) <= toss
+  claim are_coins(@seed, @tree(id), side, toss - past, past, result)
+
+  proof facts_are_right(self, id)
+
   marks = @facts[id].marks
   age = toss - marks.born()
+  proof if age <= future {
+    edges.later_coins(
+      @seed,
+      @tree(id),
+      side,
+      marks.born() - past,
+      past + future,
+      marks.track(side),
+      age,
+    )
+  }
+
   if 0 <= age <= future { marks.track(side) >> age } else { @long_track_up_to(id, side, toss) }
 }
 
 fn Pieces.long_track_up_to(self, id: Id, side: Side, toss: Toss) -> u64 {
+  proved require @has(id), @birth(id) <= toss
+  claim are_coins(@seed, @tree(id), side, toss - past, past, result)
+
+  proof facts_are_right(self, id)
+
   var track = @facts[id].marks.track(side), end = @born(id)
   while toss - end > future {
+    invariant @birth(id) <= end <= toss, track < 1 << (past + future)
+    invariant are_coins(@seed, @tree(id), side, end - past, past + future, track)
+
+    proof edges.later_coins(@seed, @tree(id), side, end - past, past + future, track, future)
     end += future
-    track = (track >> future) | (@coins_after(id, end) << past)
+    coins = @coins_after(id, end)
+    proof longer_track(@seed, @tree(id), side, end, track >> future, coins)
+    prove (track >> future) | (coins <<% past) == tosses.track_of(track >> future, coins) by bits
+    track = (track >> future) | (coins << past)
   }
+
+  proof edges.later_coins(@seed, @tree(id), side, end - past, past + future, track, toss - end)
 
   track >> (toss - end)
 }
 
 // Only a fingerprint collision gets as far as needing this.
-fn Pieces.late_coins(self, id: Id, toss: Toss) -> u64 {
+fn Pieces.late_coins(self, parts: Parts, toss: Toss, tree: ProofOnly<Tree>) -> u64 {
+  proved require @builds(parts, tree)
+  claim result < 1 << future, are_own_coins(@seed, tree, toss, result)
+
   var coins: u64 = 0, fingerprint: u64 = 0
   for i in 0..future {
-    round = 2 * (toss + 1 + i)
-    if i == 0 or rule.era(round) != rule.era(round - 2) {
-      var known = Map<Id, u64>()
-      fingerprint = @fingerprint_with(Salts.new(@seed, rule.era(round)), id, edit known)
+    invariant coins < 1 << i
+    invariant every k in 0..i {
+      tosses.bit(coins, k) == tree.leads(@seed, 2 * (toss + 1 + k))
     }
 
-    coins |= u64(Int(rule.leads(fingerprint, round))) << i
+    invariant i == 0 or fingerprint == tree.fingerprint(Salts.new(@seed, rule.era(2 * (toss + i))))
+
+    round = 2 * (toss + 1 + i)
+    if i == 0 or rule.era(round) != rule.era(round - 2) {
+      var seen = Map<Id, u64>()
+      fingerprint = @fingerprint_of(Salts.new(@seed, rule.era(round)), parts, edit seen, tree)
+    }
+
+    leads = rule.leads(fingerprint, round)
+    prove leads == tree.leads(@seed, round)
+    proof tosses.one_more_bit(coins, i, leads)
+    coins |= u64(Int(leads)) << i
   }
 
   coins
@@ -221,39 +489,85 @@ fn Pieces.late_coins(self, id: Id, toss: Toss) -> u64 {
 
 // Works out a fingerprint for any era, visiting each distinct part of the piece once.
 // allow(may-not-terminate): each part is from an earlier round, and there are only hundreds of those.
-fn Pieces.fingerprint_with(self, salts: Salts, id: Id, edit known: Map<Id, u64>) -> u64 {
-  parts = @parts(id)
-  if parts.left == nothing { return salts.of_item(parts.word) }
-  if known.get(id) is some(found) { return found }
+fn Pieces.fingerprint_with(self, salts: Salts, id: Id, edit seen: Map<Id, u64>) -> u64 {
+  proved require @has(id), @are_fingerprints(salts, seen)
+  claim result == @tree(id).fingerprint(salts), @are_fingerprints(salts, seen)
 
-  first = @fingerprint_with(salts, parts.left, edit known)
-  fingerprint = if parts.is_pair() {
-    salts.of_pair(first, @fingerprint_with(salts, parts.right, edit known))
-  } else {
-    salts.of_run(first, parts.word)
-  }
-
-  known[id] = fingerprint
+  if seen.get(id) is some(found) { return found }
+  fingerprint = @fingerprint_of(salts, @parts(id), edit seen, proof_only(@tree(id)))
+  seen[id] = fingerprint
   fingerprint
 }
 
-// The claims in sequences.stet are written in terms of these.
+fn Pieces.fingerprint_of(
+  self,
+  salts: Salts,
+  parts: Parts,
+  edit seen: Map<Id, u64>,
+  _tree: ProofOnly<Tree>,
+) -> u64 {
+  proved require @builds(parts, _tree), @are_fingerprints(salts, seen)
+  claim result == _tree.fingerprint(salts), @are_fingerprints(salts, seen)
+
+  if parts.left == nothing { return salts.of_item(parts.word) }
+  first = @fingerprint_with(salts, parts.left, edit seen)
+  if not parts.is_pair() { return salts.of_run(first, parts.word) }
+  salts.of_pair(first, @fingerprint_with(salts, parts.right, edit seen))
+}
+
+// Claims are written in terms of these.
+
+pub spec fn Pieces.has(self, id: Id) -> Bool { 0 < id < @known.size }
 
 // The tree that a number stands for. The result for a number that isn't in use means nothing.
 pub spec fn Pieces.tree(self, id: Id) -> Tree {
-  decreases id
+  claim result.follows_rule(@seed), result.items().size > 0
 
-  if id >= @facts.size { return :item(0) }
-  Parts { left, right, word } = @shapes.parts_if_any(id) else return :item(0)
-  if left == nothing or left >= id or right >= id { return :item(word) }
-  round = 2 * @born(id)
-  if left != right {
-    :pair(round, @tree(left), @tree(right))
-  } else {
-    :run(round + 1, @tree(left), word)
-  }
+  if not @has(id) { return :item(0) }
+  entry_is_sound(self, id)
+  trees.has_items(@seed, @known[id])
+  @known[id]
 }
 
 pub spec fn Pieces.items(self, id: Id) -> [Int] {
   if id == nothing { [] } else { @tree(id).items() }
+}
+
+pub spec fn Pieces.birth(self, id: Id) -> Int { @tree(id).round() / 2 }
+
+// The piece is in the table or is `no_piece`, and its size is right.
+pub spec fn Pieces.fits(self, piece: Piece) -> Bool {
+  piece.id < @known.size and piece.size == @items(piece.id).size
+}
+
+pub spec fn Pieces.builds(self, parts: Parts, tree: Tree) -> Bool { is_built(@known, parts, tree) }
+
+pub spec fn Pieces.is_packed(self, id: Id) -> Bool { @shapes.places.get(id) is some(some(_)) }
+
+// Each of the older table's numbers still stands for the same piece.
+pub spec fn Pieces.extends(self, older: Pieces) -> Bool {
+  @seed == older.seed and older.known.size <= @known.size and every id: Id {
+    if id < older.known.size { @tree(id) == older.tree(id) }
+  }
+}
+
+pub spec fn Pieces.adds_to(self, older: Pieces) -> Bool {
+  @extends(older) and @last_list == older.last_list
+}
+
+pub spec fn are_marks_of(seed: u64, marks: Marks, tree: Tree) -> Bool {
+  marks.born() == tree.round() / 2
+    and marks.born() <= last_birth
+    and are_coins(seed, tree, :left, marks.born() - past, past + future, marks.track(:left))
+    and are_coins(seed, tree, :right, marks.born() - past, past + future, marks.track(:right))
+}
+
+pub proof fn same_items_same_id(pieces: Pieces, one: Id, other: Id) {
+  require one < pieces.known.size, other < pieces.known.size
+  claim if pieces.items(one) == pieces.items(other) { one == other }
+
+  if pieces.tree(one).items() == pieces.tree(other).items() {
+    trees.trees_are_unique(pieces.seed, pieces.tree(one), pieces.tree(other))
+    same_tree_same_id(pieces, one, other)
+  }
 }

@@ -133,6 +133,12 @@ pub inline fn Shapes.has_parts(self, id: Id, left: Id, right: Id) -> Bool {
   (@nodes[id].left == left) & (@nodes[id].right == right)
 }
 
+pub inline fn Shapes.matches(self, id: Id, parts: Parts) -> Bool {
+  claim result == @is_made_of(id, parts)
+
+  @has_parts(id, parts.left, parts.right) and (parts.is_pair() or @parts(id).word == parts.word)
+}
+
 pub inline fn Shapes.is_run(self, id: Id) -> Bool {
   (@nodes[id].left == @nodes[id].right) & (@nodes[id].left != nothing)
 }
@@ -221,6 +227,14 @@ pub spec fn Shapes.extends(self, older: Shapes) -> Bool {
     and older.wide.is_prefix_of(@wide)
     and older.wide_origins.is_prefix_of(@wide_origins)
     and older.packed_origins.is_prefix_of(@packed_origins)
+}
+
+// A pair's word follows from its parts, so it isn't compared.
+pub spec fn Shapes.is_made_of(self, id: Int, parts: Parts) -> Bool {
+  own = @all.get(id) else return false
+  own.left == parts.left
+    and own.right == parts.right
+    and (parts.is_pair() or own.word == parts.word)
 }
 
 // The node with this number says what `all` and `places` do.

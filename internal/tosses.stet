@@ -17,6 +17,9 @@ pub type Toss = Int where 0 <= it < 1 << 16
 pub const past = 12
 pub const future = 12
 
+// No piece is born later than this, so no track reaches the birth of `nothing`, in the last toss.
+pub const last_birth = 0xffff - past - 1
+
 const past_mask: u64 = (1 << past) - 1
 const future_mask: u64 = (1 << future) - 1
 
@@ -125,4 +128,12 @@ pub proof fn bits_of_track(earlier: u64, coins: u64) {
 
 pub proof fn coins_end_track(marks: Marks, side: Side) {
   claim marks.coins() == marks.track(side) >> past, marks.track(side) < 1 << (past + future)
+}
+
+pub proof fn one_more_bit(bits: u64, count: Int, is_set: Bool) {
+  require 0 <= count < future, bits < 1 << count
+
+  spec more = bits | (u64(Int(is_set)) <<% count)
+  claim more < 1 << (count + 1), bit(more, count) == is_set
+  claim every i in 0..count { bit(more, i) == bit(bits, i) }
 }
