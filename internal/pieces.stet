@@ -99,6 +99,7 @@ pub inline fn Pieces.place(self, id: Id, from: Int) -> Place {
 }
 
 pub inline fn Pieces.born(self, id: Id) -> Toss {
+  claim id < @known.size
   claim if @has(id) { result == @birth(id) and result <= last_birth } else { result == 0xffff }
 
   proof facts_are_right(self, id)
@@ -358,6 +359,8 @@ inline fn Pieces.push(
   proved require if parts.left != nothing {
     are_coins(@seed, @tree(parts.left), :left, born - past, past, left)
       and are_coins(@seed, @tree(parts.right), :right, born - past, past, right)
+  } else {
+    left == 0 and right == 0
   }
 
   claim @adds_to(old self), @known == old @known + [tree], are_marks_of(@seed, result, tree)
@@ -374,8 +377,10 @@ inline fn Pieces.push(
   proof {
     if tosses.are_in_first_era(born) { first_era_coins(@seed, tree, born, coins) }
     if parts.left != nothing {
-      edges.part_coins_show(@seed, tree, :left, left)
-      edges.part_coins_show(@seed, tree, :right, right)
+      edges.edge_coins_show(@seed, tree, :left, tree.round() - 1, born - past, past, left)
+      edges.edge_coins_show(@seed, tree, :right, tree.round() - 1, born - past, past, right)
+    } else {
+      no_coins_yet(@seed, tree)
     }
 
     longer_track(@seed, tree, :left, born, left, coins)

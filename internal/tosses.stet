@@ -137,3 +137,26 @@ pub proof fn one_more_bit(bits: u64, count: Int, is_set: Bool) {
   claim more < 1 << (count + 1), bit(more, count) == is_set
   claim every i in 0..count { bit(more, i) == bit(bits, i) }
 }
+
+pub proof fn same_low_bits(one: u64, other: u64, count: Int) {
+  require 0 <= count < 64, every i in 0..count { bit(one, i) == bit(other, i) }
+  decreases count
+  claim (one ^ other) & ((u64(1) <<% count) -% 1) == 0
+
+  if count > 0 {
+    same_low_bits(one, other, count - 1)
+    unfold bit(one, count - 1)
+    unfold bit(other, count - 1)
+  }
+}
+
+pub proof fn lowest_bit(bits: u64) {
+  spec lowest = bits.trailing_zeros()
+  claim every i in 0..lowest { not bit(bits, i) }
+  claim if bits == 0 { lowest == 64 } else { lowest < 64 and bit(bits, lowest) }
+}
+
+pub proof fn low_bits_stay(bits: u64) {
+  claim every i in 0..32 { bit(bits | (1 << 32), i) == bit(bits, i) }
+  claim every i in 0..64 { bit(bits & future_mask, i) == (i < future and bit(bits, i)) }
+}

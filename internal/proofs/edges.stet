@@ -27,6 +27,23 @@ pub proof fn edge_follows_rule(seed: u64, tree: Tree, direction: Direction, roun
   claim tree.edge(direction, round).follows_rule(seed)
 }
 
+// Until the round after `cut`, a tree behaves as the piece that was on its edge then.
+pub proof fn edges_decide(seed: u64, left: Tree, right: Tree, cut: Round, round: Round) {
+  require round <= cut + 1
+
+  spec last = left.edge(:backward, cut)
+  spec first = right.edge(:forward, cut)
+  claim stay_apart(seed, left, right, round) == stay_apart(seed, last, right, round)
+  claim stay_apart(seed, left, right, round) == stay_apart(seed, left, first, round)
+  claim meet_in(seed, left, right, round) == meet_in(seed, last, right, round)
+  claim meet_in(seed, left, right, round) == meet_in(seed, left, first, round)
+
+  if round > 0 {
+    edge_of_edge(left, :backward, cut, round - 1)
+    edge_of_edge(right, :forward, cut, round - 1)
+  }
+}
+
 pub proof fn one_more_round(seed: u64, left: Tree, right: Tree, round: Round) {
   require round > 0
   claim stay_apart(seed, left, right, round)
@@ -70,9 +87,9 @@ pub spec fn coin(seed: u64, tree: Tree, side: Side, toss: Int) -> Bool {
 }
 
 // The low `count` bits are the coins on this edge for the tosses after this one. There are no
-// tosses before the first, so the bits for those may be anything.
+// tosses before the first, so the bits for those are 0.
 pub spec fn are_coins(seed: u64, tree: Tree, side: Side, toss: Int, count: Int, bits: u64) -> Bool {
-  every at in max(toss, 0) + 1..toss + 1 + count {
+  every at in toss + 1..toss + 1 + count {
     coin(seed, tree, side, at) == tosses.bit(bits, at - toss - 1)
   }
 }
@@ -99,20 +116,26 @@ pub proof fn own_coins_show(seed: u64, tree: Tree, side: Side, toss: Toss, bits:
   }
 }
 
-// Up to its birth, a tree shows the coins of the part that's on its edge.
-pub proof fn part_coins_show(seed: u64, tree: Tree, side: Side, bits: u64) {
-  require tree.round() > 0
+// Up to any round, a tree shows the coins of the piece that was on its edge then.
+pub proof fn edge_coins_show(
+  seed: u64,
+  tree: Tree,
+  side: Side,
+  round: Round,
+  toss: Int,
+  count: Int,
+  bits: u64,
+) {
+  spec part = tree.edge(from_side(side), round)
 
-  spec part = tree.edge(from_side(side), tree.round() - 1)
+  require 2 * (toss + count) - 1 <= round, are_coins(seed, part, side, toss, count, bits)
 
-  require are_coins(seed, part, side, tree.round() / 2 - past, past, bits)
+  claim are_coins(seed, tree, side, toss, count, bits)
 
-  claim are_coins(seed, tree, side, tree.round() / 2 - past, past, bits)
-
-  prove every at in 1..tree.round() / 2 + 1 {
+  prove every at in toss + 1..toss + 1 + count {
     coin(seed, tree, side, at) == coin(seed, part, side, at)
   } by {
-    edge_of_edge(tree, from_side(side), tree.round() - 1, 2 * at - 1)
+    if at > 0 { edge_of_edge(tree, from_side(side), round, 2 * at - 1) }
     unfold coin(seed, tree, side, at)
     unfold coin(seed, part, side, at)
   }

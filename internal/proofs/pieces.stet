@@ -285,3 +285,27 @@ proof fn packing(pieces: Pieces, places: [Place?], id: Id, index: Int) {
     packed.holds_part(pieces.packed, list.place, list.items, at, index, end)
   }
 }
+
+proof fn no_coins_yet(seed: u64, tree: Tree) {
+  claim are_coins(seed, tree, :left, -past, past, 0), are_coins(seed, tree, :right, -past, past, 0)
+}
+
+// A piece's parts were all numbered before it.
+pub proof fn newer_is_not_inside(pieces: Pieces, root: Id, id: Id, side: Side, round: Size) {
+  require pieces.has(root), pieces.has(id), root < id
+  decreases root
+  claim pieces.tree(root).edge(edges.from_side(side), round) != pieces.tree(id)
+
+  entry_is_sound(pieces, root)
+  same_tree_same_id(pieces, root, id)
+  parts = pieces.shapes.all[root]
+  if parts.left != nothing {
+    newer_is_not_inside(
+      pieces,
+      if side is :left { parts.left } else { parts.right },
+      id,
+      side,
+      round,
+    )
+  }
+}
