@@ -68,6 +68,29 @@ pub proof fn copies_are_newborn(seed: u64, tree: Tree, round: Round) {
   }
 }
 
+pub proof fn run_of_copies(seed: u64, tree: Tree) {
+  require tree.follows_rule(seed)
+  claim if tree is :run(round, base, count) {
+    can_repeat(seed, base)
+      and round == base.round() + 1
+      and tree.items().size / count == base.items().size
+  }
+
+  if tree is :run(round, base, _) { copies_are_newborn(seed, base, round - 1) }
+}
+
+pub proof fn single_item(seed: u64, tree: Tree) {
+  require tree.follows_rule(seed)
+  claim (tree.items().size == 1) == (tree is :item(_))
+
+  if tree is :pair(_, left, right) {
+    trees.has_items(seed, left)
+    trees.has_items(seed, right)
+  }
+
+  if tree is :run(_, base, _) { trees.has_items(seed, base) }
+}
+
 // Equal neighbors are born together, so no run crosses a boundary once either side is older.
 pub proof fn no_late_run(seed: u64, left: Tree, right: Tree, round: Round) {
   require left.follows_rule(seed), right.follows_rule(seed), round % 2 == 1
