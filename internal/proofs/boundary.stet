@@ -133,3 +133,12 @@ pub proof fn apart_earlier(pieces: Pieces, left: Id, right: Id, later: Int, earl
     trees.apart_earlier(pieces.seed, pieces.tree(left), pieces.tree(right), later, earlier)
   }
 }
+
+pub proof fn meeting(pieces: Pieces, left: Id, right: Id, round: Int) {
+  spec oldest = min(pieces.tree(left).round(), pieces.tree(right).round())
+  claim if oldest <= round and are_apart(pieces, left, right, round) {
+    can_meet(pieces, left, right)
+  }
+
+  apart_earlier(pieces, left, right, round, 2 * min(pieces.birth(left), pieces.birth(right)))
+}
