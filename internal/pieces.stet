@@ -83,6 +83,20 @@ pub inline fn Pieces.parts(self, id: Id) -> Parts {
   @shapes.parts(id)
 }
 
+// The same, with a claim that's about items and sizes, which is all that a query needs.
+pub inline fn Pieces.parts_of(self, piece: Piece) -> Parts {
+  proved require @fits(piece)
+  claim @are_parts_of(result, piece),
+    (result.is_pair() and result.is_packed()) == @is_packed(piece.id)
+
+  proof {
+    edges.single_item(@seed, @tree(piece.id))
+    edges.run_of_copies(@seed, @tree(piece.id))
+  }
+
+  @parts(piece.id)
+}
+
 // Where a packed pair's items are, from this index on.
 pub inline fn Pieces.place(self, id: Id, from: Int) -> Place {
   proved require @has(id), @is_packed(id), 0 <= from <= @items(id).size
@@ -546,6 +560,23 @@ pub spec fn Pieces.fits(self, piece: Piece) -> Bool {
 }
 
 pub spec fn Pieces.builds(self, parts: Parts, tree: Tree) -> Bool { is_built(@known, parts, tree) }
+
+pub spec fn Pieces.are_parts_of(self, parts: Parts, piece: Piece) -> Bool {
+  (all, left) = (@items(piece.id), @items(parts.left))
+  if piece.size <= 1 {
+    return not parts.is_pair() and (piece.size == 0 or all == [parts.word])
+  }
+
+  @has(parts.left)
+    and @has(parts.right)
+    and if parts.is_pair() {
+      all == left + @items(parts.right) and parts.left_size() == left.size
+    } else {
+      parts.word >= 2
+        and all == trees.repeated(left, parts.word)
+        and piece.size / parts.word == left.size
+    }
+}
 
 pub spec fn Pieces.is_packed(self, id: Id) -> Bool { @shapes.places.get(id) is some(some(_)) }
 

@@ -1,12 +1,21 @@
 // Reads the items and the smaller pieces out of a piece.
 
+part proofs/reading
+
 import ./pieces { Pieces }
+import ./plain/trees { repeated }
+
 import ./shapes { Id, Piece, nothing }
 
 // Works out a piece's size, by going down its right edge.
 pub fn measured(pieces: Pieces, root: Id) -> Piece {
+  proved require pieces.has(root)
+  claim result.id == root, pieces.fits(result)
+
   var id = root, copies = 1, others = 0
   loop {
+    invariant pieces.has(id), others + copies * pieces.items(id).size == pieces.items(root).size
+
     parts = pieces.parts(id)
     if parts.right == nothing { return Piece { id: root, size: others + copies } }
     if parts.is_pair() { others += copies * parts.left_size() } else { copies *= parts.word }
@@ -16,24 +25,29 @@ pub fn measured(pieces: Pieces, root: Id) -> Piece {
 
 pub fn item_at(pieces: Pieces, root: Piece, index: Int) -> Int {
   require 0 <= index < root.size
+  proved require pieces.fits(root)
+  claim result == pieces.items(root.id)[index]
 
   var piece = root, at = index
   while piece.size > 1 {
-    parts = pieces.parts(piece.id)
+    invariant pieces.fits(piece),
+      0 <= at < piece.size,
+      pieces.items(piece.id)[at] == pieces.items(root.id)[index]
+
+    parts = pieces.parts_of(piece)
     if parts.is_pair() {
-      if parts.is_packed() {
-        return pieces.packed.item(pieces.shapes.place(piece.id).after(at))
-      }
+      if parts.is_packed() { return pieces.packed.item(pieces.place(piece.id, at)) }
 
       (piece, at) = parts.half_at(piece.size, at)
       pieces.shapes.prefetch(Int(piece.id) - 5)  // Its parts often come just before it.
     } else {
+      proof trees.item_of_repeat(pieces.items(parts.left), parts.word, at)
       piece = parts.base(piece.size)
       at %= piece.size
     }
   }
 
-  pieces.parts(piece.id).word
+  pieces.parts_of(piece).word
 }
 
 // A piece whose first item belongs at this position of the output, which may be outside it.
@@ -44,65 +58,143 @@ const max_stretch = 4096
 // Does what `copy_items` does, and is quicker for a long range. It goes down all the paths to a
 // stretch together, so that they wait for memory at the same time.
 pub simd fn copy_range(pieces: Pieces, root: Piece, from: Int, edit all: [Int]) {
-  var queue = List<Placed>(), leaves = List<Placed>()
+  proved require pieces.fits(root), 0 <= from, from + all.size <= root.size
+  claim every i in 0..all.size { all[i] == pieces.items(root.id)[from + i] }
+
+  var queue = List<Placed>(), leaves = List<Placed>(), start = 0
   queue.reserve(min(all.size, max_stretch) / 2)
   leaves.reserve(min(all.size, max_stretch) / 4)
-  for start in 0..all.size by max_stretch {
-    edit out = all[start..].first_items(max_stretch)
-    queue.push(Placed { piece: root, at: -(from + start) })
-    var done = 0
-    while done < queue.size {
-      Placed { piece, at } = queue[done]
-      done += 1
-      parts = pieces.parts(piece.id)
-      if parts.is_pair() & (not parts.is_packed()) {
-        (left, right) = parts.halves(piece.size)
-        pieces.shapes.prefetch(left.id)
-        pieces.shapes.prefetch(right.id)
-        if at + left.size > 0 { queue.push(Placed { piece: left, at }) }
-        if at + left.size < out.size { queue.push(Placed { piece: right, at: at + left.size }) }
-      } else if piece.size == 1 {
-        out[at] = parts.word
-      } else {
-        if parts.is_pair() {
-          pieces.packed.prefetch(pieces.shapes.place(piece.id).after(max(-at, 0)))
-        }
+  while start < all.size {
+    invariant 0 <= start <= all.size,
+      every i in 0..start { all[i] == pieces.items(root.id)[from + i] }
 
-        leaves.push(Placed { piece, at })
-      }
-    }
-
-    for Placed { piece, at } in leaves {
-      (first, end) = (max(at, 0), min(at + piece.size, out.size))
-      parts = pieces.parts(piece.id)
-      if parts.is_pair() {
-        pieces.packed.copy_items(
-          pieces.shapes.place(piece.id).after(first - at),
-          edit out[first..end],
-        )
-      } else {
-        copy_items(pieces, piece, first - at, edit out[first..end])
-      }
-    }
-
-    queue.clear()
-    leaves.clear()
+    end = min(start + max_stretch, all.size)
+    spec wanted = pieces.items(root.id)[from + start..from + end]
+    whole = Placed { piece: root, at: -(from + start) }
+    proof unfold whole.is_part_of(pieces, wanted)
+    find_leaves(pieces, whole, edit queue, edit leaves, edit all[start..end], proof_only(wanted))
+    copy_leaves(pieces, leaves, edit all[start..end], proof_only(wanted))
+    start = end
   }
+}
+
+// Copies the single items that it comes to, and lists the runs and the packed pairs.
+inline fn find_leaves(
+  pieces: Pieces,
+  root: Placed,
+  edit queue: List<Placed>,
+  edit leaves: List<Placed>,
+  edit out: [Int],
+  _wanted: ProofOnly<List<Int>>,
+) {
+  proved require out.size == _wanted.size, root.is_part_of(pieces, _wanted)
+  proved require root.at <= 0, out.size <= root.at + root.piece.size
+  claim every leaf in leaves { leaf.is_part_of(pieces, _wanted) }
+  claim every i in 0..out.size { out[i] == _wanted[i] or is_pending(leaves, 0, i) }
+
+  queue.clear()
+  leaves.clear()
+  enqueue(edit queue, root, 0)
+  var done = 0
+  while done < queue.size {
+    invariant 0 <= done <= queue.size, every placed in queue { placed.is_part_of(pieces, _wanted) }
+    invariant every leaf in leaves { leaf.is_part_of(pieces, _wanted) }
+    invariant every i in 0..out.size {
+      out[i] == _wanted[i] or is_pending(leaves, 0, i) or is_pending(queue, done, i)
+    }
+
+    Placed { piece, at } = queue[done]
+    proof {
+      pending_after_take(queue, done)
+      unfold queue[done].is_part_of(pieces, _wanted)
+    }
+
+    done += 1
+    parts = pieces.parts_of(piece)
+    if parts.is_pair() & (not parts.is_packed()) {
+      (left, right) = parts.halves(piece.size)
+      pieces.shapes.prefetch(left.id)
+      pieces.shapes.prefetch(right.id)
+      (first, second) = (Placed { piece: left, at }, Placed { piece: right, at: at + left.size })
+      prove if second.at > 0 { first.is_part_of(pieces, _wanted) }
+      prove if second.at < out.size { second.is_part_of(pieces, _wanted) }
+      if second.at > 0 { enqueue(edit queue, first, done) }
+      if second.at < out.size { enqueue(edit queue, second, done) }
+    } else if piece.size == 1 {
+      out[at] = parts.word
+    } else {
+      if parts.is_pair() { pieces.packed.prefetch(pieces.place(piece.id, max(-at, 0))) }
+      enqueue(edit leaves, Placed { piece, at }, 0)
+    }
+  }
+
+  proof nothing_is_pending(queue)
+}
+
+inline fn enqueue(edit list: List<Placed>, placed: Placed, _first: Int) {
+  proved require 0 <= _first <= list.size
+  claim list == old list + [placed]
+  claim every i: Int {
+    is_pending(list, _first, i) == (is_pending(old list, _first, i) or placed.covers(i))
+  }
+
+  proof pending_after_push(list, _first, placed)
+  list.push(placed)
+}
+
+inline fn copy_leaves(
+  pieces: Pieces,
+  leaves: [Placed],
+  edit out: [Int],
+  _wanted: ProofOnly<List<Int>>,
+) {
+  proved require out.size == _wanted.size, every leaf in leaves { leaf.is_part_of(pieces, _wanted) }
+  proved require every i in 0..out.size { out[i] == _wanted[i] or is_pending(leaves, 0, i) }
+  claim every i in 0..out.size { out[i] == _wanted[i] }
+
+  for done, Placed { piece, at } in leaves {
+    invariant every i in 0..out.size { out[i] == _wanted[i] or is_pending(leaves, done, i) }
+
+    proof {
+      pending_after_take(leaves, done)
+      unfold leaves[done].is_part_of(pieces, _wanted)
+    }
+
+    (first, end) = (max(at, 0), min(at + piece.size, out.size))
+    parts = pieces.parts_of(piece)
+    if parts.is_pair() and parts.is_packed() {
+      pieces.packed.copy_items(pieces.place(piece.id, first - at), edit out[first..end])
+    } else {
+      copy_items(pieces, piece, first - at, edit out[first..end])
+    }
+  }
+
+  proof nothing_is_pending(leaves)
 }
 
 // Fills `out` with the piece's items, starting at `from`.
 // allow(may-not-terminate): each part is from an earlier round, and there are only hundreds of those.
 pub simd fn copy_items(pieces: Pieces, root: Piece, from: Int, edit out: [Int]) {
+  proved require pieces.fits(root), 0 <= from, from + out.size <= root.size
+  claim every i in 0..out.size { out[i] == pieces.items(root.id)[from + i] }
+
   var piece = root, at = from, done = 0
   while done < out.size {
-    parts = pieces.parts(piece.id)
+    invariant pieces.fits(piece), 0 <= at, 0 <= done <= out.size, at + out.size - done <= piece.size
+    invariant every i in 0..out.size {
+      pieces.items(root.id)[from + i]
+        == if i < done { out[i] } else { pieces.items(piece.id)[at + i - done] }
+    }
+
+    parts = pieces.parts_of(piece)
     if piece.size == 1 {
       out[done] = parts.word
       return
     } else if not parts.is_pair() {
+      proof run_is_cycled(pieces.items(parts.left), parts.word)
       return copy_repeats(pieces, parts.base(piece.size), at, edit out[done..])
     } else if parts.is_packed() {
-      return pieces.packed.copy_items(pieces.shapes.place(piece.id).after(at), edit out[done..])
+      return pieces.packed.copy_items(pieces.place(piece.id, at), edit out[done..])
     }
 
     (left, right) = parts.halves(piece.size)
@@ -121,14 +213,31 @@ pub simd fn copy_items(pieces: Pieces, root: Piece, from: Int, edit out: [Int]) 
 
 // Reads one period, and then copies what it has read.
 fn copy_repeats(pieces: Pieces, base: Piece, from: Int, edit out: [Int]) {
+  spec period = pieces.items(base.id)
+  proved require pieces.fits(base), from >= 0
+  claim every i in 0..out.size { out[i] == cycled(period, from + i) }
+
   at = from % base.size
   var done = min(base.size, out.size)
   first = min(base.size - at, done)
   copy_items(pieces, base, at, edit out[..first])
   copy_items(pieces, base, 0, edit out[first..done])
+  prove every i in 0..done { out[i] == cycled(period, from + i) } by {
+    first_period(period, from, i)
+  }
+
+  spec var periods = 1
   while done < out.size {
+    invariant 0 <= done <= out.size, periods > 0, done == out.size or done == periods * period.size
+    invariant every i in 0..done { out[i] == cycled(period, from + i) }
+
     count = min(done, out.size - done)
     out.copy_items(0, done, count)
+    prove every i in done..done + count { out[i] == cycled(period, from + i) } by {
+      whole_periods(period, from + i - done, periods)
+    }
+
+    spec periods *= 2
     done += count
   }
 }
@@ -137,7 +246,7 @@ fn copy_repeats(pieces: Pieces, base: Piece, from: Int, edit out: [Int]) {
 // allow(may-not-terminate): as above.
 pub fn each_piece_at(pieces: Pieces, piece: Piece, round: Size, visit: fn(Piece)) {
   if pieces.round(piece.id) <= round { return visit(piece) }
-  parts = pieces.parts(piece.id)
+  parts = pieces.parts_of(piece)
   if parts.is_pair() {
     (left, right) = parts.halves(piece.size)
     each_piece_at(pieces, left, round, visit)

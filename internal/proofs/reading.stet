@@ -1,0 +1,70 @@
+// How a breadth-first read accounts for each position of its output.
+
+part of reading
+
+spec fn Placed.covers(self, position: Int) -> Bool { @at <= position < @at + @piece.size }
+
+// The piece overlaps the output, and has the wanted items where it does.
+spec fn Placed.is_part_of(self, pieces: Pieces, wanted: [Int]) -> Bool {
+  opaque
+  pieces.has(@piece.id)
+    and pieces.fits(@piece)
+    and @at < wanted.size
+    and @at + @piece.size > 0
+    and every i in 0..wanted.size {
+      if @covers(i) { wanted[i] == pieces.items(@piece.id)[i - @at] }
+    }
+}
+
+// One of the pieces from `first` on covers this position.
+spec fn is_pending(list: [Placed], first: Int, position: Int) -> Bool {
+  opaque
+  any i in max(first, 0)..list.size { list[i].covers(position) }
+}
+
+proof fn pending_after_push(list: [Placed], first: Int, placed: Placed) {
+  require 0 <= first <= list.size
+  claim every i: Int {
+    is_pending(list + [placed], first, i) == (is_pending(list, first, i) or placed.covers(i))
+  }
+
+  prove (list + [placed])[list.size] == placed
+}
+
+proof fn pending_after_take(list: [Placed], first: Int) {
+  require 0 <= first < list.size
+  claim every i: Int {
+    is_pending(list, first, i) == (is_pending(list, first + 1, i) or list[first].covers(i))
+  }
+}
+
+proof fn nothing_is_pending(list: [Placed]) {
+  claim every i: Int { not is_pending(list, list.size, i) }
+}
+
+// The item at this index, if these were repeated without end.
+spec fn cycled(items: [Int], index: Int) -> Int {
+  opaque
+  if items.size == 0 or index < 0 { 0 } else { items[index % items.size] }
+}
+
+proof fn run_is_cycled(items: [Int], count: Int) {
+  spec run = repeated(items, count)
+  claim every i in 0..run.size { run[i] == cycled(items, i) } by {
+    trees.item_of_repeat(items, count, i)
+  }
+}
+
+proof fn whole_periods(items: [Int], index: Int, periods: Int) {
+  require index >= 0, periods >= 0
+  claim cycled(items, index + periods * items.size) == cycled(items, index)
+}
+
+proof fn first_period(items: [Int], from: Int, i: Int) {
+  require from >= 0, 0 <= i < items.size
+
+  spec at = from % items.size + i
+  claim cycled(items, from + i) == items[if at < items.size { at } else { at - items.size }]
+
+  whole_periods(items, at, from / items.size)
+}
