@@ -9,12 +9,14 @@ pub module
 import ./internal/batch { Batch }
 import ./internal/direction { Direction }
 import ./internal/matching
-import ./internal/pieces { Pieces }
+import ./internal/pieces { Pieces, facts_are_right, same_items_same_id }
 import ./internal/plain/trees { Tree }
+import ./internal/proofs/edges
 import ./internal/ranks { Ranks }
 import ./internal/reading
-import ./internal/row { Row }
-import ./internal/shapes { Id, Piece, no_piece, nothing }
+import ./internal/row { Row, empty_row }
+import ./internal/rule { Salts }
+import ./internal/shapes { Id, Piece, nothing }
 import ./internal/sort_key
 
 // Stands for a sequence of Ints. Two handles from one store are == exactly when their items are,
@@ -53,9 +55,16 @@ TooLong is Shown {
 // `issued` has the handles that edits have returned for new pieces, in the order of their numbers,
 // and `ranks` finds one there. They only make `has` quick.
 pub type Store { pieces: Pieces, row: Row, batch: Batch, issued: List<Handle>, ranks: Ranks }
+  // An old handle never changes its contents.
+  claim every method { @keeps(old self) }
+  claim @row.is_empty(), every handle in @issued { handle.is_from(@pieces) }
 
 // The items that stand for a text, as in `store.replace(handle, 0, 5, code_points("Howdy"))`.
-pub fn code_points(text: Str) -> List<Int> { text.char_list().map(char => Int(char)) }
+pub fn code_points(text: Str) -> List<Int> {
+  claim result == utf8_chars(text)
+
+  text.char_list().map(char => Int(char))
+}
 
 // The seed decides where pieces end. It changes no answer about a sequence's items.
 pub fn Store.new(seed: u64) -> Store {
@@ -72,11 +81,18 @@ pub fn Store.new(seed: u64) -> Store {
 
 // Whether the handle is one of this store's. Every method that takes a handle requires that.
 // Another store's handle only passes if it's equal to one of this store's in every part.
+//
+// It's one lookup for nearly every handle that an edit returns. Any other costs about as much as
+// two calls of `get`.
 pub fn Store.has(self, handle: Handle) -> Bool {
+  claim result == @owns(handle)
+
   @issued.get(@ranks.of(handle.id)) == handle or @would_make(handle)
 }
 
 fn Store.would_make(self, handle: Handle) -> Bool {
+  claim result == @owns(handle)
+
   if handle.id == nothing { return handle == empty }
   handle.id <= @piece_count() and handle == @handle(reading.measured(@pieces, handle.id))
 }
@@ -86,40 +102,43 @@ pub fn Store.piece_count(self) -> Size { @pieces.count() }
 
 // Returns the handle of the sequence that has these items.
 pub fn Store.add(edit self, items: [Int]) -> Handle {
-  tested claim @holds(result, items)
+  claim @holds(result, items)
 
   @splice(empty, 0, items, empty, 0)
 }
 
 // Returns the sequence that has an item for each of the text's code points.
 pub fn Store.add_text(edit self, text: Str) -> Handle {
-  tested claim @holds(result, code_points(text))
-  tested claim @only_added_to(old self)
+  claim @holds(result, code_points(text))
 
   if text.size <= batch.max_size { return @add(code_points(text)) }
+  proof empty_row(@pieces, @row)
   @batch.add_text_to(edit @pieces, edit @row, text)
-  @issue(@handle(@row.parse(edit @pieces)))
+  piece = @row.parse(edit @pieces)
+  @issue(@handle(piece))
 }
 
 // Returns the sequence that has the first one's items and then the second's.
+// allow(slow-guard): see `has`.
 pub fn Store.join(edit self, first: Handle, second: Handle) -> Handle fails TooLong {
   require @has(first), @has(second)
   spec joined = (old self).contents(first) + (old self).contents(second)
-  claim fails == (@size(first) + @size(second) > Int.max_value())
+  claim fails == (joined.size > Int.max_value())
   claim if fails { identical(self, old self) }
-  tested claim if succeeds { @holds(result, joined) }
+  claim if succeeds { @holds(result, joined) }
 
   if @size(first) > Int.max_value() - @size(second) { fail TooLong {} }
   @splice(first, @size(first), [], second, 0)
 }
 
 // Returns the items before this position, and the rest.
+// allow(slow-guard): see `has`.
 pub fn Store.split(edit self, handle: Handle, at: Int) -> (Handle, Handle) fails OutOfRange {
   require @has(handle)
   spec all = (old self).contents(handle)
-  claim succeeds == (0 <= at <= @size(handle))
+  claim succeeds == (0 <= at <= all.size)
   claim if fails { identical(self, old self) }
-  tested claim if succeeds { @holds(result.0, all[..at]) and @holds(result.1, all[at..]) }
+  claim if succeeds { @holds(result.0, all[..at]) and @holds(result.1, all[at..]) }
 
   check_range(at, at, @size(handle))
   prefix = @splice(handle, at, [], empty, 0)
@@ -127,12 +146,13 @@ pub fn Store.split(edit self, handle: Handle, at: Int) -> (Handle, Handle) fails
 }
 
 // Returns the items in from..to.
+// allow(slow-guard): see `has`.
 pub fn Store.slice(edit self, handle: Handle, from: Int, to: Int) -> Handle fails OutOfRange {
   require @has(handle)
   spec all = (old self).contents(handle)
-  claim succeeds == (0 <= from <= to <= @size(handle))
+  claim succeeds == (0 <= from <= to <= all.size)
   claim if fails { identical(self, old self) }
-  tested claim if succeeds { @holds(result, all[from..to]) }
+  claim if succeeds { @holds(result, all[from..to]) }
 
   check_range(from, to, @size(handle))
   prefix = @splice(handle, to, [], empty, 0)
@@ -141,60 +161,65 @@ pub fn Store.slice(edit self, handle: Handle, from: Int, to: Int) -> Handle fail
 
 // Returns the sequence that has `items` in place of those in from..to. An empty range inserts, and
 // an empty list deletes. It's quicker than splitting and joining, and adds fewer pieces.
+// allow(slow-guard): see `has`.
 pub fn Store.replace(edit self, handle: Handle, from: Int, to: Int, items: [Int]) -> Handle
     fails OutOfRange | TooLong {
   require @has(handle)
   spec all = (old self).contents(handle)
-  spec size = (old self).size(handle) - (to - from) + items.size
-  claim if 0 <= from <= to <= @size(handle) {
+  spec size = all.size - (to - from) + items.size
+  claim if 0 <= from <= to <= all.size {
     if size <= Int.max_value() { succeeds } else { fails TooLong }
   } else {
     fails OutOfRange
   }
 
   claim if fails { identical(self, old self) }
-  tested claim if succeeds { @holds(result, all[..from] + items + all[to..]) }
+  claim if succeeds { @holds(result, all[..from] + items + all[to..]) }
 
   check_range(from, to, @size(handle))
   if @size(handle) - (to - from) > Int.max_value() - items.size { fail TooLong {} }
   @splice(handle, from, items, handle, to)
 }
 
+// allow(slow-guard): see `has`.
 pub fn Store.size(self, handle: Handle) -> Int {
   require @has(handle)
-  tested claim result == @contents(handle).size
+  claim result == @contents(handle).size
 
   handle.size
 }
 
 // Returns the item at this index, or none if the index is out of range.
+// allow(slow-guard): see `has`.
 pub fn Store.get(self, handle: Handle, index: Int) -> Int? {
   require @has(handle)
-  claim (result is not none) == (0 <= index < @size(handle))
-  tested claim result == @contents(handle).get(index)
+  claim result == @contents(handle).get(index)
 
   if 0 <= index < handle.size { reading.item_at(@pieces, handle.piece(), index) } else { none }
 }
 
 // Copies out all the items. Joins can make a sequence that's far too long for that.
+// allow(slow-guard): see `has`.
 pub fn Store.items(self, handle: Handle) -> List<Int> {
   require @has(handle)
-  tested claim result == @contents(handle)
+  claim result == @contents(handle)
 
   @read(handle, 0, @size(handle))
 }
 
 // Copies out the items in from..to. Unlike `slice`, this adds nothing to the store.
+// allow(slow-guard): see `has`.
 pub fn Store.items_in(self, handle: Handle, from: Int, to: Int) -> List<Int> fails OutOfRange {
   require @has(handle)
-  claim succeeds == (0 <= from <= to <= @size(handle))
-  tested claim if succeeds { result == @contents(handle)[from..to] }
+  claim succeeds == (0 <= from <= to <= @contents(handle).size)
+  claim if succeeds { result == @contents(handle)[from..to] }
 
   check_range(from, to, @size(handle))
   @read(handle, from, to)
 }
 
 // Returns the text that has these code points, or none if an item isn't a character's.
+// allow(slow-guard): see `has`.
 pub fn Store.text(self, handle: Handle) -> Text? {
   require @has(handle)
 
@@ -206,40 +231,55 @@ pub fn Store.text(self, handle: Handle) -> Text? {
 // Returns the pieces that the sequence was in at the end of this round, from first to last. Round 0
 // has single items, and the pieces grow by about a third in every two rounds after that. Any store
 // that has the same seed cuts the same items in the same places.
+// allow(slow-guard): see `has`.
 pub fn Store.pieces_at(self, handle: Handle, round: Size) -> List<Handle> {
   require @has(handle)
-  tested claim @is_parse(result, @contents(handle), round)
+  claim @is_parse(result, @contents(handle), round)
 
-  var found = List<Handle>()
+  var found = List<Piece>()
   if handle != empty {
-    reading.each_piece_at(@pieces, handle.piece(), round, piece => found.push(@handle(piece)))
+    reading.add_pieces_at(@pieces, handle.piece(), round, edit found)
   }
 
-  found
+  handles = found.map(piece => @handle(piece))
+  prove @trees(handles) == reading.trees_of(@pieces, found)
+  handles
 }
 
 // The length of the longest prefix that the two have in common.
+// allow(slow-guard): see `has`.
 pub fn Store.shared_prefix(self, first: Handle, second: Handle) -> Int {
   require @has(first), @has(second)
-  tested claim Direction.forward.agree_for(@contents(first), @contents(second), result)
+  claim Direction.forward.agree_for(@contents(first), @contents(second), result)
 
   matching.from_start(@pieces, first.piece(), second.piece()).size
 }
 
 // The length of the longest suffix that the two have in common.
+// allow(slow-guard): see `has`.
 pub fn Store.shared_suffix(self, first: Handle, second: Handle) -> Int {
   require @has(first), @has(second)
-  tested claim Direction.backward.agree_for(@contents(first), @contents(second), result)
+  claim Direction.backward.agree_for(@contents(first), @contents(second), result)
 
   matching.from_end(@pieces, first.piece(), second.piece()).size
 }
 
 // Says where the first comes in dictionary order, in which the first item that differs decides, and
 // a prefix comes before anything longer.
+// allow(slow-guard): see `has`.
 pub fn Store.compare(self, first: Handle, second: Handle) -> Order {
   require @has(first), @has(second)
-  tested claim (result is :less) == (@contents(first) < @contents(second))
-    and (result is :equal) == (@contents(first) == @contents(second))
+  claim (result is :less) == (@contents(first) < @contents(second))
+
+  claim (result is :equal) == (@contents(first) == @contents(second))
+
+  proof {
+    edges.items_are_ints(@pieces.tree(first.id))
+    edges.items_are_ints(@pieces.tree(second.id))
+    sort_key.keys_keep_order(@contents(first), @contents(second))
+    sort_key.keys_keep_order(@contents(second), @contents(first))
+    same_items_same_id(@pieces, first.id, second.id)
+  }
 
   if first.key != second.key {
     return if first.key < second.key { :less } else { :greater }
@@ -249,13 +289,21 @@ pub fn Store.compare(self, first: Handle, second: Handle) -> Order {
 }
 
 fn Store.compare_pieces(self, first: Piece, second: Piece) -> Order {
+  proved require @pieces.fits(first),
+    @pieces.fits(second),
+    @pieces.items(first.id) != @pieces.items(second.id)
+  claim result == if @pieces.items(first.id) < @pieces.items(second.id) { :less } else { :greater }
+
   next = matching.from_start(@pieces, first, second)
   if next.one == nothing { return :less }
   if next.other == nothing { return :greater }
-  if @pieces.parts(next.one).word < @pieces.parts(next.other).word { :less } else { :greater }
+  if @pieces.item(next.one) < @pieces.item(next.other) { :less } else { :greater }
 }
 
 fn Store.read(self, handle: Handle, from: Int, to: Int) -> List<Int> {
+  proved require @owns(handle), 0 <= from <= to <= handle.size
+  claim result == @contents(handle)[from..to]
+
   var items = List.filled(to - from, 0)
   if items.size <= 64 {
     reading.copy_items(@pieces, handle.piece(), from, edit items)
@@ -276,7 +324,10 @@ fn Store.splice(
   second: Handle,
   start: Int,
 ) -> Handle {
-  tested claim @only_added_to(old self)
+  spec head = (old self).contents(first)
+  spec tail = (old self).contents(second)
+  proved require @owns(first), @owns(second), 0 <= end <= head.size, 0 <= start <= tail.size
+  claim @holds(result, head[..end] + items + tail[start..])
 
   piece = if end == 0 and start == second.size {
     @batch.parse_alone(edit @pieces, edit @row, items)
@@ -284,6 +335,11 @@ fn Store.splice(
     @row.cut(@pieces, first.piece(), end, second.piece(), start)
     @batch.add_to(edit @pieces, edit @row, items)
     @row.parse(edit @pieces)
+  }
+
+  proof {
+    sort_key.later_items_are_ignored(@pieces.items(piece.id), head)
+    sort_key.later_items_are_ignored(@pieces.items(piece.id), items)
   }
 
   if end >= sort_key.max_items { return @issue(@handle_with(piece, first.key)) }
@@ -295,6 +351,9 @@ fn Store.splice(
 }
 
 fn Store.issue(edit self, handle: Handle) -> Handle {
+  proved require @owns(handle)
+  claim result == handle
+
   if handle.id > (@issued.last()?.id else nothing) {
     @ranks.add(handle.id)
     @issued.push(handle)
@@ -304,17 +363,27 @@ fn Store.issue(edit self, handle: Handle) -> Handle {
 }
 
 fn Store.handle(self, piece: Piece) -> Handle {
+  proved require @pieces.fits(piece)
+  claim @owns(result), result.id == piece.id
+
   if piece.size == 1 {
-    return @handle_with(piece, sort_key.of([@pieces.parts(piece.id).word]))
+    return @handle_with(piece, sort_key.of([@pieces.item(piece.id)]))
   }
 
   var start = [0; sort_key.max_items]
   count = min(piece.size, start.size)
   reading.copy_items(@pieces, piece, 0, edit start[..count])
+  prove start[..count] == @pieces.items(piece.id)[..count]
+  proof sort_key.later_items_are_ignored(@pieces.items(piece.id), start[..count])
   @handle_with(piece, sort_key.of(start[..count]))
 }
 
 inline fn Store.handle_with(self, piece: Piece, key: u64) -> Handle {
+  proved require @pieces.fits(piece), key == sort_key.key_of(@pieces.items(piece.id))
+  claim @owns(result), result.id == piece.id
+
+  proof facts_are_right(@pieces, piece.id)
+
   Handle { id: piece.id, stamp: @stamp(piece.id), size: piece.size, key }
 }
 
@@ -331,21 +400,24 @@ pub spec fn Store.contents(self, handle: Handle) -> [Int] { @pieces.items(handle
 
 pub spec fn Store.seed(self) -> u64 { @pieces.seed }
 
-pub spec fn Store.holds(self, handle: Handle, items: [Int]) -> Bool {
-  @has(handle)
-    and @contents(handle) == items
-    and handle.size == items.size
-    and handle.key == sort_key.of(items.first_items(sort_key.max_items))
+// What `has` tests. It's true of every handle that this store has returned.
+pub spec fn Store.owns(self, handle: Handle) -> Bool { handle.is_from(@pieces) }
+
+// The number is in the table, and the rest of the handle follows from its piece.
+spec fn Handle.is_from(self, pieces: Pieces) -> Bool {
+  if @id == nothing { return self == empty }
+  pieces.fits(@piece())
+    and @stamp == u32.wrap(pieces.tree(@id).fingerprint(Salts.new(pieces.seed, 0)))
+    and @key == sort_key.key_of(pieces.items(@id))
 }
 
-// An old handle never changes its contents. Every edit claims this, or goes through `splice`.
-spec fn Store.only_added_to(self, older: Store) -> Bool {
-  @pieces.shapes.extends(older.pieces.shapes)
+pub spec fn Store.holds(self, handle: Handle, items: [Int]) -> Bool {
+  @owns(handle) and @contents(handle) == items
 }
 
 pub spec fn Store.keeps(self, older: Store) -> Bool {
   @seed() == older.seed() and every handle: Handle {
-    if older.has(handle) { @holds(handle, older.contents(handle)) }
+    if older.owns(handle) { @holds(handle, older.contents(handle)) }
   }
 }
 
@@ -355,17 +427,17 @@ spec fn Store.trees(self, handles: [Handle]) -> [Tree] {
 
 // These pieces are what the rule makes of these items by the end of this round.
 pub spec fn Store.is_parse(self, found: [Handle], items: [Int], round: Size) -> Bool {
-  (every piece in found { piece != empty and @has(piece) })
+  (every piece in found { piece != empty and @owns(piece) })
     and trees.is_row(@seed(), @trees(found), round)
     and trees.items_of(@trees(found)) == items
 }
 
-// No test can call these two, so tests/model.tests and tests/boundaries.tests check what they say.
-
 // Two handles from one store are equal exactly when their contents are.
 pub proof fn equal_exactly_when_contents_are(store: Store, first: Handle, second: Handle) {
   require store.has(first), store.has(second)
-  tested claim (first == second) == (store.contents(first) == store.contents(second))
+  claim (first == second) == (store.contents(first) == store.contents(second))
+
+  same_items_same_id(store.pieces, first.id, second.id)
 }
 
 // Piece boundaries depend on the contents and the seed alone.
@@ -379,8 +451,13 @@ pub proof fn boundaries_ignore_history(
   require one.has(first), other.has(second)
   require one.seed() == other.seed(), one.contents(first) == other.contents(second)
 
-  spec ours = one.pieces_at(first, round)
-  spec theirs = other.pieces_at(second, round)
-  tested claim ours.size == theirs.size
-    and every i in 0..ours.size { one.contents(ours[i]) == other.contents(theirs[i]) }
+  claim if one.pieces_at(first, round) returns ours
+      and other.pieces_at(second, round) returns theirs {
+    ours.size == theirs.size
+      and every i in 0..ours.size { one.contents(ours[i]) == other.contents(theirs[i]) }
+  }
+
+  if one.pieces_at(first, round) returns ours and other.pieces_at(second, round) returns theirs {
+    trees.rows_are_unique(one.seed(), one.trees(ours), other.trees(theirs), round)
+  }
 }

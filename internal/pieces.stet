@@ -33,9 +33,8 @@ pub type Pieces {
 }
   claim @salts == Salts.new(@seed, 0)
   claim 0 < @known.size <= 1 << 32, @facts.size == @known.size, @shapes.all.size == @known.size
-  claim @shapes.all[0].left == nothing,
-    @shapes.all[0].right == nothing,
-    @facts[0].marks.born() == 0xffff
+  claim @shapes.all[0].left == nothing, @shapes.all[0].right == nothing
+  claim @facts[0].fingerprint == 0, @facts[0].marks.born() == 0xffff
   claim are_sound(@seed, @shapes.all, @known)
   claim are_described(@seed, @facts, @known)
   claim are_findable(@facts, @numbering, @shapes.all)
@@ -70,7 +69,7 @@ pub inline fn Pieces.next_id(self) -> Id { @shapes.next_id() }
 
 pub inline fn Pieces.parts(self, id: Id) -> Parts {
   claim if @has(id) {
-    @builds(result, @tree(id))
+    @builds(result, @tree(id)) and result.right < id
   } else {
     result.left == nothing and result.right == nothing
   }
@@ -95,6 +94,14 @@ pub inline fn Pieces.parts_of(self, piece: Piece) -> Parts {
   }
 
   @parts(piece.id)
+}
+
+// The item of a piece that has only one.
+pub inline fn Pieces.item(self, id: Id) -> Int {
+  proved require @has(id), @items(id).size == 1
+  claim @items(id) == [result]
+
+  @parts_of(Piece { id, size: 1 }).word
 }
 
 // Where a packed pair's items are, from this index on.

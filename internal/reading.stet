@@ -3,7 +3,8 @@
 part proofs/reading
 
 import ./pieces { Pieces }
-import ./plain/trees { repeated }
+import ./plain/trees { Tree, repeated, stay_apart }
+import ./proofs/edges
 
 import ./shapes { Id, Piece, nothing }
 
@@ -15,6 +16,7 @@ pub fn measured(pieces: Pieces, root: Id) -> Piece {
   var id = root, copies = 1, others = 0
   loop {
     invariant pieces.has(id), others + copies * pieces.items(id).size == pieces.items(root).size
+    decreases id
 
     parts = pieces.parts(id)
     if parts.right == nothing { return Piece { id: root, size: others + copies } }
@@ -176,10 +178,13 @@ inline fn copy_leaves(
 // allow(may-not-terminate): each part is from an earlier round, and there are only hundreds of those.
 pub simd fn copy_items(pieces: Pieces, root: Piece, from: Int, edit out: [Int]) {
   proved require pieces.fits(root), 0 <= from, from + out.size <= root.size
+  decreases (root.size, 0)
   claim every i in 0..out.size { out[i] == pieces.items(root.id)[from + i] }
 
   var piece = root, at = from, done = 0
   while done < out.size {
+    decreases piece.size
+    invariant piece.size <= root.size
     invariant pieces.fits(piece), 0 <= at, 0 <= done <= out.size, at + out.size - done <= piece.size
     invariant every i in 0..out.size {
       pieces.items(root.id)[from + i]
@@ -215,6 +220,7 @@ pub simd fn copy_items(pieces: Pieces, root: Piece, from: Int, edit out: [Int]) 
 fn copy_repeats(pieces: Pieces, base: Piece, from: Int, edit out: [Int]) {
   spec period = pieces.items(base.id)
   proved require pieces.fits(base), from >= 0
+  decreases (base.size, 1)
   claim every i in 0..out.size { out[i] == cycled(period, from + i) }
 
   at = from % base.size
@@ -242,16 +248,55 @@ fn copy_repeats(pieces: Pieces, base: Piece, from: Int, edit out: [Int]) {
   }
 }
 
-// Visits the pieces that this one was in at the end of a round, from first to last.
+// Lists the pieces that this one was in at the end of a round, from first to last.
 // allow(may-not-terminate): as above.
-pub fn each_piece_at(pieces: Pieces, piece: Piece, round: Size, visit: fn(Piece)) {
-  if pieces.round(piece.id) <= round { return visit(piece) }
-  parts = pieces.parts_of(piece)
+pub fn add_pieces_at(pieces: Pieces, piece: Piece, round: Size, edit found: List<Piece>) {
+  spec tree = pieces.tree(piece.id)
+  spec before = trees.items_of(trees_of(pieces, old found))
+  proved require pieces.has(piece.id), pieces.fits(piece)
+  proved require are_a_row(pieces, found, round), stay_before(pieces, found, tree, round)
+  claim are_a_row(pieces, found, round), end_like(pieces, found, tree, round)
+  claim trees.items_of(trees_of(pieces, found)) == before + tree.items()
+
+  if pieces.round(piece.id) <= round {
+    proof trees.one_more_piece(pieces.seed, trees_of(pieces, found), tree, round)
+    prove trees_of(pieces, found + [piece]) == trees_of(pieces, found) + [tree]
+    return found.push(piece)
+  }
+
+  parts = pieces.parts(piece.id)
+  spec (first, second) = (pieces.tree(parts.left), pieces.tree(parts.right))
+  proof if found.last() is some(last) {
+    edges.edges_decide(pieces.seed, pieces.tree(last.id), tree, tree.round() - 1, round)
+  }
+
+  prove stay_apart(pieces.seed, first.edge(:backward, round), second, round) by {
+    trees.apart_earlier(pieces.seed, first, second, tree.round() - 1, round)
+    edges.edges_decide(pieces.seed, first, second, round, round)
+  }
+
   if parts.is_pair() {
     (left, right) = parts.halves(piece.size)
-    each_piece_at(pieces, left, round, visit)
-    each_piece_at(pieces, right, round, visit)
+    add_pieces_at(pieces, left, round, edit found)
+    add_pieces_at(pieces, right, round, edit found)
   } else {
-    for _ in 0..parts.word { each_piece_at(pieces, parts.base(piece.size), round, visit) }
+    proof edges.run_of_copies(pieces.seed, tree)
+    for done in 0..parts.word {
+      invariant are_a_row(pieces, found, round), stay_before(pieces, found, first, round)
+      invariant done == 0 or end_like(pieces, found, first, round)
+      invariant trees.items_of(trees_of(pieces, found)) == before + repeated(first.items(), done)
+
+      proof trees.repeats_add_up(first.items(), done, 1)
+      add_pieces_at(pieces, parts.base(piece.size), round, edit found)
+    }
   }
+}
+
+pub spec fn trees_of(pieces: Pieces, row: [Piece]) -> [Tree] {
+  row.map(piece => pieces.tree(piece.id))
+}
+
+pub spec fn are_a_row(pieces: Pieces, row: [Piece], round: Size) -> Bool {
+  (every piece in row { pieces.has(piece.id) and pieces.fits(piece) })
+    and trees.is_row(pieces.seed, trees_of(pieces, row), round)
 }

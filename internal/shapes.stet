@@ -213,22 +213,6 @@ inline fn Shapes.unpack(edit self, id: Id) {
   @places = proof_only(@places.with_item_at(id, none))
 }
 
-// What `parts` returns, if the number is in use.
-pub spec fn Shapes.parts_if_any(self, id: Id) -> Parts? {
-  Node { left, right, word } = try @nodes.get(id)
-  if not is_wide(word) { return Parts { left, right, word: Int(word) } }
-  origin = try @wide_origins.get(id / block_size)
-  Parts { left, right, word: try @wide.get(origin + offset_in(word)) }
-}
-
-// Each of the older numbers still has the same parts.
-pub spec fn Shapes.extends(self, older: Shapes) -> Bool {
-  older.nodes.is_prefix_of(@nodes)
-    and older.wide.is_prefix_of(@wide)
-    and older.wide_origins.is_prefix_of(@wide_origins)
-    and older.packed_origins.is_prefix_of(@packed_origins)
-}
-
 // A pair's word follows from its parts, so it isn't compared.
 pub spec fn Shapes.is_made_of(self, id: Int, parts: Parts) -> Bool {
   own = @all.get(id) else return false

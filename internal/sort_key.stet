@@ -60,8 +60,9 @@ pub proof fn keys_keep_order(one: [Int], other: [Int]) {
 }
 
 pub proof fn later_items_are_ignored(one: [Int], other: [Int]) {
-  require max_items <= min(one.size, other.size), one[..max_items] == other[..max_items]
-  claim key_of(one) == key_of(other)
+  spec start_alike =
+    max_items <= min(one.size, other.size) and one[..max_items] == other[..max_items]
+  claim if start_alike { key_of(one) == key_of(other) }
 
-  same_first_bytes(one, other, max_items)
+  if start_alike { same_first_bytes(one, other, max_items) }
 }

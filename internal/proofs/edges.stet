@@ -79,6 +79,22 @@ pub proof fn run_of_copies(seed: u64, tree: Tree) {
   if tree is :run(round, base, _) { copies_are_newborn(seed, base, round - 1) }
 }
 
+pub proof fn items_are_ints(tree: Tree) {
+  claim every item in tree.items() { Int.min_value() <= item <= Int.max_value() }
+
+  if tree is :pair(_, left, right) {
+    items_are_ints(left)
+    items_are_ints(right)
+  }
+
+  if tree is :run(_, base, count) {
+    items_are_ints(base)
+    prove every i, item in tree.items() { Int.min_value() <= item <= Int.max_value() } by {
+      trees.item_of_repeat(base.items(), count, i)
+    }
+  }
+}
+
 pub proof fn single_item(seed: u64, tree: Tree) {
   require tree.follows_rule(seed)
   claim (tree.items().size == 1) == (tree is :item(_))

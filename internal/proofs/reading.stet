@@ -1,4 +1,4 @@
-// How a breadth-first read accounts for each position of its output.
+// What each kind of read has done so far.
 
 part of reading
 
@@ -67,4 +67,12 @@ proof fn first_period(items: [Int], from: Int, i: Int) {
   claim cycled(items, from + i) == items[if at < items.size { at } else { at - items.size }]
 
   whole_periods(items, at, from / items.size)
+}
+
+spec fn stay_before(pieces: Pieces, row: [Piece], next: Tree, round: Size) -> Bool {
+  if row.last() is some(last) { stay_apart(pieces.seed, pieces.tree(last.id), next, round) }
+}
+
+spec fn end_like(pieces: Pieces, row: [Piece], tree: Tree, round: Size) -> Bool {
+  row.last() is some(last) and pieces.tree(last.id) == tree.edge(:backward, round)
 }
