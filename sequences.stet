@@ -84,7 +84,7 @@ pub fn Store.new(seed: u64) -> Store {
 //
 // It's one lookup for nearly every handle that an edit returns. Any other costs about as much as
 // two calls of `get`.
-pub fn Store.has(self, handle: Handle) -> Bool {
+pub inline fn Store.has(self, handle: Handle) -> Bool {
   claim result == @owns(handle)
 
   @issued.get(@ranks.of(handle.id)) == handle or @would_make(handle)
