@@ -222,9 +222,17 @@ pub fn Store.items_in(self, handle: Handle, from: Int, to: Int) -> List<Int> fai
 // allow(slow-guard): see `has`.
 pub fn Store.text(self, handle: Handle) -> Text? {
   require @has(handle)
+  claim (result is not none) == every item in @contents(handle) { is_character(item) }
+  claim if result is some(found) { utf8_chars(found) == @contents(handle) }
 
   var text = ""
-  for item in @items(handle) { text.push_char(try Char.of(try u32.of(item))) }
+  items = @items(handle)
+  for at, item in items {
+    invariant utf8_chars(text) == items[..at], every i in 0..at { is_character(items[i]) }
+
+    text.push_char(try Char.of(try u32.of(item)))
+  }
+
   text
 }
 
@@ -398,6 +406,9 @@ fn check_range(from: Int, to: Int, size: Int) {
 // A handle's items, however many there are.
 pub spec fn Store.contents(self, handle: Handle) -> [Int] { @pieces.items(handle.id) }
 
+// Unicode's code points, without the surrogates.
+pub spec fn is_character(item: Int) -> Bool { 0 <= item < 0xd800 or 0xe000 <= item < 0x11_0000 }
+
 pub spec fn Store.seed(self) -> u64 { @pieces.seed }
 
 // What `has` tests. It's true of every handle that this store has returned.
@@ -434,7 +445,7 @@ pub spec fn Store.is_parse(self, found: [Handle], items: [Int], round: Size) -> 
 
 // Two handles from one store are equal exactly when their contents are.
 pub proof fn equal_exactly_when_contents_are(store: Store, first: Handle, second: Handle) {
-  require store.has(first), store.has(second)
+  require store.owns(first), store.owns(second)
   claim (first == second) == (store.contents(first) == store.contents(second))
 
   same_items_same_id(store.pieces, first.id, second.id)

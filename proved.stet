@@ -1,0 +1,40 @@
+// Rules about several calls. They're proved as a caller's would be, from what the package offers.
+
+import ./sequences { Handle, Store, equal_exactly_when_contents_are }
+
+// A sequence that's cut and put back together is the same one.
+pub fn split_then_join(edit store: Store, whole: Handle, at: Int) -> Bool {
+  proved require store.owns(whole), 0 <= at <= store.contents(whole).size
+  claim succeeds and result
+
+  (prefix, suffix) = store.split(whole, at)
+  joined = store.join(prefix, suffix)
+  proof equal_exactly_when_contents_are(store, joined, whole)
+  joined == whole
+}
+
+// A handle doesn't show how its sequence was put together.
+pub fn joined_is_as_added(edit store: Store, first: [Int], second: [Int], whole: [Int]) -> Bool {
+  claim succeeds and result == (first + second == whole)
+
+  (one, other) = (store.add(first), store.add(second))
+  (joined, added) = (store.join(one, other), store.add(whole))
+  proof equal_exactly_when_contents_are(store, joined, added)
+  joined == added
+}
+
+// An edit of one version doesn't change what's read from another.
+pub fn old_version_survives(
+  edit store: Store,
+  kept: Handle,
+  edited: Handle,
+  from: Int,
+  to: Int,
+  items: [Int],
+) -> Bool {
+  claim succeeds and result
+
+  before = store.items(kept)
+  _ = store.replace(edited, from, to, items) catch _ { edited }
+  store.has(kept) and store.items(kept) == before
+}
