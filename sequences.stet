@@ -282,9 +282,6 @@ pub fn Store.compare(self, first: Handle, second: Handle) -> Order {
   claim (result is :equal) == (@contents(first) == @contents(second))
 
   proof {
-    edges.items_are_ints(@pieces.tree(first.id))
-    edges.items_are_ints(@pieces.tree(second.id))
-    sort_key.keys_keep_order(@contents(first), @contents(second))
     sort_key.keys_keep_order(@contents(second), @contents(first))
     same_items_same_id(@pieces, first.id, second.id)
   }
@@ -381,7 +378,6 @@ fn Store.handle(self, piece: Piece) -> Handle {
   var start = [0; sort_key.max_items]
   count = min(piece.size, start.size)
   reading.copy_items(@pieces, piece, 0, edit start[..count])
-  prove start[..count] == @pieces.items(piece.id)[..count]
   proof sort_key.later_items_are_ignored(@pieces.items(piece.id), start[..count])
   @handle_with(piece, sort_key.of(start[..count]))
 }

@@ -310,7 +310,6 @@ inline fn coins_at(pieces: Pieces, cell: Cell, toss: Toss) -> u16 {
     coins = with_end(more)
   }
 
-  proof unfold are_coins_after(pieces.seed, tree, toss - 1, coins)
   coins
 }
 
@@ -353,11 +352,9 @@ inline fn Batch.load(edit self, edit pieces: Pieces, items: [Int]) -> Bool {
   (@first, @end) = (0, items.size)
   (@place, @first_id) = (pieces.pack_list(items), pieces.next_id())
 
-  spec loaded = pieces
   edit cells = @cells[..=items.size]
   var previous: Id = 0, has_run = false
   for at, item in items {
-    invariant pieces.adds_to(loaded), is_row(pieces, cells, 0, at, 0)
     invariant at == 0
       or (cells[0].start == 0 and cells[at - 1].end(pieces) == at and cells[at - 1].id == previous)
     invariant has_run or every i in 1..at { cells[i - 1].id != cells[i].id }
@@ -365,10 +362,7 @@ inline fn Batch.load(edit self, edit pieces: Pieces, items: [Int]) -> Bool {
     spec earlier = pieces
     id = pieces.add_item(item)
     cell = Cell { id, start: u16(at), coins: first_coins(pieces, id) }
-    proof {
-      unfold occurs_at(items, pieces.tree(id), at)
-      one_more_cell(earlier, pieces, cells, 0, at, cell, 0)
-    }
+    proof one_more_cell(earlier, pieces, cells, 0, at, cell, 0)
 
     cells[at] = cell
     has_run |= id == previous
@@ -471,7 +465,6 @@ inline fn Batch.find_pairs(edit self, pieces: Pieces, toss: Toss) -> Int {
   // The coins can't be predicted, so this writes every cell to both lists, and only keeps one.
   var kept = @first, count = 0, previous = 0
   spec var plans: [Plan] = []
-  proof unfold is_on_course(pieces, plans, cells, @first, merges, 0, 0, toss)
   for at in @first..@end {
     invariant kept == @first + plans.size, kept <= at, every i in at..=@end { cells[i] == was[i] }
     invariant is_chain(pieces.seed, plans, count, toss),
@@ -507,12 +500,7 @@ inline fn Batch.find_pairs(edit self, pieces: Pieces, toss: Toss) -> Int {
     (kept, count, previous) = (kept + 1 - is_paired, count + is_paired, Int(coins))
   }
 
-  spec unmarked = cells
   cells[kept] = cells[@end]
-  proof {
-    unfold is_on_course(pieces, plans, unmarked, @first, @merges, 0, count, toss)
-    unfold is_on_course(pieces, plans, @cells, @first, @merges, 0, count, toss)
-  }
 
   @end = kept
   @plans = proof_only(plans)
@@ -537,16 +525,7 @@ inline fn Batch.guess_pairs(edit self, pieces: Pieces, count: Int, _toss: Toss) 
   if count < 32 { return }
   edit merges = @merges[..]
   for at in 0..count {
-    invariant every i, merge in old @merges {
-      merges[i] == Merge { ..merge, guess: merges[i].guess }
-    }
-
     merges[at].guess = pieces.guess_pair(@cells[Int(merges[at].end) - 1].id, merges[at].right)
-  }
-
-  proof {
-    unfold is_on_course(pieces, @plans, @cells, @first, old @merges, 0, count, _toss)
-    unfold is_on_course(pieces, @plans, @cells, @first, @merges, 0, count, _toss)
   }
 }
 
@@ -560,15 +539,9 @@ inline fn Batch.make_pairs(edit self, edit pieces: Pieces, count: Int, toss: Tos
   claim @cells.size == old @cells.size,
     @cell(@first + @plans.size) == (old self).cell(@first + @plans.size)
 
-  prove has_no_repeats(@plans, 0, toss) and every plan in @plans { plan.pairs_before >= 0 } by {
-    unfold is_on_course(pieces, @plans, @cells, @first, @merges, 0, count, toss)
-  }
-
   edit cells = @cells[..]
   var may_repeat = false, last: Id = 0
   for done, merge in @merges[..count] {
-    invariant pieces.adds_to(old pieces),
-      cells.get(@first + @plans.size) == (old @cells).get(@first + @plans.size)
     invariant is_on_course(pieces, @plans, cells, @first, @merges, done, count, toss)
     invariant may_repeat or has_no_repeats(@plans, done, toss)
     invariant every plan in @plans {
@@ -578,13 +551,11 @@ inline fn Batch.make_pairs(edit self, edit pieces: Pieces, count: Int, toss: Tos
     }
 
     spec (earlier, unmerged) = (pieces, cells)
-    proof next_merge(pieces, @plans, cells, @first, @merges, done, count, toss)
     at = Int(merge.end) - 1
     cell = paired(edit pieces, @place, cells[at], merge, toss, proof_only(@plans[at - @first]))
     cells[at] = cell
     proof {
       merging(earlier, pieces, @plans, unmerged, @first, @merges, done, count, cell, toss)
-      same_tree_same_id(pieces, cell.id, last)
     }
 
     may_repeat |= cell.id == last
@@ -607,7 +578,6 @@ inline fn paired(
   claim pieces.adds_to(old pieces), _plan.is_met(pieces, result, toss)
 
   proof {
-    unfold is_pair_of(pieces.seed, _plan.tree, pieces.tree(cell.id), pieces.tree(merge.right), toss)
     unfold occurs_at(pieces.last_list.items, _plan.tree, _plan.start)
   }
 

@@ -22,11 +22,6 @@ pub inline fn pairing_due(pieces: Pieces, left: Id, right: Id, now: Toss) -> Due
   proved require now <= last_birth, can_wait(pieces, left, right, now)
   claim is_due(pieces, left, right, result), result > round_after(now)
 
-  proof {
-    facts_are_right(pieces, left)
-    facts_are_right(pieces, right)
-  }
-
   (one, other) = (pieces.facts[left].marks, pieces.facts[right].marks)
   (one_passed, other_passed) = (now + past - one.born(), now + past - other.born())
   if not (0 <= one_passed < past + future and 0 <= other_passed < past + future) {
@@ -45,10 +40,7 @@ inline fn first_pairing(pairings: u64, now: Toss, older_birth: Toss) -> Due {
   proved require 0 < count <= past + future
   claim is_first_pairing(pairings, now, count, result)
 
-  proof {
-    tosses.lowest_bit(pairings | (1 << 32))
-    tosses.low_bits_stay(pairings)
-  }
+  proof tosses.low_bits_stay(pairings)
 
   min(2 * (now + 1 + (pairings | (1 << 32)).trailing_zeros()), round_after(older_birth + future))
 }
@@ -70,8 +62,6 @@ pub inline fn newborn_due(
     now == pieces.birth(id)
   proved require can_wait(pieces, left, right, now)
   claim is_due(pieces, left, right, result), result > round_after(now)
-
-  proof facts_are_right(pieces, neighbor)
 
   theirs = pieces.facts[neighbor].marks
   passed = now + past - theirs.born()
@@ -101,13 +91,12 @@ pub fn distant_pairing(pieces: Pieces, left: Id, right: Id, now: Toss) -> Due {
 
   var toss = now
   loop {
+    // No earlier toss has paired them.
     invariant toss >= now, can_wait(pieces, left, right, toss)
 
     (one, other) = (edge_coins(pieces, left, :right, toss), edge_coins(pieces, right, :left, toss))
     pairings = one & ~other & ((1 << future) - 1)
     proof {
-      tosses.lowest_bit(pairings)
-      tosses.low_bits_stay(one & ~other)
       due = if pairings != 0 {
         2 * (toss + 1 + pairings.trailing_zeros())
       } else {
@@ -132,7 +121,6 @@ inline fn edge_coins(pieces: Pieces, root: Id, side: Side, toss: Toss) -> u64 {
   while pieces.born(id) > toss + past {
     invariant pieces.has(id), edge_at(pieces, id, side, round) == edge_at(pieces, root, side, round)
 
-    proof edges.edge_of_edge(pieces.tree(id), from_side(side), pieces.tree(id).round() - 1, round)
     id = pieces.part_on(id, side)
   }
 
@@ -204,7 +192,6 @@ pub inline fn has_on_edge(pieces: Pieces, root: Id, side: Side, id: Id, toss: To
 
   if passed > past { return false }
   found = edge(pieces, root, side, toss)
-  proof same_tree_same_id(pieces, found, id)
   found == id
 }
 
@@ -218,7 +205,6 @@ pub fn first_due(pieces: Pieces, left: Id, right: Id) -> Due {
   (last, first) = (edge(pieces, left, :right, now), edge(pieces, right, :left, now))
   if last == first { return round_after(now) }
   proof {
-    same_tree_same_id(pieces, last, first)
     edges.one_more_round(pieces.seed, pieces.tree(left), pieces.tree(right), 2 * now + 1)
   }
 

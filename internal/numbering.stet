@@ -79,15 +79,12 @@ pub inline fn Numbering.find(self, shapes: Shapes, hash: u64, parts: Parts) -> I
   claim result == 0 or shapes.is_made_of(result, parts)
   claim every id: Id {
     if @is_filed(hash, id) and shapes.is_made_of(id, parts) { result != 0 }
-  } by {
-    unfold @is_filed(hash, id)
   }
 
   if hash == @newest_hash and @newest != 0 and shapes.matches(@newest, parts) { return @newest }
 
   var at = @home(hash)
   while @slots[at] != 0 {
-    invariant 0 <= at < @slots.size
     invariant every to in 0..@slots.size {
       id = @slots[to] & ~@tag_mask
       if @is_at(to, hash, id) and shapes.is_made_of(id, parts) { has_no_gap(@slots, at, to) }

@@ -121,10 +121,6 @@ pub spec fn Packed.extends(self, older: Packed, end: Int) -> Bool {
 pub proof fn still_holds(older: Packed, newer: Packed, end: Int, place: Place, items: [Int]) {
   require newer.extends(older, end), older.holds(place, items), place.end(items.size) <= end
   claim newer.holds(place, items)
-
-  prove every i in 0..items.size { newer.item_after(place, i) == older.item_after(place, i) } by {
-    prove 0 <= place.end(i) and place.end(i) + place.width() <= end
-  }
 }
 
 pub proof fn holds_part(
@@ -137,6 +133,4 @@ pub proof fn holds_part(
 ) {
   require packed.holds(list, items), place.is_after(list, from), 0 <= from <= to <= items.size
   claim packed.holds(place, items[from..to])
-
-  prove every i in 0..=to - from { place.end(i) == list.end(from + i) }
 }

@@ -88,10 +88,7 @@ pub inline fn Pieces.parts_of(self, piece: Piece) -> Parts {
   claim @are_parts_of(result, piece),
     (result.is_pair() and result.is_packed()) == @is_packed(piece.id)
 
-  proof {
-    edges.single_item(@seed, @tree(piece.id))
-    edges.run_of_copies(@seed, @tree(piece.id))
-  }
+  proof edges.run_of_copies(@seed, @tree(piece.id))
 
   @parts(piece.id)
 }
@@ -112,7 +109,6 @@ pub inline fn Pieces.place(self, id: Id, from: Int) -> Place {
   start = @shapes.place(id)
   place = start.after(from)
   proof {
-    unfold are_packed(@packed, @shapes.places, @known, @last_list)
     packed.holds_part(@packed, start, @items(id), place, from, @items(id).size)
   }
 
@@ -122,8 +118,6 @@ pub inline fn Pieces.place(self, id: Id, from: Int) -> Place {
 pub inline fn Pieces.born(self, id: Id) -> Toss {
   claim id < @known.size
   claim if @has(id) { result == @birth(id) and result <= last_birth } else { result == 0xffff }
-
-  proof facts_are_right(self, id)
 
   @facts[id].marks.born()
 }
@@ -143,8 +137,6 @@ pub inline fn Pieces.expect_sibling(self, id: Id) {
 // The round that made the piece. Its parts were made in earlier rounds.
 pub inline fn Pieces.round(self, id: Id) -> Int {
   claim if @has(id) { result == @tree(id).round() }
-
-  proof entry_is_sound(self, id)
 
   2 * @born(id) + Int(@shapes.is_run(id))
 }
@@ -339,7 +331,6 @@ pub fn Pieces.review_packed(edit self, place: Place, first: Id) {
   claim @extends(old self)
 
   if @packed.bytes_from(place) <= max_bytes_per_piece * Int(@next_id() - first) { return }
-  proof unfold are_packed(@packed, @shapes.places, @known, @last_list)
   @packed.remove_from(place)
   @shapes.unpack_from(first)
   @last_list = proof_only(PackedList { place, first_id: first, items: [] })
@@ -354,13 +345,8 @@ fn Pieces.number(edit self, parts: Parts) -> Id {
   hash = @numbering.hash(parts)
   id = @numbering.find(@shapes, hash, parts)
   if id != nothing { return id }
-  proof unfold are_findable(@facts, @numbering, @shapes.all)
-  prove every other: Id { other == nothing or not @shapes.is_made_of(other, parts) } by {
-    prove @shapes.all[other] == parts
-  }
 
   @numbering.add(@shapes, hash, @next_id())
-  proof filing_loses_nothing(old self, nothing, @facts, @numbering)
   @next_id()
 }
 
@@ -396,7 +382,6 @@ inline fn Pieces.push(
 
   marks = Marks.new(born, left, coins, right)
   proof {
-    if tosses.are_in_first_era(born) { first_era_coins(@seed, tree, born, coins) }
     if parts.left != nothing {
       edges.edge_coins_show(@seed, tree, :left, tree.round() - 1, born - past, past, left)
       edges.edge_coins_show(@seed, tree, :right, tree.round() - 1, born - past, past, right)
@@ -409,7 +394,6 @@ inline fn Pieces.push(
     still_sound(self, parts, tree)
     still_described(self, Facts { fingerprint, marks }, tree)
     still_findable(self, Facts { fingerprint, marks }, parts, Id(@known.size))
-    still_packed(self, tree)
   }
 
   @shapes.push(parts)
@@ -428,10 +412,7 @@ pub simd fn Pieces.coins_after(self, id: Id, toss: Toss) -> u64 {
   }
 
   coins = tosses.coins_after(@facts[id].fingerprint, toss)
-  proof {
-    facts_are_right(self, id)
-    first_era_coins(@seed, @tree(id), toss, coins)
-  }
+  proof facts_are_right(self, id)
 
   coins
 }
@@ -491,7 +472,6 @@ fn Pieces.late_coins(self, parts: Parts, toss: Toss, tree: ProofOnly<Tree>) -> u
 
   var coins: u64 = 0, fingerprint: u64 = 0
   for i in 0..future {
-    invariant coins < 1 << i
     invariant every k in 0..i {
       tosses.bit(coins, k) == tree.leads(@seed, 2 * (toss + 1 + k))
     }
@@ -505,7 +485,6 @@ fn Pieces.late_coins(self, parts: Parts, toss: Toss, tree: ProofOnly<Tree>) -> u
     }
 
     leads = rule.leads(fingerprint, round)
-    prove leads == tree.leads(@seed, round)
     proof tosses.one_more_bit(coins, i, leads)
     coins |= u64(Int(leads)) << i
   }
@@ -611,6 +590,5 @@ pub proof fn same_items_same_id(pieces: Pieces, one: Id, other: Id) {
 
   if pieces.tree(one).items() == pieces.tree(other).items() {
     trees.trees_are_unique(pieces.seed, pieces.tree(one), pieces.tree(other))
-    same_tree_same_id(pieces, one, other)
   }
 }

@@ -67,13 +67,13 @@ pub simd fn copy_range(pieces: Pieces, root: Piece, from: Int, edit all: [Int]) 
   queue.reserve(min(all.size, max_stretch) / 2)
   leaves.reserve(min(all.size, max_stretch) / 4)
   while start < all.size {
+    // The stretches before this one are done.
     invariant 0 <= start <= all.size,
       every i in 0..start { all[i] == pieces.items(root.id)[from + i] }
 
     end = min(start + max_stretch, all.size)
     spec wanted = pieces.items(root.id)[from + start..from + end]
     whole = Placed { piece: root, at: -(from + start) }
-    proof unfold whole.is_part_of(pieces, wanted)
     find_leaves(pieces, whole, edit queue, edit leaves, edit all[start..end], proof_only(wanted))
     copy_leaves(pieces, leaves, edit all[start..end], proof_only(wanted))
     start = end
@@ -100,7 +100,6 @@ inline fn find_leaves(
   var done = 0
   while done < queue.size {
     invariant 0 <= done <= queue.size, every placed in queue { placed.is_part_of(pieces, _wanted) }
-    invariant every leaf in leaves { leaf.is_part_of(pieces, _wanted) }
     invariant every i in 0..out.size {
       out[i] == _wanted[i] or is_pending(leaves, 0, i) or is_pending(queue, done, i)
     }
@@ -118,8 +117,6 @@ inline fn find_leaves(
       pieces.shapes.prefetch(left.id)
       pieces.shapes.prefetch(right.id)
       (first, second) = (Placed { piece: left, at }, Placed { piece: right, at: at + left.size })
-      prove if second.at > 0 { first.is_part_of(pieces, _wanted) }
-      prove if second.at < out.size { second.is_part_of(pieces, _wanted) }
       if second.at > 0 { enqueue(edit queue, first, done) }
       if second.at < out.size { enqueue(edit queue, second, done) }
     } else if piece.size == 1 {
@@ -129,8 +126,6 @@ inline fn find_leaves(
       enqueue(edit leaves, Placed { piece, at }, 0)
     }
   }
-
-  proof nothing_is_pending(queue)
 }
 
 inline fn enqueue(edit list: List<Placed>, placed: Placed, _first: Int) {
@@ -140,7 +135,6 @@ inline fn enqueue(edit list: List<Placed>, placed: Placed, _first: Int) {
     is_pending(list, _first, i) == (is_pending(old list, _first, i) or placed.covers(i))
   }
 
-  proof pending_after_push(list, _first, placed)
   list.push(placed)
 }
 
@@ -170,8 +164,6 @@ inline fn copy_leaves(
       copy_items(pieces, piece, first - at, edit out[first..end])
     }
   }
-
-  proof nothing_is_pending(leaves)
 }
 
 // Fills `out` with the piece's items, starting at `from`.

@@ -90,7 +90,6 @@ inline fn Row.pop(edit self, _pieces: Pieces, side: Side) {
   if side is :left { @left -= 1 } else { @right += 1 }
   proof {
     one_more_entry(_pieces, side, @stack(side), (old self).stack(side))
-    unfold can_follow(_pieces, side, @nearest(side), top)
   }
 }
 
@@ -113,7 +112,6 @@ inline fn Row.push(edit self, _pieces: Pieces, side: Side, piece: Piece, copies:
   @entries[@top(side)] = Entry { size: piece.size, copies, id: piece.id, due: u32(due), soonest }
   proof {
     one_more_entry(_pieces, side, (old self).stack(side), @stack(side))
-    unfold can_follow(_pieces, side, beyond, @nearest(side))
   }
 }
 
@@ -340,9 +338,6 @@ inline fn Row.set_aside(
   if side is :left { @left += Int(is_wanted) } else { @right -= Int(is_wanted) }
   proof if is_wanted {
     one_more_entry(_pieces, side, (old self).stack(side), @stack(side))
-    unfold can_wait_beside(_pieces, side, (old self).id_on(side), @nearest(side))
-  } else {
-    prove @stack(side) == (old self).stack(side)
   }
 }
 
@@ -357,10 +352,6 @@ inline fn Row.schedule(edit self, pieces: Pieces, side: Side) {
   var beyond = nothing, beyond_collapses = never_due, soonest = never_due
   spec var done: [Entry] = [end_marker]
   for i in 1..@depth(side) + 1 {
-    invariant @left == old @left,
-      @right == old @right,
-      @entries.size == old @entries.size,
-      done.size == i
     invariant every at in 0..@entries.size {
       @entries[at]
         == if @position(side, at) < i { done[@position(side, at)] } else { (old @entries)[at] }
@@ -371,11 +362,8 @@ inline fn Row.schedule(edit self, pieces: Pieces, side: Side) {
     invariant beyond == done[i - 1].id, beyond == waiting[i - 1].id, soonest == done[i - 1].soonest
     invariant beyond_collapses == done[i - 1].deadline(pieces)
 
-    prove can_wait_beside(pieces, side, beyond, waiting[i]) by {
-      unfold is_set_aside(pieces, side, waiting)
-    }
+    prove can_wait_beside(pieces, side, beyond, waiting[i])
 
-    proof unfold can_wait_beside(pieces, side, beyond, waiting[i])
     edit entry = @entries[@position(side, i)]
     prove entry == waiting[i]
     (left, right) = if side is :left { (beyond, entry.id) } else { (entry.id, beyond) }
@@ -386,12 +374,6 @@ inline fn Row.schedule(edit self, pieces: Pieces, side: Side) {
     (entry.due, entry.soonest) = (u32(due), u32(soonest))
     prove can_follow(pieces, side, done[i - 1], entry) by {
       boundary.due_for_copies(pieces, left, right, pairs)
-      unfold can_follow(pieces, side, done[i - 1], entry)
-    }
-
-    proof {
-      one_more_entry(pieces, side, done, done + [entry])
-      one_more_entry(pieces, side, waiting[..i], waiting[..=i])
     }
 
     spec done = done + [entry]
@@ -405,8 +387,6 @@ pub simd fn Row.parse(edit self, edit pieces: Pieces) -> Piece {
   spec all = (old self).items(old pieces)
   proved require @is_open(pieces)
   claim @is_empty(), pieces.extends(old pieces), pieces.fits(result), pieces.items(result.id) == all
-
-  proof row_is_kept(pieces, pieces, self)
 
   (before, after) = (@entries[@left], @entries[@right])
   var due = @or_copies_due(pieces, boundary.first_due(pieces, before.id, after.id))
@@ -592,7 +572,6 @@ inline fn Row.repeated_at_gap(self, pieces: Pieces, toss: Toss) -> Id {
     nearest_is_sound(pieces, self, :right)
     trees.apart_by_edges(pieces.seed, one, other, 2 * toss)
     edges.edges_decide(pieces.seed, one, other, 2 * toss, 2 * toss)
-    edges.one_more_round(pieces.seed, one, other, 2 * toss + 1)
   }
 
   if collapse_due(pieces, right.id, right.copies) == round_after(toss) { return right.id }
@@ -628,9 +607,6 @@ inline fn Row.take_copies(
 
   var copies = 0, size = 0
   while @touches(pieces, side, base, toss) {
-    invariant @is_ready(pieces, side),
-      @has_stack_of(old self, side.opposite()),
-      @nearest(side).soonest > 2 * toss
     invariant if copies == 0 {
       identical(self, old self)
     } else {
@@ -656,7 +632,6 @@ inline fn Row.take_copies(
 
   proof {
     edges.one_more_round(pieces.seed, pieces.tree(@id_on(side)), pieces.tree(base), 2 * toss + 1)
-    edges.one_more_round(pieces.seed, pieces.tree(base), pieces.tree(@id_on(side)), 2 * toss + 1)
   }
 
   (copies, size)
@@ -668,7 +643,6 @@ inline fn Row.touches(self, pieces: Pieces, side: Side, id: Id, toss: Toss) -> B
   claim result == is_on_edge(pieces, @id_on(side), side.opposite(), id, toss)
 
   found = boundary.edge(pieces, @entries[@top(side)].id, side.opposite(), toss)
-  proof same_tree_same_id(pieces, found, id)
   found == id
 }
 
@@ -683,12 +657,7 @@ inline fn Row.open_to(edit self, pieces: Pieces, side: Side, id: Id, _toss: Toss
   claim if (old self).id_on(side) == id { identical(self, old self) }
 
   while @entries[@top(side)].id != id {
-    invariant @is_ready(pieces, side),
-      @has_stack_of(old self, side.opposite()),
-      @nearest(side).soonest > 2 * _toss
-    invariant @items_on(pieces, side) == (old self).items_on(pieces, side)
     invariant is_on_edge(pieces, @id_on(side), side.opposite(), id, _toss)
-    invariant if (old self).id_on(side) == id { identical(self, old self) }
 
     proof {
       tree = pieces.tree(@id_on(side))

@@ -195,14 +195,7 @@ pub fn Shapes.unpack_from(edit self, first: Id) {
     @places[id] == if id < first { (old @places)[id] } else { none }
   }
 
-  for id in first..@next_id() {
-    invariant @all == old @all
-    invariant every i in 0..@all.size {
-      @places[i] == if first <= i < id { none } else { (old @places)[i] }
-    }
-
-    @unpack(id)
-  }
+  for id in first..@next_id() { @unpack(id) }
 }
 
 inline fn Shapes.unpack(edit self, id: Id) {

@@ -55,7 +55,6 @@ pub proof fn keys_keep_order(one: [Int], other: [Int]) {
     (one_rest, other_rest) = (key_of(one[1..]), key_of(other[1..]))
     keys_keep_order(one[1..], other[1..])
     rests_decide(one[0], other_rest, one_rest)
-    if other[0] < one[0] { first_items_decide(other[0], other_rest, one[0], one_rest) }
   }
 }
 

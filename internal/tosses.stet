@@ -110,11 +110,6 @@ pub spec fn Marks.has_coins_of(self, other: Marks) -> Bool {
     and @track(:right) == other.track(:right)
 }
 
-pub proof fn shifted_bit(bits: u64, passed: Int, i: Int) {
-  require 0 <= passed < 64, 0 <= i
-  claim bit(bits >> passed, i) == bit(bits, i + passed)
-}
-
 pub proof fn bit_of_difference(one: u64, other: u64, i: Int) {
   claim bit(one & ~other, i) == (bit(one, i) and not bit(other, i))
 }
@@ -146,14 +141,7 @@ pub proof fn same_low_bits(one: u64, other: u64, count: Int) {
   if count > 0 {
     same_low_bits(one, other, count - 1)
     unfold bit(one, count - 1)
-    unfold bit(other, count - 1)
   }
-}
-
-pub proof fn lowest_bit(bits: u64) {
-  spec lowest = bits.trailing_zeros()
-  claim every i in 0..lowest { not bit(bits, i) }
-  claim if bits == 0 { lowest == 64 } else { lowest < 64 and bit(bits, lowest) }
 }
 
 pub proof fn low_bits_stay(bits: u64) {

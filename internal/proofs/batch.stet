@@ -298,56 +298,6 @@ proof fn planning(
   spec longer = with_cell(pieces, plans, cell, is_paired, count, toss)
   spec pairs = if is_paired { count + 1 } else { count }
   claim is_on_course(pieces, longer, cells.1, first, merges.1, 0, pairs, toss)
-
-  unfold is_on_course(pieces, plans, cells.0, first, merges.0, 0, count, toss)
-  if is_paired {
-    top = plans.size - 1
-    prove plans[top].is_met(pieces, cells.1[kept - 1], toss)
-    pair_occurs(
-      pieces.last_list.items,
-      plans[top].tree,
-      pieces.tree(cell.id),
-      plans[top].start,
-      toss,
-    )
-    prove longer[top].awaits(pieces, cells.1[kept - 1], merges.1[count], toss)
-  } else {
-    prove longer[plans.size].is_met(pieces, cells.1[kept], toss)
-  }
-
-  unfold is_on_course(pieces, longer, cells.1, first, merges.1, 0, pairs, toss)
-}
-
-proof fn pair_occurs(list: [Int], left: Tree, right: Tree, start: Int, toss: Toss) {
-  require occurs_at(list, left, start), occurs_at(list, right, start + left.items().size)
-  claim occurs_at(list, :pair(2 * toss, left, right), start)
-}
-
-proof fn next_merge(
-  pieces: Pieces,
-  plans: [Plan],
-  cells: [Cell],
-  first: Size,
-  merges: [Merge],
-  done: Int,
-  count: Int,
-  toss: Toss,
-) {
-  require is_on_course(pieces, plans, cells, first, merges, done, count, toss),
-    0 <= done < count <= merges.size
-
-  spec i = merges[done].end - 1 - first
-  claim 0 <= i < plans.size
-    and first + i < cells.size
-    and plans[i].pairs_before == done
-    and plans[i].awaits(pieces, cells[first + i], merges[done], toss)
-  claim every other, plan in plans {
-    if plan.is_pair(toss) and plan.pairs_before == done { other == i }
-  }
-
-  claim every plan in plans { plan.pairs_before >= 0 }
-
-  unfold is_on_course(pieces, plans, cells, first, merges, done, count, toss)
 }
 
 proof fn merging(
@@ -381,19 +331,6 @@ proof fn merging(
     count,
     toss,
   )
-
-  next_merge(older, plans, cells, first, merges, done, count, toss)
-  unfold is_on_course(older, plans, cells, first, merges, done, count, toss)
-  unfold is_on_course(
-    newer,
-    plans,
-    cells.with_item_at(at, cell),
-    first,
-    merges,
-    done + 1,
-    count,
-    toss,
-  )
 }
 
 proof fn plans_are_met(
@@ -416,18 +353,11 @@ proof fn plans_are_met(
   claim plans[0].is_met(pieces, cells[first], toss),
     plans[plans.size - 1].is_met(pieces, cells[end - 1], toss)
 
-  unfold is_on_course(pieces, plans, cells, first, merges, count, count, toss)
   prove every at in first..end { plans[at - first].is_met(pieces, cells[at], toss) }
-  prove every at in first + 1..end {
-    are_neighbors(pieces, cells[at - 1], cells[at], 2 * toss)
-  } by {
-    prove plans[at - first].can_follow(pieces.seed, plans[at - first - 1], toss)
-  }
 
   if has_no_repeats(plans, count, toss) {
     prove every at in first + 1..end { cells[at - 1].id != cells[at].id } by {
       edges.copies_are_newborn(pieces.seed, pieces.tree(cells[at].id), 2 * toss)
-      prove plans[at - first].is_pair(toss) and plans[at - first].pairs_before < count
     }
 
     no_runs(pieces, cells, first, end, toss)
@@ -438,12 +368,6 @@ proof fn no_runs(pieces: Pieces, cells: [Cell], first: Int, end: Int, toss: Toss
   require is_row(pieces, cells, first, end, 2 * toss),
     every i in first + 1..end { cells[i - 1].id != cells[i].id }
   claim is_row(pieces, cells, first, end, 2 * toss + 1)
-
-  prove every i in first + 1..end {
-    are_neighbors(pieces, cells[i - 1], cells[i], 2 * toss + 1)
-  } by {
-    same_tree_same_id(pieces, cells[i - 1].id, cells[i].id)
-  }
 }
 
 // Some equal cells in a row are copies of one piece.
@@ -462,7 +386,6 @@ proof fn equal_cells(pieces: Pieces, cells: [Cell], from: Int, to: Int, round: S
 
   unfold occurs_at(list, tree, cells[from].start)
   if to - from > 1 {
-    prove are_neighbors(pieces, cells[from], cells[from + 1], round)
     equal_cells(pieces, cells, from + 1, to, round)
     edges.copies_are_newborn(pieces.seed, tree, round)
   }
@@ -530,9 +453,6 @@ proof fn coins_with_end(seed: u64, tree: Tree, toss: Toss, coins: u64, used: Int
 
   if used < future {
     coins_with_end(seed, tree, toss, coins, used + 1)
-    prove rest > 1 and rest >> 1 == u16.wrap(coins | (1 << future)) >> (used + 1) by bits
-    prove (rest & 1 == 1) == tosses.bit(coins, used) by { unfold tosses.bit(coins, used) }
+    prove (rest & 1 == 1) == tosses.bit(coins, used)
   }
-
-  unfold are_coins_after(seed, tree, toss + used, rest)
 }

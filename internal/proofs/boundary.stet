@@ -31,8 +31,6 @@ proof fn due_by_coins(
   edges.quiet_tosses(pieces.seed, one, other, now, quiet, left_coins, right_coins)
   if due % 2 == 0 {
     edges.pairing_bit(pieces.seed, one, other, now, quiet, left_coins, right_coins)
-  } else {
-    edges.one_more_round(pieces.seed, one, other, due)
   }
 }
 
@@ -98,15 +96,9 @@ proof fn tracks_agree(pieces: Pieces, root: Id, side: Side, id: Id, toss: Toss) 
   claim (found ^ (own >> (past - passed))) & ((u64(1) <<% passed) -% 1) == 0
 
   (seed, tree, start) = (pieces.seed, pieces.tree(root), toss - passed)
-  facts_are_right(pieces, root)
   facts_are_right(pieces, id)
   edges.later_coins(seed, pieces.tree(id), side, toss - past, past, own, past - passed)
   edges.edge_coins_show(seed, tree, side, 2 * toss, start, passed, own >> (past - passed))
-  prove every i in 0..passed {
-    tosses.bit(found, i) == tosses.bit(own >> (past - passed), i)
-  } by {
-    prove tosses.bit(found, i) == edges.coin(seed, tree, side, start + 1 + i)
-  }
 
   tosses.same_low_bits(found, own >> (past - passed), passed)
 }
@@ -118,7 +110,6 @@ pub proof fn due_for_copies(pieces: Pieces, left: Id, right: Id, due: Int) {
   claim is_due(pieces, left, right, min(due, 2 * pieces.birth(right) + 1))
 
   apart_earlier(pieces, left, right, due - 1, 2 * pieces.birth(left))
-  apart_earlier(pieces, left, right, due - 1, 2 * pieces.birth(right))
 }
 
 pub proof fn apart_earlier(pieces: Pieces, left: Id, right: Id, later: Int, earlier: Int) {

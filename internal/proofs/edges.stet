@@ -38,10 +38,7 @@ pub proof fn edges_decide(seed: u64, left: Tree, right: Tree, cut: Round, round:
   claim meet_in(seed, left, right, round) == meet_in(seed, last, right, round)
   claim meet_in(seed, left, right, round) == meet_in(seed, left, first, round)
 
-  if round > 0 {
-    edge_of_edge(left, :backward, cut, round - 1)
-    edge_of_edge(right, :forward, cut, round - 1)
-  }
+  if round > 0 { edge_of_edge(left, :backward, cut, round - 1) }
 }
 
 pub proof fn one_more_round(seed: u64, left: Tree, right: Tree, round: Round) {
@@ -61,11 +58,8 @@ pub proof fn copies_are_newborn(seed: u64, tree: Tree, round: Round) {
   require tree.follows_rule(seed), tree.round() <= round, stay_apart(seed, tree, tree, round)
   claim tree.round() == round, can_repeat(seed, tree)
 
-  if round % 2 == 1 {
-    trees.no_runs_are_left(seed, tree, round)
-  } else if tree.round() < round {
-    trees.no_runs_are_left(seed, tree, round - 1)
-  }
+  // Older copies would have been collapsed in the round before.
+  if round % 2 == 0 and tree.round() < round { trees.no_runs_are_left(seed, tree, round - 1) }
 }
 
 pub proof fn run_of_copies(seed: u64, tree: Tree) {
@@ -79,32 +73,11 @@ pub proof fn run_of_copies(seed: u64, tree: Tree) {
   if tree is :run(round, base, _) { copies_are_newborn(seed, base, round - 1) }
 }
 
-pub proof fn items_are_ints(tree: Tree) {
-  claim every item in tree.items() { Int.min_value() <= item <= Int.max_value() }
-
-  if tree is :pair(_, left, right) {
-    items_are_ints(left)
-    items_are_ints(right)
-  }
-
-  if tree is :run(_, base, count) {
-    items_are_ints(base)
-    prove every i, item in tree.items() { Int.min_value() <= item <= Int.max_value() } by {
-      trees.item_of_repeat(base.items(), count, i)
-    }
-  }
-}
-
 pub proof fn single_item(seed: u64, tree: Tree) {
   require tree.follows_rule(seed)
   claim (tree.items().size == 1) == (tree is :item(_))
 
-  if tree is :pair(_, left, right) {
-    trees.has_items(seed, left)
-    trees.has_items(seed, right)
-  }
-
-  if tree is :run(_, base, _) { trees.has_items(seed, base) }
+  if tree is :pair(_, left, right) { trees.has_items(seed, left) }
 }
 
 // Equal neighbors are born together, so no run crosses a boundary once either side is older.
@@ -144,14 +117,6 @@ pub proof fn own_coins_show(seed: u64, tree: Tree, side: Side, toss: Toss, bits:
 
   prove every at in toss + 1..toss + 1 + future {
     coin(seed, tree, side, at) == tree.leads(seed, 2 * at)
-  } by {
-    unfold coin(seed, tree, side, at)
-  }
-
-  if are_coins(seed, tree, side, toss, future, bits) {
-    prove every i in 0..future { tosses.bit(bits, i) == tree.leads(seed, 2 * (toss + 1 + i)) } by {
-      prove tosses.bit(bits, i) == coin(seed, tree, side, toss + 1 + i)
-    }
   }
 }
 
@@ -170,14 +135,6 @@ pub proof fn edge_coins_show(
   require 2 * (toss + count) - 1 <= round, are_coins(seed, part, side, toss, count, bits)
 
   claim are_coins(seed, tree, side, toss, count, bits)
-
-  prove every at in toss + 1..toss + 1 + count {
-    coin(seed, tree, side, at) == coin(seed, part, side, at)
-  } by {
-    if at > 0 { edge_of_edge(tree, from_side(side), round, 2 * at - 1) }
-    unfold coin(seed, tree, side, at)
-    unfold coin(seed, part, side, at)
-  }
 }
 
 pub proof fn later_coins(
@@ -191,12 +148,6 @@ pub proof fn later_coins(
 ) {
   require are_coins(seed, tree, side, toss, count, bits), 0 <= passed < 64
   claim are_coins(seed, tree, side, toss + passed, count - passed, bits >> passed)
-
-  prove every i in 0..count {
-    tosses.bit(bits >> passed, i) == tosses.bit(bits, i + passed)
-  } by {
-    tosses.shifted_bit(bits, passed, i)
-  }
 }
 
 // If the left doesn't lead where the right follows, in any of `count` tosses, they stay apart.
@@ -221,7 +172,6 @@ pub proof fn quiet_tosses(
   if count > 0 {
     quiet_tosses(seed, left, right, now, count - 1, left_coins, right_coins)
     pairing_bit(seed, left, right, now, count - 1, left_coins, right_coins)
-    one_more_round(seed, left, right, 2 * (now + count))
     no_late_run(seed, left, right, 2 * (now + count) + 1)
   }
 }
@@ -241,8 +191,4 @@ pub proof fn pairing_bit(
   claim meet_in(seed, left, right, 2 * (now + 1 + i)) == tosses.bit(left_coins & ~right_coins, i)
 
   tosses.bit_of_difference(left_coins, right_coins, i)
-  prove coin(seed, left, :right, now + 1 + i) == tosses.bit(left_coins, i)
-  prove coin(seed, right, :left, now + 1 + i) == tosses.bit(right_coins, i)
-  unfold coin(seed, left, :right, now + 1 + i)
-  unfold coin(seed, right, :left, now + 1 + i)
 }

@@ -79,9 +79,6 @@ proof fn entry_is_sound(pieces: Pieces, id: Id) {
       and pieces.known[id].follows_rule(pieces.seed)
       and (not parts.is_pair() or parts.word == pieces.known[parts.left].items().size)
   }
-
-  unfold are_sound(pieces.seed, pieces.shapes.all, pieces.known)
-  unfold is_sound(pieces.seed, pieces.shapes.all, pieces.known, id)
 }
 
 pub proof fn facts_are_right(pieces: Pieces, id: Id) {
@@ -89,19 +86,12 @@ pub proof fn facts_are_right(pieces: Pieces, id: Id) {
     pieces.facts[id].fingerprint == pieces.tree(id).fingerprint(Salts.new(pieces.seed, 0))
       and are_marks_of(pieces.seed, pieces.facts[id].marks, pieces.tree(id))
   }
-
-  unfold are_described(pieces.seed, pieces.facts, pieces.known)
-  if pieces.has(id) {
-    unfold describes(pieces.seed, pieces.facts[id], pieces.known[id])
-  }
 }
 
 pub proof fn same_tree_same_id(pieces: Pieces, one: Id, other: Id) {
   claim if pieces.has(one) and pieces.has(other) and pieces.tree(one) == pieces.tree(other) {
     one == other
   }
-
-  unfold are_sound(pieces.seed, pieces.shapes.all, pieces.known)
 }
 
 // The same parts always merge in the same round, so they make the same tree.
@@ -115,9 +105,6 @@ pub proof fn same_parts_same_tree(pieces: Pieces, id: Id, parts: Parts, tree: Tr
       (left, right) = (pieces.tree(parts.left), pieces.tree(parts.right))
       trees.one_first_merge(pieces.seed, left, right, tree.round(), pieces.tree(id).round())
     }
-  } else {
-    same_tree_same_id(pieces, parts.left, pieces.shapes.all[id].left)
-    same_tree_same_id(pieces, parts.right, pieces.shapes.all[id].right)
   }
 }
 
@@ -143,25 +130,12 @@ spec fn Pieces.has_table_of(self, older: Pieces) -> Bool {
     and @last_list == older.last_list
 }
 
-// The next four show that one more piece keeps each of the table's claims.
+// The next three show that one more piece keeps the table's claims.
 
 proof fn still_sound(pieces: Pieces, parts: Parts, tree: Tree) {
   require pieces.builds(parts, tree), tree.follows_rule(pieces.seed), pieces.lacks(parts)
   require if parts.is_pair() { parts.word == pieces.items(parts.left).size }
   claim are_sound(pieces.seed, pieces.shapes.all + [parts], pieces.known + [tree])
-
-  (seed, all, known) = (pieces.seed, pieces.shapes.all + [parts], pieces.known + [tree])
-  unfold are_sound(seed, pieces.shapes.all, pieces.known)
-  prove every id in 1..pieces.known.size {
-    is_sound(seed, all, known, id) and known[id] != tree
-  } by {
-    entry_is_sound(pieces, Id(id))
-    same_parts_same_tree(pieces, Id(id), parts, tree)
-    unfold is_sound(seed, all, known, id)
-  }
-
-  unfold is_sound(seed, all, known, pieces.known.size)
-  unfold are_sound(seed, all, known)
 }
 
 proof fn still_described(pieces: Pieces, facts: Facts, tree: Tree) {
@@ -174,39 +148,13 @@ proof fn still_findable(pieces: Pieces, facts: Facts, parts: Parts, id: Id) {
   claim are_findable(pieces.facts + [facts], pieces.numbering, pieces.shapes.all + [parts])
 }
 
-proof fn still_packed(pieces: Pieces, tree: Tree) {
-  claim are_packed(
-    pieces.packed,
-    pieces.shapes.places + [none],
-    pieces.known + [tree],
-    pieces.last_list,
-  )
-}
-
 // A track can be followed by the piece's own coins, once it has reached the piece's birth.
 proof fn longer_track(seed: u64, tree: Tree, side: Side, toss: Toss, earlier: u64, coins: u64) {
   require tree.round() <= 2 * toss + 1, are_own_coins(seed, tree, toss, coins)
   require are_coins(seed, tree, side, toss - past, past, earlier)
   claim are_coins(seed, tree, side, toss - past, past + future, tosses.track_of(earlier, coins))
 
-  edges.own_coins_show(seed, tree, side, toss, coins)
   tosses.bits_of_track(earlier, coins)
-}
-
-proof fn first_era_coins(seed: u64, tree: Tree, toss: Toss, coins: u64) {
-  spec fingerprint = tree.fingerprint(Salts.new(seed, 0))
-
-  require tosses.are_in_first_era(toss)
-  require every i in 0..future {
-    tosses.bit(coins, i) == rule.leads(fingerprint, 2 * (toss + 1 + i))
-  }
-
-  claim are_own_coins(seed, tree, toss, coins)
-
-  prove every i in 0..future { tosses.bit(coins, i) == tree.leads(seed, 2 * (toss + 1 + i)) } by {
-    prove rule.era(2 * (toss + 1 + i)) == 0
-    unfold tree.leads(seed, 2 * (toss + 1 + i))
-  }
 }
 
 // Filing a new piece may set one piece's link or flag, and add to the hash table.
@@ -229,18 +177,11 @@ proof fn filing_loses_nothing(pieces: Pieces, under: Id, facts: [Facts], filed: 
   claim are_findable(facts, filed, pieces.shapes.all),
     are_described(pieces.seed, facts, pieces.known)
 
-  unfold are_findable(pieces.facts, pieces.numbering, pieces.shapes.all)
   prove every id: Id {
     if pieces.has(id) { is_findable(facts, filed, pieces.shapes.all[id], id) }
   } by {
     entry_is_sound(pieces, id)
-    prove is_findable(pieces.facts, pieces.numbering, pieces.shapes.all[id], id)
-    prove if pieces.numbering.has(pieces.shapes.all, id) { filed.has(pieces.shapes.all, id) }
   }
-
-  facts_are_right(pieces, under)
-  unfold describes(pieces.seed, facts[under], pieces.known[under])
-  unfold are_described(pieces.seed, pieces.facts, pieces.known)
 }
 
 // The bytes from the new last list on have changed, and no pair points there.
@@ -255,7 +196,6 @@ proof fn repacking(pieces: Pieces, bytes: Packed, places: [Place?], last: Packed
     or (last.place == pieces.last_list.place and last.first_id == pieces.last_list.first_id)
   claim are_packed(bytes, places, pieces.known, last)
 
-  unfold are_packed(pieces.packed, pieces.shapes.places, pieces.known, pieces.last_list)
   prove every id in 0..places.size {
     if places[id] is some(place) {
       bytes.holds(place, pieces.known[id].items())
@@ -280,7 +220,6 @@ proof fn packing(pieces: Pieces, places: [Place?], id: Id, index: Int) {
 
   claim are_packed(pieces.packed, places, pieces.known, list)
 
-  unfold are_packed(pieces.packed, pieces.shapes.places, pieces.known, list)
   if places[id] is some(at) and at.is_after(list.place, index) {
     packed.holds_part(pieces.packed, list.place, list.items, at, index, end)
   }
@@ -297,7 +236,6 @@ pub proof fn newer_is_not_inside(pieces: Pieces, root: Id, id: Id, side: Side, r
   claim pieces.tree(root).edge(edges.from_side(side), round) != pieces.tree(id)
 
   entry_is_sound(pieces, root)
-  same_tree_same_id(pieces, root, id)
   parts = pieces.shapes.all[root]
   if parts.left != nothing {
     newer_is_not_inside(

@@ -22,24 +22,11 @@ spec fn is_pending(list: [Placed], first: Int, position: Int) -> Bool {
   any i in max(first, 0)..list.size { list[i].covers(position) }
 }
 
-proof fn pending_after_push(list: [Placed], first: Int, placed: Placed) {
-  require 0 <= first <= list.size
-  claim every i: Int {
-    is_pending(list + [placed], first, i) == (is_pending(list, first, i) or placed.covers(i))
-  }
-
-  prove (list + [placed])[list.size] == placed
-}
-
 proof fn pending_after_take(list: [Placed], first: Int) {
   require 0 <= first < list.size
   claim every i: Int {
     is_pending(list, first, i) == (is_pending(list, first + 1, i) or list[first].covers(i))
   }
-}
-
-proof fn nothing_is_pending(list: [Placed]) {
-  claim every i: Int { not is_pending(list, list.size, i) }
 }
 
 // The item at this index, if these were repeated without end.
@@ -50,9 +37,7 @@ spec fn cycled(items: [Int], index: Int) -> Int {
 
 proof fn run_is_cycled(items: [Int], count: Int) {
   spec run = repeated(items, count)
-  claim every i in 0..run.size { run[i] == cycled(items, i) } by {
-    trees.item_of_repeat(items, count, i)
-  }
+  claim every i in 0..run.size { run[i] == cycled(items, i) }
 }
 
 proof fn whole_periods(items: [Int], index: Int, periods: Int) {
@@ -65,8 +50,6 @@ proof fn first_period(items: [Int], from: Int, i: Int) {
 
   spec at = from % items.size + i
   claim cycled(items, from + i) == items[if at < items.size { at } else { at - items.size }]
-
-  whole_periods(items, at, from / items.size)
 }
 
 spec fn stay_before(pieces: Pieces, row: [Piece], next: Tree, round: Size) -> Bool {

@@ -148,10 +148,6 @@ proof fn one_more_entry(pieces: Pieces, side: Side, stack: [Entry], taller: [Ent
 
   claim stack_items(pieces, side, taller)
     == from_side(side).join(stack_items(pieces, side, stack), top.items(pieces))
-
-  prove taller[..stack.size] == stack
-  unfold is_scheduled(pieces, side, taller)
-  unfold stack_items(pieces, side, taller)
 }
 
 proof fn nearest_is_sound(pieces: Pieces, row: Row, side: Side) {
@@ -160,11 +156,6 @@ proof fn nearest_is_sound(pieces: Pieces, row: Row, side: Side) {
   spec top = row.nearest(side)
   claim top == end_marker or (top.is_sound(pieces) and top.soonest <= top.deadline(pieces))
   claim top.deadline(pieces) <= never_due, top.copies == 1 or top.deadline(pieces) < never_due
-
-  stack = row.stack(side)
-  facts_are_right(pieces, top.id)
-  unfold is_scheduled(pieces, side, stack)
-  if stack.size > 1 { unfold can_follow(pieces, side, stack[stack.size - 2], top) }
 }
 
 // If nothing on this side is ever due, it has one piece at most.
@@ -181,10 +172,6 @@ proof fn nothing_is_due(pieces: Pieces, row: Row, side: Side) {
   nearest_is_sound(pieces, row, side)
   unfold is_scheduled(pieces, side, stack) 2
   unfold stack_items(pieces, side, stack) 2
-  if stack.size > 1 { unfold can_follow(pieces, side, stack[stack.size - 2], top) }
-  if stack.size > 2 {
-    unfold can_follow(pieces, side, stack[stack.size - 3], stack[stack.size - 2])
-  }
 }
 
 pub proof fn empty_row(pieces: Pieces, row: Row) {
@@ -204,7 +191,6 @@ pub proof fn row_is_kept(older: Pieces, newer: Pieces, row: Row) {
   claim max(row.id_on(:left), row.id_on(:right)) < older.known.size
 
   stack_is_kept(older, newer, :left, row.stack(:left))
-  stack_is_kept(older, newer, :right, row.stack(:right))
   nearest_is_sound(older, row, :left)
   nearest_is_sound(older, row, :right)
 }
@@ -221,7 +207,6 @@ proof fn stack_is_kept(older: Pieces, newer: Pieces, side: Side, stack: [Entry])
     one_more_entry(newer, side, stack[..top], stack)
     stack_is_kept(older, newer, side, stack[..top])
     unfold can_follow(older, side, stack[top - 1], stack[top])
-    unfold can_follow(newer, side, stack[top - 1], stack[top])
   }
 }
 
@@ -237,9 +222,6 @@ proof fn part_stands_in(pieces: Pieces, side: Side, outer: Id, whole: Id, part: 
 
   (left, right) = if side is :left { (outer, whole) } else { (whole, outer) }
   edges.edges_decide(pieces.seed, pieces.tree(left), pieces.tree(right), made - 1, round)
-  if round > 0 {
-    edges.edges_decide(pieces.seed, pieces.tree(left), pieces.tree(right), made - 1, round - 1)
-  }
 }
 
 proof fn apart_sooner(pieces: Pieces, side: Side, outer: Id, inner: Id, later: Int, earlier: Int) {
@@ -247,7 +229,6 @@ proof fn apart_sooner(pieces: Pieces, side: Side, outer: Id, inner: Id, later: I
   claim apart_on(pieces, side, outer, inner, earlier)
 
   boundary.apart_earlier(pieces, outer, inner, later, earlier)
-  boundary.apart_earlier(pieces, inner, outer, later, earlier)
 }
 
 // A part stays apart from what the whole did, at least until it's been made and its runs collapsed.
@@ -263,7 +244,6 @@ proof fn part_stays_apart(pieces: Pieces, side: Side, outer: Id, whole: Id, part
 
   part_stands_in(pieces, side, outer, whole, part, made)
   apart_sooner(pieces, side, outer, part, made, pieces.tree(part).round())
-  apart_sooner(pieces, side, outer, part, made, 2 * pieces.birth(part) + 1)
   facts_are_right(pieces, whole)
   if made % 2 == 0 and outer != nothing {
     (left, right) = if side is :left { (outer, part) } else { (part, outer) }
@@ -286,8 +266,6 @@ proof fn pair_stays_apart(pieces: Pieces, side: Side, outer: Id, pair: Id, part:
 
   apart_sooner(pieces, side, outer, part, later, made - 1)
   part_stands_in(pieces, side, outer, pair, part, made)
-  (first, second) = if side is :left { (outer, part) } else { (part, outer) }
-  edges.one_more_round(pieces.seed, pieces.tree(first), pieces.tree(second), made)
 }
 
 proof fn through_a_run(base: [Int], count: Int, side: Side, index: Int) {
@@ -298,9 +276,4 @@ proof fn through_a_run(base: [Int], count: Int, side: Side, index: Int) {
   claim 0 <= copies < count
   claim through(repeated(base, count), side, index)
     == from_side(side).join(repeated(base, copies), through(base, side, index % base.size))
-
-  prove 0 <= before < count
-  trees.repeats_add_up(base, before, count - before)
-  prove index == repeated(base, before).size + index % base.size
-  prove repeated(base, count - before) == base + repeated(base, count - before - 1)
 }

@@ -23,11 +23,6 @@ proof fn one_more_code(key: u64, used: Int, item: Int, rest: u64) {
     == (key | (code >> used)) | shifted(rest, used + code_of(item).1)
 }
 
-proof fn first_items_decide(one: Int, one_rest: u64, other: Int, other_rest: u64) {
-  require Int.min_value() <= one < other <= Int.max_value()
-  claim key_before(one, one_rest) <= key_before(other, other_rest)
-}
-
 proof fn rests_decide(item: Int, one: u64, other: u64) {
   claim if one <= other { key_before(item, one) <= key_before(item, other) }
 }
