@@ -5,7 +5,7 @@
   token numbers and hashes. A caller with richer items numbers them first.
 - **Is memory ever given back?** The spec says that old handles keep their contents, and has no way
   to release one. So a store only grows, until it's dropped.
-- **Which version does the ticket's editor read and index?** The ticket doesn't say, so
+- **Which version does the benchmark's editor read and index?** The tuning ticket didn't say, so
   bench/load.stet uses the last one. Old versions are slower to index, since less of them is cached.
 
 ## Rules that must always hold
@@ -16,6 +16,7 @@
 5. Piece boundaries depend on the contents and the seed alone, and not on what the store did before.
 6. A split or a join only reparses near the cut, so a long sequence costs little more than a short
    one.
+7. No handle can damage a store. One that `has` accepts is that store's own in every part.
 
 ## Other rules
 - A handle's value depends on the order in which a store met its pieces. So handles from two stores

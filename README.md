@@ -44,12 +44,15 @@ An item is any `Int`. A text is stored as its code points, so its positions coun
 
 - A position outside the sequence fails with `OutOfRange`. More than 2^63 - 1 items fails with
   `TooLong`. A call that fails changes nothing.
-- Use a handle only with the store that made it. Another store's handle causes a panic, except about
-  once in 2^32 times, or if this store gave the same handle to the same items. One that gets through
-  by chance gives wrong answers, and an edit of it can damage the store.
-- A store only grows, by about 30 bytes for each piece, up to 2^32 - 1 pieces. It also keeps a packed
-  copy of new items, which is a byte each for ASCII text. To drop old versions, add the items that you
-  still need to a new store.
+- Use a handle only with the store that made it. Another store's handle causes a panic, unless it
+  equals one of this store's in every part. Then it stands for this store's sequence, and can do no
+  damage. With different items, that happens by chance about once in 2^32 times at most.
+- Each call checks its handles, which is one lookup for nearly all that an edit returns. A handle for
+  a piece that was first made inside a longer sequence, such as one from `pieces_at`, takes about as
+  long to check as two calls of `get`.
+- A store only grows, by about 30 bytes for each piece and 24 for each version, up to 2^32 - 1
+  pieces. It also keeps a packed copy of new items, which is a byte each for ASCII text. To drop old
+  versions, add the items that you still need to a new store.
 - If other people choose the items, use a random seed and keep it secret. Someone who knows it can
   make a sequence slow to edit, but can't cause a wrong answer.
 
@@ -72,14 +75,16 @@ These make it quick, and none of them changes where a piece ends:
 | pieces.stet, numbering.stet | A piece links to its first parent, so most new pieces never touch the hash table. |
 | shapes.stet, packed.stet | A query reads 12 bytes a piece, and stops at the first piece whose items are packed. |
 | sort_key.stet | A handle has its first few items in it, which settles most comparisons. |
+| ranks.stet | `has` finds a handle among those that the store has issued, without a search. |
 
-internal/plain/ is the same package written plainly. It isn't built into your program.
+internal/plain/ is the same package written plainly. It isn't built into your program, and nor is
+internal/proofs/, which has each module's lemmas.
 
 ## Speed
 These ran on one core of a shared virtual machine, where times vary by up to a factor of two.
 
-bench/load.stet is the load in TICKET.md. It takes 2 to 3 s and 357 MB, where the plain version takes
-8 to 11 s and 648 MB. These are the two in turn, while the machine was busy:
+bench/load.stet is the load of an editor and a symbolic tool. It takes 2 to 4 s and about 380 MB, where
+the plain version takes 8 to 11 s and 648 MB. These are the two while the machine was busy:
 
 | | Plain | Now |
 |-|-|-|
@@ -92,7 +97,7 @@ bench/load.stet is the load in TICKET.md. It takes 2 to 3 s and 357 MB, where th
 | Index it at a million positions | 1,796 ms | 694 ms |
 | Add 100,000 terms | 651 ms | 323 ms |
 | Join and slice 100,000 more | 398 ms | 208 ms |
-| Remove duplicates, and sort | 1,650 ms | 81 ms |
+| Remove duplicates, and sort | 1,650 ms | 112 ms |
 
 bench/main.stet times each call at scattered places, with random bytes as items:
 
@@ -107,33 +112,41 @@ bench/unusual.stet has tiny stores, 64-bit items, long repeats and enormous sequ
 `pieces_at` is slower there than in the plain version, taking twice as long, since it makes each handle's key.
 
 ## What's proved
-These hold for every seed, and for the calls that return.
-- `split`, `slice`, `replace` and `items_in` fail with `OutOfRange`, and `get` returns none, exactly when
-  a position is outside the size that `size` reports. That the size is right is only tested.
-- `join` and `replace` fail with `TooLong` exactly when those sizes would add up to too much.
-- A call that fails changes nothing.
-
-## What's only tested
+These are proved of the code that you run, for every seed and every handle that `has` accepts, even if
+hashes collide. They're the claims in sequences.stet.
 - Two handles from one store are equal exactly when their contents are.
-- No call changes the contents of an old handle.
-- `add`, `join`, `split`, `slice` and `replace` give exactly the items that they would on a list.
-- `size`, `get`, `items`, `items_in`, `compare`, `shared_prefix` and `shared_suffix` give the answers
-  that a list would.
+- No call changes the contents of an old handle, makes `has` refuse it, or changes the seed.
 - Two stores with the same seed cut the same contents into the same pieces, in every round, whatever
   either did before.
+- `add`, `join`, `split`, `slice` and `replace` give exactly the items that they would on a list, and
+  `has` accepts the handles that they return.
+- `size`, `get`, `items`, `items_in`, `compare`, `shared_prefix` and `shared_suffix` give the answers
+  that a list would.
+- `add_text` and `code_points` give a text's code points. `text` gives the text that has a sequence's,
+  and is none exactly when an item isn't a character.
+- A call fails with `OutOfRange` exactly when a position is outside the sequence, and otherwise with
+  `TooLong` exactly when the result would be too long. A call that fails changes nothing.
 
-Those five are proved of the plain version, even if hashes collide, but not yet of the code that you
-run. They're the `tested claim`s in sequences.stet. tests/plain.tests makes the same calls on both
-versions, and expects the same answers, the same boundaries and the same number of pieces. test/load.sh
-expects the plain version's answers for the whole load.
+proved.stet uses these as a caller would, to prove such things as that joining the halves of a split
+gives the old handle.
 
-These are only tested in either version:
-- That calls return, and don't panic. How many rounds a parse takes depends on the coins, so it's only
-  few with overwhelming probability.
-- That an edit stays near the cut, and that a comparison skips what's shared. The tests edit and
-  compare sequences of 2^62 items and more, and count the pieces that an edit adds.
-- Turning text into code points, and back.
-- That `has` notices another store's handle. It's checked on every call.
+Every proof is about the calls that return. None says anything about time, memory or `piece_count`.
+
+## What's checked at run time
+- Each call tests its handles with `has`, and panics if one fails.
+- A store panics if it runs out of numbers for pieces, or if a parse takes about 131,000 rounds.
+
+## What's only tested
+- That calls return, and don't otherwise panic. How many rounds a parse takes depends on the coins, so
+  it's only few with overwhelming probability.
+- That an edit stays near the cut, and that a comparison skips what's shared. tests/locality.tests
+  counts the pieces that each kind of edit adds to text, random items, runs and repeats. Other tests
+  edit and compare sequences of 2^62 items and more.
+- That another store's handle is refused by every call, and that a copy of a store refuses the
+  original's later handles (tests/handles.tests). It can't be proved, since two stores may give the
+  same handle to different items.
 
 The tests also compare the calls with plain lists, and the boundaries with a plain parser, and they
-make fingerprints collide on purpose.
+make fingerprints collide on purpose. tests/plain.tests makes the same calls on internal/plain/, and
+expects the same answers, the same boundaries and the same number of pieces. test/load.sh expects the
+plain version's answers for the whole load.

@@ -49,7 +49,8 @@ test "a store knows another store's handles from its own" {
   expect not ours.has(theirs.add([3, 4, 5]))
 }
 
-// Anyone who knows the seed can make these. Editing one used to damage the store.
+// Anyone who knows the seed can make these. The sizes differ, so editing one would damage the
+// store.
 test "another store's handle is refused even if its number and stamp are ours" (seed: u64) {
   var ours = Store.new(seed), theirs = Store.new(seed)
   (pair, single) = collisions.twins(seed)

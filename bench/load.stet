@@ -1,4 +1,4 @@
-// Times the load in TICKET.md, in which an editor and a symbolic tool share one store and keep
+// Times a load in which an editor and a symbolic tool share one store and keep
 // every handle. The editor's text is made-up prose, or else the start of the file that's the one
 // argument.
 
