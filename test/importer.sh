@@ -1,5 +1,6 @@
 #!/bin/sh
-# Does what README.md tells a user to: adds the package to a new program, and releases the example.
+# Adds the package to a new program, as a user would, and releases that. An importer proves the
+# claims that it relies on again, and may fail where this project's own proof passes.
 set -e
 package=$PWD
 folder=$(mktemp -d)
@@ -7,11 +8,33 @@ trap 'rm -rf "$folder"' EXIT
 cd "$folder"
 stet new . tool empty
 stet add "$package" local/sequences
+
+# Releases the program, and expects it to print what's on standard input.
+release_prints() {
+  cat > expected
+  stet release
+  out/main > printed
+  diff expected printed
+}
+
 sed -n '/^```stet$/,/^```$/ { /^```/d; p; }' "$package/README.md" > src/main.stet
-stet release
-out/main > answers
-diff - answers <<END
+release_prints <<END
 true
 10
 less
+END
+
+# A release only proves what the program reaches, so the next one has to use every call and lemma.
+for name in $(sed -nE 's/^pub (inline |proof )?fn ([A-Za-z]+\.)?([a-z_0-9]+).*/\3/p' "$package/sequences.stet"); do
+  grep -qE "[ .(]$name\(" "$package/demo/every_call.stet" ||
+    { echo "demo/every_call.stet doesn't use $name"; exit 1; }
+done
+
+sed 's|^import sequences|import local/sequences|' "$package/demo/every_call.stet" > src/main.stet
+release_prints <<END
+true true
+ban ana banana an bandana
+7 100 [98, 97, 110] [97, 110]
+3 3 less
+true true
 END
