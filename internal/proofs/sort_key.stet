@@ -16,7 +16,8 @@ spec fn key_before(item: Int, rest: u64) -> u64 {
 }
 
 proof fn one_more_code(key: u64, used: Int, item: Int, rest: u64) {
-  require 0 <= used < 64
+  // `code_of` needs the item's range. The prover only infers that here, and not for an importer.
+  require 0 <= used < 64, Int.min_value() <= item <= Int.max_value()
 
   spec code = code_of(item).0
   claim key | shifted(key_before(item, rest), used)
