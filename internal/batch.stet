@@ -467,6 +467,8 @@ inline fn Batch.find_pairs(edit self, pieces: Pieces, toss: Toss) -> Int {
   spec var plans: [Plan] = []
   for at in @first..@end {
     invariant kept == @first + plans.size, kept <= at, every i in at..=@end { cells[i] == was[i] }
+
+    // Each cell that's kept has a plan, and the merges so far will carry it out.
     invariant is_chain(pieces.seed, plans, count, toss),
       is_on_course(pieces, plans, cells, @first, merges, 0, count, toss)
     invariant at == @first or spans(pieces, plans, was[@first], was[at - 1], toss)
@@ -555,6 +557,7 @@ inline fn Batch.make_pairs(edit self, edit pieces: Pieces, count: Int, toss: Tos
     cell = paired(edit pieces, @place, cells[at], merge, toss, proof_only(@plans[at - @first]))
     cells[at] = cell
     proof {
+      // This cell has met its plan, and the others are still on course.
       merging(earlier, pieces, @plans, unmerged, @first, @merges, done, count, cell, toss)
     }
 

@@ -40,8 +40,6 @@ inline fn first_pairing(pairings: u64, now: Toss, older_birth: Toss) -> Due {
   proved require 0 < count <= past + future
   claim is_first_pairing(pairings, now, count, result)
 
-  proof tosses.low_bits_stay(pairings)
-
   min(2 * (now + 1 + (pairings | (1 << 32)).trailing_zeros()), round_after(older_birth + future))
 }
 

@@ -450,6 +450,8 @@ fn Pieces.long_track_up_to(self, id: Id, side: Side, toss: Toss) -> u64 {
   var track = @facts[id].marks.track(side), end = @born(id)
   while toss - end > future {
     invariant @birth(id) <= end <= toss, track < 1 << (past + future)
+
+    // The track is the one that the piece would have if it were born in toss `end`.
     invariant are_coins(@seed, @tree(id), side, end - past, past + future, track)
 
     proof edges.later_coins(@seed, @tree(id), side, end - past, past + future, track, future)

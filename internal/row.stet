@@ -578,7 +578,6 @@ inline fn Row.repeated_at_gap(self, pieces: Pieces, toss: Toss) -> Id {
   if collapse_due(pieces, left.id, left.copies) == round_after(toss) { return left.id }
   last = boundary.edge(pieces, left.id, :right, toss)
   first = boundary.edge(pieces, right.id, :left, toss)
-  proof same_tree_same_id(pieces, last, first)
   if last == nothing or last != first { return nothing }
   proof edges.copies_are_newborn(pieces.seed, pieces.tree(last), 2 * toss)
   last

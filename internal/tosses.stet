@@ -143,8 +143,3 @@ pub proof fn same_low_bits(one: u64, other: u64, count: Int) {
     unfold bit(one, count - 1)
   }
 }
-
-pub proof fn low_bits_stay(bits: u64) {
-  claim every i in 0..32 { bit(bits | (1 << 32), i) == bit(bits, i) }
-  claim every i in 0..64 { bit(bits & future_mask, i) == (i < future and bit(bits, i)) }
-}

@@ -359,8 +359,6 @@ proof fn plans_are_met(
     prove every at in first + 1..end { cells[at - 1].id != cells[at].id } by {
       edges.copies_are_newborn(pieces.seed, pieces.tree(cells[at].id), 2 * toss)
     }
-
-    no_runs(pieces, cells, first, end, toss)
   }
 }
 
