@@ -1,6 +1,17 @@
 # Notes
 
 ## Open questions about the spec
+- **Must a store stay quick when its seed is known?** The spec doesn't say, and today it doesn't
+  (README.md has the times). Programs that share content-defined chunks have to share a seed. A second,
+  secret seed for the hash table would stop the worst case, which is adding, but would be one more
+  argument of `Store.new`. Edits of crafted items would still be slow.
+- **Should copying out too many items fail, instead of panicking?** Today `items`, `items_in`, `text`
+  and `pieces_at` run out of memory. They could take a limit and fail with `TooLong`, which each caller
+  would then have to handle.
+- **Must another store's handle always be refused?** The spec only speaks of one store. With seed 2027,
+  a new store gives "pay Ann 126822" the handle that another gives "pay Ann 113593", so each reads the
+  other's as its own. An identity in each store and handle would stop that, but the caller would have
+  to supply it, and a copy of a store would share it.
 - **What is an item?** The spec doesn't say. An item is any `Int`, which covers bytes, characters,
   token numbers and hashes. A caller with richer items numbers them first.
 - **Is memory ever given back?** The spec says that old handles keep their contents, and has no way

@@ -9,8 +9,10 @@ Add it to a program with `stet add PATH/TO/THIS/FOLDER local/sequences`.
 ```stet
 import local/sequences { Store, code_points }
 
+// allow(slow-guard): each call checks its handles, which is quick.
 fn main() {
-  var store = Store.new(2027)  // Any seed will do.
+  // Any seed gives the same answers. A secret one keeps hostile input from making calls slow.
+  var store = Store.new(u64(Random.below(Int.max_value())))
   draft = store.add_text("the quick brown fox")
 
   retyped = store.replace(draft, 10, 15, code_points("red"))
@@ -46,15 +48,21 @@ An item is any `Int`. A text is stored as its code points, so its positions coun
   `TooLong`. A call that fails changes nothing.
 - Use a handle only with the store that made it. Another store's handle causes a panic, unless it
   equals one of this store's in every part. Then it stands for this store's sequence, and can do no
-  damage. With different items, that happens by chance about once in 2^32 times at most.
+  damage. With different items, that happens by chance about once in 2^32 times at most, but someone
+  who knows the seed and chooses both stores' items can arrange it.
 - Each call checks its handles, which is one lookup for nearly all that an edit returns. A handle for
   a piece that was first made inside a longer sequence, such as one from `pieces_at`, takes about as
-  long to check as two calls of `get`.
+  long to check as two calls of `get`. The compiler warns of this check at your calls, unless your
+  function has the example's `allow` note.
+- `items`, `items_in`, `text` and `pieces_at` build their whole answer in memory, and 50 joins can
+  make a sequence that's far too long for that. If other people choose the edits, test `size` first.
 - A store only grows, by about 30 bytes for each piece and 24 for each version, up to 2^32 - 1
   pieces. It also keeps a packed copy of new items, which is a byte each for ASCII text. To drop old
   versions, add the items that you still need to a new store.
-- If other people choose the items, use a random seed and keep it secret. Someone who knows it can
-  make a sequence slow to edit, but can't cause a wrong answer.
+- If other people choose the items, use a random seed and keep it secret. Someone who knows it can't
+  cause a wrong answer about the store's own handles, but can slow the whole store down. The time to
+  add crafted items grows with the square of their number: half a megabyte of text took 12 s, instead
+  of 15 ms. An edit of them can take time in proportion to the sequence's size.
 
 ## How it works
 A sequence starts as a row of single items. Odd rounds collapse each run of equal pieces into one.
@@ -135,6 +143,7 @@ Every proof is about the calls that return. None says anything about time, memor
 ## What's checked at run time
 - Each call tests its handles with `has`, and panics if one fails.
 - A store panics if it runs out of numbers for pieces, or if a parse takes about 131,000 rounds.
+- A call panics if it runs out of memory, as when it copies out an enormous sequence.
 
 ## What's only tested
 - That calls return, and don't otherwise panic. How many rounds a parse takes depends on the coins, so
@@ -145,6 +154,8 @@ Every proof is about the calls that return. None says anything about time, memor
 - That another store's handle is refused by every call, and that a copy of a store refuses the
   original's later handles (tests/handles.tests). It can't be proved, since two stores may give the
   same handle to different items.
+- That a program which imports the package can be released, since it proves the claims again
+  (test/importer.sh). The first time, that takes about half a minute on four cores.
 
 The tests also compare the calls with plain lists, and the boundaries with a plain parser, and they
 make fingerprints collide on purpose. tests/plain.tests makes the same calls on internal/plain/, and

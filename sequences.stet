@@ -66,7 +66,8 @@ pub fn code_points(text: Str) -> List<Int> {
   text.char_list().map(char => Int(char))
 }
 
-// The seed decides where pieces end. It changes no answer about a sequence's items.
+// The seed decides where pieces end. It changes no answer about a sequence's items. If other people
+// choose those, keep it secret, since someone who knows it can make calls very slow.
 pub fn Store.new(seed: u64) -> Store {
   claim result.seed() == seed
 
