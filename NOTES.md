@@ -1,23 +1,7 @@
 # Notes
 
 ## Open questions about the spec
-- **Must a store stay quick when its seed is known?** The spec doesn't say, and today it doesn't
-  (README.md has the times). Programs that share content-defined chunks have to share a seed. A second,
-  secret seed for the hash table would stop the worst case, which is adding, but would be one more
-  argument of `Store.new`. Edits of crafted items would still be slow.
-- **Should copying out too many items fail, instead of panicking?** Today `items`, `items_in`, `text`
-  and `pieces_at` run out of memory. They could take a limit and fail with `TooLong`, which each caller
-  would then have to handle.
-- **Must another store's handle always be refused?** The spec only speaks of one store. With seed 2027,
-  a new store gives "pay Ann 126822" the handle that another gives "pay Ann 113593", so each reads the
-  other's as its own. An identity in each store and handle would stop that, but the caller would have
-  to supply it, and a copy of a store would share it.
-- **What is an item?** The spec doesn't say. An item is any `Int`, which covers bytes, characters,
-  token numbers and hashes. A caller with richer items numbers them first.
-- **Is memory ever given back?** The spec says that old handles keep their contents, and has no way
-  to release one. So a store only grows, until it's dropped.
-- **Which version does the benchmark's editor read and index?** The tuning ticket didn't say, so
-  bench/load.stet uses the last one. Old versions are slower to index, since less of them is cached.
+None.
 
 ## Rules that must always hold
 1. Two handles from one store are equal exactly when their contents are, whatever edits made them.
@@ -28,8 +12,20 @@
 6. A split or a join only reparses near the cut, so a long sequence costs little more than a short
    one.
 7. No handle can damage a store. One that `has` accepts is that store's own in every part.
+8. What's loaded has exactly the items that were saved, in the same order, whatever either store's
+   seed or history.
+9. No bytes can damage a store. A load gives ordinary handles, or else fails and changes nothing.
+   Apart from a store's own limits, it never panics, hangs, or takes memory for a count that the bytes
+   merely state.
+10. Saved bytes depend on the seed and the listed contents alone, and don't have the seed in them.
+    They take at most 16 bytes for each distinct piece, 8 for each entry in the list, and 64 more.
+11. Bytes that any release has saved load in every later one.
 
 ## Other rules
+- A save takes time for the listed sequences' distinct pieces, and not for their lengths or the rest
+  of the store.
+- With the seed that saved them, a load adds only the sequences' missing pieces, in time that follows
+  the number of bytes. With another seed, it may take about one edit for each saved piece.
 - A handle's value depends on the order in which a store met its pieces. So handles from two stores
   can't be compared, even if the seeds are the same.
 - A copy of a store accepts the handles that were made before the copy. After that they're two
