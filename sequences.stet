@@ -8,6 +8,7 @@ pub module
 
 import ./internal/batch { Batch }
 import ./internal/direction { Direction }
+import ./internal/format
 import ./internal/matching
 import ./internal/pieces { Pieces, facts_are_right, same_items_same_id }
 import ./internal/plain/trees { Tree }
@@ -16,6 +17,7 @@ import ./internal/ranks { Ranks }
 import ./internal/reading
 import ./internal/row { Row, empty_row }
 import ./internal/rule { Salts }
+import ./internal/saving
 import ./internal/shapes { Id, Piece, nothing }
 import ./internal/sort_key
 
@@ -292,6 +294,15 @@ pub fn Store.compare(self, first: Handle, second: Handle) -> Order {
   }
 
   if first.id == second.id { :equal } else { @compare_pieces(first.piece(), second.piece()) }
+}
+
+// Returns bytes from which any store can load these sequences. What they share is written once. The
+// bytes depend only on the seed and the contents, and don't have the seed in them.
+// allow(slow-guard): see `has`.
+pub fn Store.save(self, handles: [Handle]) -> List<u8> {
+  require every handle in handles { @has(handle) }
+
+  format.write(saving.recipe_for(@pieces, handles.map(handle => handle.piece())))
 }
 
 fn Store.compare_pieces(self, first: Piece, second: Piece) -> Order {

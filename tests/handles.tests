@@ -23,6 +23,8 @@ type Use =
   | suffix_second
   | compare_first
   | compare_second
+  | save_first
+  | save_last
 
 fn make_call(edit store: Store, use: Use, handle: Handle) {
   own = store.add_text("own")
@@ -44,6 +46,8 @@ fn make_call(edit store: Store, use: Use, handle: Handle) {
     :suffix_second => _ = store.shared_suffix(own, handle)
     :compare_first => _ = store.compare(handle, own)
     :compare_second => _ = store.compare(own, handle)
+    :save_first => _ = store.save([handle, own])
+    :save_last => _ = store.save([own, handle])
   }
 }
 
