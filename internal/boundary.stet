@@ -209,6 +209,43 @@ pub fn first_due(pieces: Pieces, left: Id, right: Id) -> Due {
   pairing_due(pieces, left, right, now)
 }
 
+// The next two are for any pieces at all, where the others rely on what a parse already knows.
+
+// The toss in which these become a pair, or none if a parse would take either of them apart.
+pub fn pairing_toss(pieces: Pieces, left: Id, right: Id) -> Toss? {
+  if not stay_whole(pieces, left, right) { return none }
+  round = merge_round(pieces, left, right)
+  toss = round / 2
+  if round % 2 == 0 and toss > max(pieces.born(left), pieces.born(right)) { toss } else { none }
+}
+
+// Whether they stay apart until one of them is born. It goes down the edges that touch.
+// allow(may-not-terminate): each part is from an earlier round, and there are only hundreds of those.
+pub fn stay_whole(pieces: Pieces, left: Id, right: Id) -> Bool {
+  now = min(pieces.born(left), pieces.born(right))
+  if now == 0 { return true }
+  (last, first) = (edge_before(pieces, left, :right, now), edge_before(pieces, right, :left, now))
+  stay_whole(pieces, last, first) and merge_round(pieces, last, first) > 2 * now
+}
+
+// The first round that merges anything across the boundary.
+inline fn merge_round(pieces: Pieces, left: Id, right: Id) -> Due {
+  var due = first_due(pieces, left, right)
+  while due % 2 == 1
+      and edge(pieces, left, :right, due / 2) != edge(pieces, right, :left, due / 2) {
+    due = distant_pairing(pieces, left, right, due / 2)
+  }
+
+  due
+}
+
+// The piece that was on this edge just before this toss.
+inline fn edge_before(pieces: Pieces, root: Id, side: Side, toss: Toss) -> Id {
+  var id = root
+  while pieces.born(id) >= toss { id = pieces.part_on(id, side) }
+  id
+}
+
 // The claims above are written in terms of these. Either piece may be `nothing`, which stands for
 // an end of the sequence.
 
