@@ -9,12 +9,14 @@ pub module
 import ./internal/batch { Batch }
 import ./internal/direction { Direction }
 import ./internal/format
+import ./internal/loading
 import ./internal/matching
 import ./internal/pieces { Pieces, facts_are_right, same_items_same_id }
 import ./internal/plain/trees { Tree }
 import ./internal/proofs/edges
 import ./internal/ranks { Ranks }
 import ./internal/reading
+import ./internal/recipe { Recipe }
 import ./internal/row { Row, empty_row }
 import ./internal/rule { Salts }
 import ./internal/saving
@@ -52,6 +54,15 @@ pub data TooLong {}
 
 TooLong is Shown {
   fn text(self) -> Text { "a sequence can't have more than {Int.max_value()} items" }
+}
+
+// The bytes are damaged, are in a later version of the format, or describe too long a sequence.
+pub data CantLoad {}
+
+CantLoad is Shown {
+  fn text(self) -> Text {
+    "these bytes can't be loaded: they're damaged, or in an unknown format"
+  }
 }
 
 // `issued` has the handles that edits have returned for new pieces, in the order of their numbers,
@@ -303,6 +314,21 @@ pub fn Store.save(self, handles: [Handle]) -> List<u8> {
   require every handle in handles { @has(handle) }
 
   format.write(saving.recipe_for(@pieces, handles.map(handle => handle.piece())))
+}
+
+// Adds the sequences that were saved in these bytes, and returns their handles in the saved order.
+// The bytes may come from anyone. It's quickest, and adds the fewest pieces, with the seed that
+// saved them.
+pub fn Store.load(edit self, bytes: [u8]) -> List<Handle> fails CantLoad {
+  numbers = format.read(bytes) else fail CantLoad {}
+  recipe = Recipe.of(numbers) else fail CantLoad {}
+
+  var handles = List<Handle>()
+  for piece in loading.follow(edit @pieces, edit @row, recipe) {
+    handles.push(@issue(@handle(piece)))
+  }
+
+  handles
 }
 
 fn Store.compare_pieces(self, first: Piece, second: Piece) -> Order {

@@ -23,6 +23,9 @@ fn main() {
   (prefix, suffix) = (store.shared_prefix(word, edited), store.shared_suffix(word, edited))
   Console.print("{prefix} {suffix} {store.compare(word, edited)}")
   Console.print("{store.has(word)} {store.piece_count() > other.piece_count()}")
+
+  loaded = other.load(store.save([edited, word]))
+  Console.print("{other.text(loaded[0]) else "?"} {loaded[1] == same_word}")
 }
 
 // allow(slow-guard): as above.

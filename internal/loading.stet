@@ -1,0 +1,58 @@
+// Follows a recipe in a store.
+//
+// The recipe's cuts aren't trusted. A pair or a run only goes straight into the table if this
+// store's rule would have made it, which holds for all that was saved with the same seed. Anything
+// else is parsed again near its cut.
+
+import ./boundary
+import ./pieces { Pieces }
+import ./recipe { Recipe }
+import ./row { Row }
+import ./shapes { Piece, no_piece }
+
+// Returns the piece for each entry.
+pub fn follow(edit pieces: Pieces, edit row: Row, recipe: Recipe) -> List<Piece> {
+  var made: List<Piece> = [no_piece]
+  for at in 1..recipe.last_step() + 1 {
+    made.push(match recipe.step(at) {
+      :item(item) => Piece { id: pieces.add_item(item), size: 1 }
+      :pair(left, right) => join(edit pieces, edit row, made[left], made[right])
+      :run(base, count) => repeat(edit pieces, edit row, made[base], count)
+    })
+  }
+
+  recipe.entries().map(entry => made[Int(entry)])
+}
+
+fn join(edit pieces: Pieces, edit row: Row, left: Piece, right: Piece) -> Piece {
+  if boundary.pairing_toss(pieces, left.id, right.id) is some(toss) {
+    (id, _) = pieces.add_pair(left.id, right.id, left.size, toss)
+    return Piece { id, size: left.size + right.size }
+  }
+
+  row.cut(pieces, left, left.size, right, 0)
+  row.parse(edit pieces)
+}
+
+// Takes a few joins however large the count is, where doubling would take up to 124.
+//
+// If copies of a pair AB don't stay whole, it makes ABAB…AB as A, then copies of BA, and then B.
+// The boundary between those copies lasts for more rounds, so after a few turns they do make a run.
+// allow(may-not-terminate): each turn gains a round, and there are only hundreds of those.
+fn repeat(edit pieces: Pieces, edit row: Row, base: Piece, count: Int) -> Piece {
+  if count == 1 { return base }
+  (parts, size) = (pieces.parts_of(base), base.size * count)
+  if base.size > 1 and not parts.is_pair() {
+    return Piece { id: pieces.add_run(parts.left, parts.word * count), size }
+  }
+
+  if boundary.stay_whole(pieces, base.id, base.id) {
+    return Piece { id: pieces.add_run(base.id, count), size }
+  }
+
+  (left, right) = parts.halves(base.size)
+  turned = join(edit pieces, edit row, right, left)
+  middle = repeat(edit pieces, edit row, turned, count - 1)
+  start = join(edit pieces, edit row, left, middle)
+  join(edit pieces, edit row, start, right)
+}
