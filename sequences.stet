@@ -324,7 +324,7 @@ pub fn Store.load(edit self, bytes: [u8]) -> List<Handle> fails CantLoad {
   recipe = Recipe.of(numbers) else fail CantLoad {}
 
   var handles = List<Handle>()
-  for piece in loading.follow(edit @pieces, edit @row, recipe) {
+  for piece in loading.follow(edit @pieces, edit @row, edit @batch, recipe) {
     handles.push(@issue(@handle(piece)))
   }
 

@@ -4,24 +4,46 @@
 // store's rule would have made it, which holds for all that was saved with the same seed. Anything
 // else is parsed again near its cut.
 
+import ./batch { Batch }
 import ./boundary
 import ./pieces { Pieces }
+import ./planning
 import ./recipe { Recipe }
 import ./row { Row }
-import ./shapes { Piece, no_piece }
+import ./shapes { Id, Piece, nothing }
 
 // Returns the piece for each entry.
-pub fn follow(edit pieces: Pieces, edit row: Row, recipe: Recipe) -> List<Piece> {
-  var made: List<Piece> = [no_piece]
-  for at in 1..recipe.last_step() + 1 {
-    made.push(match recipe.step(at) {
-      :item(item) => Piece { id: pieces.add_item(item), size: 1 }
-      :pair(left, right) => join(edit pieces, edit row, made[left], made[right])
-      :run(base, count) => repeat(edit pieces, edit row, made[base], count)
-    })
+pub fn follow(
+  edit pieces: Pieces,
+  edit row: Row,
+  edit batch: Batch,
+  recipe: Recipe,
+) -> List<Piece> {
+  ways = planning.plan(recipe)
+  var ids = List.filled(ways.size, nothing), items = List<Int>()
+
+  // These come first, since a parse only packs the pieces that are new to the store.
+  for at in 1..ways.size {
+    if ways[at] is not :parse { continue }
+    recipe.copy_items(at, edit items)
+    ids[at] = batch.parse_alone(edit pieces, edit row, items).id
   }
 
-  recipe.entries().map(entry => made[Int(entry)])
+  for at in 1..ways.size {
+    if ways[at] is not :from_parts { continue }
+    ids[at] = match recipe.step(at) {
+      :item(item) => pieces.add_item(item)
+      :pair(left, right) =>
+        join(edit pieces, edit row, made(recipe, ids, left), made(recipe, ids, right)).id
+      :run(base, count) => repeat(edit pieces, edit row, made(recipe, ids, base), count).id
+    }
+  }
+
+  recipe.entries().map(entry => made(recipe, ids, Int(entry)))
+}
+
+inline fn made(recipe: Recipe, ids: [Id], at: Int) -> Piece {
+  Piece { id: ids[at], size: recipe.size(at) }
 }
 
 fn join(edit pieces: Pieces, edit row: Row, left: Piece, right: Piece) -> Piece {

@@ -31,8 +31,9 @@ inline fn step_from(head: u64, value: u64, at: Int) -> Step? {
   }
 }
 
-// Numbers that have been checked, so that following them can't fail.
-pub type Recipe { numbers: List<u64> }
+// Numbers that have been checked, so that following them can't fail. `sizes` has how many items
+// each step makes.
+pub type Recipe { numbers: List<u64>, sizes: List<Int> }
 
 // Returns none unless the counts are right, each step and entry is in range, and no step makes more
 // than `Int.max_value()` items.
@@ -50,7 +51,7 @@ pub fn Recipe.of(take numbers: List<u64>) -> Recipe? {
     })
   }
 
-  Recipe { numbers }
+  Recipe { numbers, sizes }
 }
 
 pub fn Recipe.last_step(self) -> Int { Int(@numbers[0]) }
@@ -59,4 +60,19 @@ pub inline fn Recipe.step(self, at: Int) -> Step {
   step_from(@numbers[2 * at], @numbers[2 * at + 1], at) else panic("every step was checked")
 }
 
+pub inline fn Recipe.size(self, at: Int) -> Int { @sizes[at] }
+
 pub fn Recipe.entries(self) -> [u64] { @numbers[2 * @last_step() + 2..] }
+
+// Copies out a step's items. This doesn't recurse, since steps can be nested to any depth.
+pub fn Recipe.copy_items(self, step: Int, edit out: List<Int>) {
+  out.clear()
+  var waiting: List<Int> = [step]
+  while waiting.pop() is some(at) {
+    match @step(at) {
+      :item(item) => out.push(item)
+      :pair(left, right) => waiting.extend([right, left])
+      :run(base, count) => waiting.grow_by(count, base)
+    }
+  }
+}

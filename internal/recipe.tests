@@ -40,3 +40,10 @@ test "a run has at least two copies, and no step has more than 2^63 - 1 items" {
   expect not is_accepted([3, 0, 0, 14, 3, longest, 2, 2])
   expect not is_accepted([3, 0, 0, 14, 3, 1 << 32, 3, 1 << 31])
 }
+
+test "a step's items are copied out in order" {
+  recipe = Recipe.of([5, 0, 0, 2, 0, 4, 4, 1, 3, 3, 8, 1]) else panic("it's well formed")
+  var items: List<Int> = [9]
+  recipe.copy_items(5, edit items)
+  expect items == [1, 1, 2, 1, 2, 1, 2] and recipe.size(5) == 7
+}

@@ -1,0 +1,58 @@
+// Chooses how a load makes each step of a recipe.
+//
+// A stretch that's mostly new is copied out and parsed, as `add` would. That keeps a packed copy of
+// its items, without which it would take several times as long to read. With another seed, it also
+// saves making a piece for each of the steps inside it.
+
+import ./batch
+import ./recipe { Recipe }
+
+pub type Way = skip | parse | from_parts
+
+// No step is inside two stretches, so a load parses at most this many items for each.
+const max_items_per_step = 16
+
+// Returns the way for each step. Those that no entry needs are skipped.
+pub fn plan(recipe: Recipe) -> List<Way> {
+  var ways = List.filled(recipe.last_step() + 1, Way.skip)
+  for entry in recipe.entries() { ways[Int(entry)] = :from_parts }
+
+  spans = spans_of(recipe)
+  var last_free = recipe.last_step()
+  for at in reverse 1..ways.size {
+    if ways[at] is :skip { continue }
+    if at <= last_free and recipe.size(at) <= min(batch.max_size, max_items_per_step * spans[at]) {
+      ways[at] = :parse
+      last_free = at - spans[at]
+      continue
+    }
+
+    match recipe.step(at) {
+      :item(_) => {}
+      :pair(left, right) => (ways[left], ways[right]) = (:from_parts, :from_parts)
+      :run(base, _) => ways[base] = :from_parts
+    }
+  }
+
+  ways
+}
+
+// A piece's span is its own step, and those just before it that were first written for it.
+fn spans_of(recipe: Recipe) -> List<Int> {
+  var spans: List<Int> = [0]
+  for at in 1..recipe.last_step() + 1 {
+    var span = 1
+    match recipe.step(at) {
+      :item(_) => {}
+      :pair(left, right) => {
+        if right == at - span { span += spans[right] }
+        if left == at - span { span += spans[left] }
+      }
+      :run(base, _) => if base == at - span { span += spans[base] }
+    }
+
+    spans.push(span)
+  }
+
+  spans
+}
