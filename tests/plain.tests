@@ -5,6 +5,7 @@
 import random { Rng }
 import sequences { Handle, Store }
 import ../internal/collisions
+import ../internal/format
 import ../internal/plain/store as plain
 
 // One sequence's handles in the two stores.
@@ -102,6 +103,19 @@ fn Both.check_pieces(self, twin: Twin, round: Size) {
   expect fast == @plain.pieces_at(twin.plain, round).map(piece => @plain.items(piece))
 }
 
+// Expects the same bytes from both stores, and the same again from one that has loaded them, even
+// by way of another seed.
+fn Both.check_saving(self, edit rng: Rng) {
+  twins = List.filled_by(rng.below(8), _ => @pick(edit rng))
+  handles = twins.map(twin => twin.fast)
+  bytes = @fast.save(handles)
+  expect bytes == @plain.save(twins.map(twin => twin.plain))
+
+  var other = Store.new(rng.next()), original = copy @fast
+  loaded = other.load(bytes)
+  expect original.load(bytes) == handles and original.load(other.save(loaded)) == handles
+}
+
 // Makes this many edits, and checks each new version. `fresh` chooses the new items for each.
 fn Both.explore(edit self, edit rng: Rng, edits: Int, fresh: fn(edit Rng) -> List<Int>) {
   for _ in 0..edits {
@@ -111,6 +125,8 @@ fn Both.explore(edit self, edit rng: Rng, edits: Int, fresh: fn(edit Rng) -> Lis
     @check_queries(edit rng, newest)
     if @size(newest) <= 500 { @check_pieces(newest, rng.below(40)) }
   }
+
+  @check_saving(edit rng)
 }
 
 // Few kinds of item make runs and repeats, and many make new pieces.
@@ -180,4 +196,48 @@ test "long lists agree with the plain version" (seed: u64) {
 
     items
   })
+}
+
+// Numbers that nearly always describe some sequences, cut in any way.
+fn any_numbers(edit rng: Rng) -> List<u64> {
+  steps = rng.below(25)
+  var numbers: List<u64> = [u64(steps), u64(steps + 1)]
+  for at in 1..=steps {
+    earlier = max(at - 1, 1)
+    (back, other) = (u64(rng.between(1, min(earlier, 4))), u64(rng.between(1, earlier)))
+    numbers.extend(match if at == 1 { 0 } else { rng.below(8) } {
+      0 | 1 => [0, u64(rng.below(3))]
+      2 => [2 * back + 1, u64(rng.between(2, 5))]
+      3 => [2 * back + 1, 2 + (rng.next() >> rng.between(30, 63))]
+      else => [2 * back, other]
+    })
+  }
+
+  for at in 0..=steps { numbers.push(u64(at)) }
+  if rng.below(4) == 0 {
+    numbers[rng.below(numbers.size)] = rng.next() >> rng.below(64)
+  }
+
+  numbers
+}
+
+// Equal bytes show that the two have cut the same contents in the same places.
+test "any numbers with the right check value load as in the plain version" (seed: u64) {
+  var both = Both.new(seed), rng = random.new(seed)
+  for _ in 0..3 {
+    bytes = format.write(any_numbers(edit rng))
+    piece_count = both.fast.piece_count()
+    slow = both.plain.load(bytes) catch plain.CantLoad(_) {
+      expect both.fast.load(bytes) fails sequences.CantLoad {}
+      expect both.fast.piece_count() == piece_count
+      continue
+    }
+
+    fast = both.fast.load(bytes)
+    expect both.fast.save(fast) == both.plain.save(slow)
+    for i, handle in fast {
+      both.versions.push(Twin { fast: handle, plain: slow[i] })
+      both.check_queries(edit rng, Twin { fast: handle, plain: slow[i] })
+    }
+  }
 }

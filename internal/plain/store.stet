@@ -1,6 +1,11 @@
 // The plain version of sequences.stet, with the same calls. It parses one round at a time, and its
 // claims are proved. Only tests use it, to check that the tuned version gives the same answers.
+// saving.stet has the two calls that are only tested.
 
+part saving
+
+import crc
+import leb128
 import ./cursor { Cursor }
 import ../direction { Direction }
 import ./matching
