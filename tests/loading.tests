@@ -95,3 +95,22 @@ test "with another seed, a long repeat costs about as much as a short one" (seed
 
   expect added[1] <= added[0] + 40
 }
+
+test "a long history saves small, and its last version loads into just its own pieces" {
+  set_time_limit(120s)
+  var saver = Store.new(4), rng = random.new(4)
+  var versions: List<Handle> = [saver.add(List.filled_by(1_000_000, _ => rng.below(256)))]
+  for i in 0..1000 {
+    at = rng.between(0, saver.size(versions[i]))
+    versions.push(saver.replace(versions[i], at, at, [rng.below(256)]))
+  }
+
+  expect saver.save(versions).size < 2 * saver.save(versions[..1]).size
+
+  var loader = Store.new(4), adder = Store.new(4)
+  (bytes, items) = (saver.save(versions[1000..]), saver.items(versions[1000]))
+  loaded = loader.load(bytes)
+  _ = adder.add(items)
+  expect loader.piece_count() == adder.piece_count() and loader.items(loaded[0]) == items
+  expect loader.load(bytes) == loaded and loader.piece_count() == adder.piece_count()
+}

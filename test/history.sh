@@ -1,0 +1,14 @@
+#!/bin/sh
+# Saves a history of 100,000 keystrokes from an optimized build, and expects later runs to read the
+# same last version from it, with the same seed and with another.
+set -e
+folder=$(mktemp -d)
+trap 'rm -rf "$folder"' EXIT
+stet build bench/history.stet -o "$folder/history"
+"$folder/history" save "$folder" > "$folder/expected"
+for file in last all; do
+  for seed in 2027 1; do
+    "$folder/history" load "$folder/$file" $seed > "$folder/answers"
+    diff "$folder/expected" "$folder/answers"
+  done
+done
