@@ -81,19 +81,25 @@ test "the most extreme items and the longest sequence load with any seed" {
   expect loader.join(second, loader.add([7])) fails TooLong {}
 }
 
-// Doubling would add a few pieces for each of the count's 50 bits.
-test "with another seed, a long repeat costs about as much as a short one" (seeds: [u64; 2]) {
-  var saver = Store.new(seeds[0]), rng = random.new(seeds[0])
-  period = List.filled_by(rng.between(2, 40), _ => rng.below(4))
-  added = [10, 50].map(times => {
-    var loader = Store.new(seeds[1])
-    loaded = loader.load(saver.save([doubled(edit saver, saver.add(period), times)]))
-    count = loader.piece_count()
-    expect loaded == [doubled(edit loader, loader.add(period), times)]
-    count
-  })
+// How many pieces it takes to load 2^times copies of the period from a store with another seed.
+fn pieces_for_repeat(seeds: [u64; 2], period: [Int], times: Int) -> Int {
+  var saver = Store.new(seeds[0]), loader = Store.new(seeds[1])
+  loaded = loader.load(saver.save([doubled(edit saver, saver.add(period), times)]))
+  count = loader.piece_count()
+  expect loaded == [doubled(edit loader, loader.add(period), times)]
+  count
+}
 
-  expect added[1] <= added[0] + 40
+// Doubling would take at least 40 more pieces for each period. A run's count changes its coins, and
+// so the pieces around it, which is why this adds up many periods.
+test "with another seed, a long repeat costs about as much as a short one" (seeds: [u64; 2]) {
+  var rng = random.new(seeds[0]), more = 0
+  for _ in 0..20 {
+    period = List.filled_by(rng.between(2, 40), _ => rng.below(4))
+    more += pieces_for_repeat(seeds, period, 50) - pieces_for_repeat(seeds, period, 10)
+  }
+
+  expect more <= 20 * 10
 }
 
 test "a long history saves small, and its last version loads into just its own pieces" {
