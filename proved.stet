@@ -38,3 +38,27 @@ pub fn old_version_survives(
   _ = store.replace(edited, from, to, items) catch _ { edited }
   store.has(kept) and store.items(kept) == before
 }
+
+// What one store saves, any other loads, with the same items in the same order.
+pub fn loads_what_was_saved(saver: Store, saved: [Handle], edit loader: Store) -> ProofOnly<Bool> {
+  proved require every handle in saved { saver.owns(handle) }
+  claim succeeds and result
+
+  loaded = loader.load(saver.save(saved))
+  proof_only(
+    loaded.size == saved.size
+      and every i in 0..saved.size { loader.holds(loaded[i], saver.contents(saved[i])) }
+  )
+}
+
+// A store that loads its own bytes gets the handles that it saved, even after loading any others.
+pub fn gets_its_handles_back(edit store: Store, saved: Handle, other_bytes: [u8]) -> Bool {
+  proved require store.owns(saved)
+  claim succeeds and result
+
+  bytes = store.save([saved])
+  _ = store.load(other_bytes) catch _ { [] }
+  loaded = store.load(bytes)
+  proof equal_exactly_when_contents_are(store, loaded[0], saved)
+  loaded == [saved]
+}

@@ -312,6 +312,7 @@ pub fn Store.compare(self, first: Handle, second: Handle) -> Order {
 // allow(slow-guard): see `has`.
 pub fn Store.save(self, handles: [Handle]) -> List<u8> {
   require every handle in handles { @has(handle) }
+  claim can_load(result), @holds_each(handles, saved_in(result))
 
   format.write(saving.recipe_for(@pieces, handles.map(handle => handle.piece())))
 }
@@ -320,11 +321,19 @@ pub fn Store.save(self, handles: [Handle]) -> List<u8> {
 // The bytes may come from anyone. It's quickest, and adds the fewest pieces, with the seed that
 // saved them.
 pub fn Store.load(edit self, bytes: [u8]) -> List<Handle> fails CantLoad {
+  claim succeeds == can_load(bytes)
+  claim if fails { identical(self, old self) }
+  claim if succeeds { @holds_each(result, saved_in(bytes)) }
+
   numbers = format.read(bytes) else fail CantLoad {}
-  recipe = Recipe.of(numbers) else fail CantLoad {}
+  checked = Recipe.of(numbers) else fail CantLoad {}
 
   var handles = List<Handle>()
-  for piece in loading.follow(edit @pieces, edit @row, edit @batch, recipe) {
+  found = loading.follow(edit @pieces, edit @row, edit @batch, checked)
+  for done, piece in found {
+    invariant handles.size == done
+    invariant every i, handle in handles { @owns(handle) and handle.id == found[i].id }
+
     handles.push(@issue(@handle(piece)))
   }
 
@@ -459,6 +468,18 @@ spec fn Handle.is_from(self, pieces: Pieces) -> Bool {
 pub spec fn Store.holds(self, handle: Handle, items: [Int]) -> Bool {
   @owns(handle) and @contents(handle) == items
 }
+
+pub spec fn Store.holds_each(self, handles: [Handle], lists: [[Int]]) -> Bool {
+  handles.size == lists.size and every i, handle in handles { @holds(handle, lists[i]) }
+}
+
+// The bytes are in the format that README.md describes, and no piece in them is too long.
+pub spec fn can_load(bytes: [u8]) -> Bool {
+  format.is_intact(bytes) and recipe.is_recipe(format.numbers_in(bytes))
+}
+
+// The items of each sequence that such bytes describe, which no seed or store has a part in.
+pub spec fn saved_in(bytes: [u8]) -> [[Int]] { recipe.sequences_of(format.numbers_in(bytes)) }
 
 pub spec fn Store.keeps(self, older: Store) -> Bool {
   @seed() == older.seed() and every handle: Handle {

@@ -213,6 +213,11 @@ pub fn first_due(pieces: Pieces, left: Id, right: Id) -> Due {
 
 // The toss in which these become a pair, or none if a parse would take either of them apart.
 pub fn pairing_toss(pieces: Pieces, left: Id, right: Id) -> Toss? {
+  proved require pieces.has(left), pieces.has(right)
+  claim if result is some(toss) {
+    trees.first_merge_in(pieces.seed, pieces.tree(left), pieces.tree(right), 2 * toss)
+  }
+
   if not stay_whole(pieces, left, right) { return none }
   round = merge_round(pieces, left, right)
   toss = round / 2
@@ -222,17 +227,36 @@ pub fn pairing_toss(pieces: Pieces, left: Id, right: Id) -> Toss? {
 // Whether they stay apart until one of them is born. It goes down the edges that touch.
 // allow(may-not-terminate): each part is from an earlier round, and there are only hundreds of those.
 pub fn stay_whole(pieces: Pieces, left: Id, right: Id) -> Bool {
+  proved require pieces.has(left), pieces.has(right)
+  decreases min(pieces.birth(left), pieces.birth(right))
+  claim if result { can_meet(pieces, left, right) }
+  claim result or min(pieces.birth(left), pieces.birth(right)) > 0
+
   now = min(pieces.born(left), pieces.born(right))
   if now == 0 { return true }
   (last, first) = (edge_before(pieces, left, :right, now), edge_before(pieces, right, :left, now))
-  stay_whole(pieces, last, first) and merge_round(pieces, last, first) > 2 * now
+  if not stay_whole(pieces, last, first) { return false }
+  round = merge_round(pieces, last, first)
+  proof {
+    apart_earlier(pieces, last, first, round - 1, 2 * now)
+    edges.edges_decide(pieces.seed, pieces.tree(left), pieces.tree(right), 2 * now - 1, 2 * now)
+    edges.edges_decide(pieces.seed, pieces.tree(last), pieces.tree(right), 2 * now - 1, 2 * now)
+  }
+
+  round > 2 * now
 }
 
 // The first round that merges anything across the boundary.
 inline fn merge_round(pieces: Pieces, left: Id, right: Id) -> Due {
+  proved require pieces.has(left), pieces.has(right), can_meet(pieces, left, right)
+  claim is_due(pieces, left, right, result)
+
   var due = first_due(pieces, left, right)
   while due % 2 == 1
       and edge(pieces, left, :right, due / 2) != edge(pieces, right, :left, due / 2) {
+    invariant is_due(pieces, left, right, due)
+
+    proof edges.one_more_round(pieces.seed, pieces.tree(left), pieces.tree(right), due)
     due = distant_pairing(pieces, left, right, due / 2)
   }
 
@@ -241,8 +265,17 @@ inline fn merge_round(pieces: Pieces, left: Id, right: Id) -> Due {
 
 // The piece that was on this edge just before this toss.
 inline fn edge_before(pieces: Pieces, root: Id, side: Side, toss: Toss) -> Id {
+  spec round = max(2 * toss - 1, 0)
+  proved require pieces.has(root), toss > 0
+  claim pieces.has(result), pieces.tree(result) == edge_at(pieces, root, side, round)
+
   var id = root
-  while pieces.born(id) >= toss { id = pieces.part_on(id, side) }
+  while pieces.born(id) >= toss {
+    invariant pieces.has(id), edge_at(pieces, id, side, round) == edge_at(pieces, root, side, round)
+
+    id = pieces.part_on(id, side)
+  }
+
   id
 }
 

@@ -14,12 +14,20 @@ const max_items_per_step = 16
 
 // Returns the way for each step. Those that no entry needs are skipped.
 pub fn plan(recipe: Recipe) -> List<Way> {
+  claim result.size == recipe.last_step() + 1
+  claim every entry in recipe.entries() { result[Int(entry)] is not :skip }
+  claim every at in 1..result.size { has_its_parts(recipe, result, at) }
+
   var ways = List.filled(recipe.last_step() + 1, Way.skip)
   for entry in recipe.entries() { ways[Int(entry)] = :from_parts }
 
   spans = spans_of(recipe)
   var last_free = recipe.last_step()
   for at in reverse 1..ways.size {
+    invariant ways.size == recipe.last_step() + 1
+    invariant every entry in recipe.entries() { ways[Int(entry)] is not :skip }
+    invariant every done in at..ways.size { has_its_parts(recipe, ways, done) }
+
     if ways[at] is :skip { continue }
     if at <= last_free and recipe.size(at) <= min(batch.max_size, max_items_per_step * spans[at]) {
       ways[at] = :parse
@@ -55,4 +63,14 @@ fn spans_of(recipe: Recipe) -> List<Int> {
   }
 
   spans
+}
+
+// If this step is made from its parts, they aren't skipped.
+pub spec fn has_its_parts(recipe: Recipe, ways: [Way], at: Int) -> Bool {
+  if not 0 < at <= recipe.last_step() or ways.size != recipe.last_step() + 1 { return false }
+  ways[at] is not :from_parts or match recipe.step(at) {
+    :item(_) => true
+    :pair(left, right) => ways[left] is not :skip and ways[right] is not :skip
+    :run(base, _) => ways[base] is not :skip
+  }
 }
