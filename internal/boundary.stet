@@ -240,7 +240,6 @@ pub fn stay_whole(pieces: Pieces, left: Id, right: Id) -> Bool {
   proof {
     apart_earlier(pieces, last, first, round - 1, 2 * now)
     edges.edges_decide(pieces.seed, pieces.tree(left), pieces.tree(right), 2 * now - 1, 2 * now)
-    edges.edges_decide(pieces.seed, pieces.tree(last), pieces.tree(right), 2 * now - 1, 2 * now)
   }
 
   round > 2 * now

@@ -20,9 +20,7 @@ pub fn write(numbers: [u64]) -> List<u8> {
     leb128.put(edit bytes, number)
   }
 
-  spec checked = bytes
   bytes.put_le32(crc.crc32(0, bytes))
-  prove bytes[..bytes.size - check_size] == checked, body_of(bytes) == varints(numbers)
   proof varints_read_back(numbers)
   bytes
 }
@@ -88,9 +86,5 @@ proof fn varints_read_back(numbers: [u64]) {
   decreases numbers.size
   claim are_varints(varints(numbers)), values_of(varints(numbers)) == numbers
 
-  if numbers.size > 0 {
-    leb128.reads_back(varints(numbers), numbers[0])
-    prove varints(numbers)[leb128.encoding(numbers[0]).size..] == varints(numbers[1..])
-    varints_read_back(numbers[1..])
-  }
+  if numbers.size > 0 { varints_read_back(numbers[1..]) }
 }

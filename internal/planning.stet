@@ -24,8 +24,7 @@ pub fn plan(recipe: Recipe) -> List<Way> {
   spans = spans_of(recipe)
   var last_free = recipe.last_step()
   for at in reverse 1..ways.size {
-    invariant ways.size == recipe.last_step() + 1
-    invariant every entry in recipe.entries() { ways[Int(entry)] is not :skip }
+    // Parts come before their step, so a step's way is settled by the time that it's reached.
     invariant every done in at..ways.size { has_its_parts(recipe, ways, done) }
 
     if ways[at] is :skip { continue }

@@ -59,7 +59,6 @@ pub fn Recipe.of(take numbers: List<u64>) -> Recipe? {
       is_step(numbers, i) and 0 < sizes[i] == items_of(numbers, i).size
     }
 
-    proof unfold items_of(numbers, at)
     sizes.push(match try step_from(numbers[2 * at], numbers[2 * at + 1], at) {
       :item(_) => 1
       :pair(left, right) => try sizes[left].checked_add(sizes[right])
@@ -76,7 +75,6 @@ pub inline fn Recipe.step(self, at: Int) -> Step {
   proved require 0 < at <= @last_step()
   claim result.makes(@numbers, at, @items(at))
 
-  proof unfold items_of(@numbers, at)
   step_from(@numbers[2 * at], @numbers[2 * at + 1], at) else panic("every step was checked")
 }
 

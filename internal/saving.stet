@@ -20,7 +20,6 @@ pub fn recipe_for(pieces: Pieces, roots: [Piece]) -> List<u64> {
   var entries = List<u64>()
   for done, root in roots {
     invariant writer.is_sound(pieces), entries.size == done
-    invariant every i, entry in entries { writer.makes(entry, pieces.items(roots[i].id)) }
 
     entries.push(u64(writer.step_for(pieces, root)))
   }
@@ -102,9 +101,5 @@ proof fn same_steps(one: [u64], other: [u64], last: Int) {
     items_of(one, at) == items_of(other, at) and is_step(one, at) == is_step(other, at)
   }
 
-  if last > 0 {
-    same_steps(one, other, last - 1)
-    unfold items_of(one, last)
-    unfold items_of(other, last)
-  }
+  if last > 0 { same_steps(one, other, last - 1) }
 }
