@@ -22,10 +22,9 @@ None.
 11. Bytes that any release has saved load in every later one.
 
 ## Other rules
-- A save takes time for the listed sequences' distinct pieces, and not for their lengths or the rest
-  of the store.
-- With the seed that saved them, a load adds only the sequences' missing pieces, in time that follows
-  the number of bytes. With another seed, it may take about one edit for each saved piece.
+- A save's time doesn't depend on the rest of the store.
+- Handwritten bytes may have a piece twice, a piece that no entry needs, or a padded number. A piece
+  that no entry needs isn't added, but the load still fails if it's malformed or too long.
 - A handle's value depends on the order in which a store met its pieces. So handles from two stores
   can't be compared, even if the seeds are the same.
 - A copy of a store accepts the handles that were made before the copy. After that they're two

@@ -42,10 +42,12 @@ An item is any `Int`. A text is stored as its code points, so its positions coun
 | `compare(a, b)` | `:less`, `:equal` or `:greater`, in dictionary order |
 | `shared_prefix(a, b)`, `shared_suffix(a, b)` | The length of the longest that they have in common |
 | `pieces_at(a, round)` | The handles of a's pieces at the end of a round, which make content-defined chunks |
+| `save(handles)` | Bytes that hold these sequences |
+| `load(bytes)` | The handles of the sequences that any store saved in these bytes, in their order |
 | `has(a)`, `piece_count()` | Whether a handle is this store's, and how many pieces the store holds |
 
 - A position outside the sequence fails with `OutOfRange`. More than 2^63 - 1 items fails with
-  `TooLong`. A call that fails changes nothing.
+  `TooLong`. Bytes that can't be loaded fail with `CantLoad`. A call that fails changes nothing.
 - Use a handle only with the store that made it. Another store's handle causes a panic, unless it
   equals one of this store's in every part. Then it stands for this store's sequence, and can do no
   damage. With different items, that happens by chance about once in 2^32 times at most, but someone
@@ -58,11 +60,98 @@ An item is any `Int`. A text is stored as its code points, so its positions coun
   make a sequence that's far too long for that. If other people choose the edits, test `size` first.
 - A store only grows, by about 30 bytes for each piece and 24 for each version, up to 2^32 - 1
   pieces. It also keeps a packed copy of new items, which is a byte each for ASCII text. To drop old
-  versions, add the items that you still need to a new store.
+  versions, save the ones that you still need, and load them into a new store.
 - If other people choose the items, use a random seed and keep it secret. Someone who knows it can't
   cause a wrong answer about the store's own handles, but can slow the whole store down. The time to
   add crafted items grows with the square of their number: half a megabyte of text took 12 s, instead
   of 15 ms. An edit of them can take time in proportion to the sequence's size.
+
+## Saving and loading
+This keeps a history between runs, and gives back the memory of all but its last two versions.
+Neither call touches files. `stet needs src/main.stet --fix` lets your program use these two.
+
+```stet
+import io
+import local/sequences { Handle, Store }
+
+// allow(slow-guard): each call checks its handles, which is quick.
+fn main() {
+  // The seed isn't in the saved bytes, so it has a file of its own, which only its owner can read.
+  if not io.exists("seed") { io.save_private("seed", Random.bytes(8)) }
+  seed = io.read("seed").le64(0) else panic("the seed's file is damaged")
+
+  var store = Store.new(seed), history = List<Handle>()
+  if io.exists("history") { history = store.load(io.read("history")) }
+
+  latest = history.last() else sequences.empty
+  history.push(store.join(latest, store.add_text("la")))
+  Console.print("{history.map(version => store.text(version) else "?").join(" ")}")
+
+  // Dropping the old store frees its memory. Its handles go with it, so use the loaded ones.
+  bytes = store.save(history.last_items(2))
+  store = Store.new(seed)
+  history = store.load(bytes)
+
+  io.save("history", store.save(history))
+}
+```
+
+- **Keep the seed, and load with it.** Then a load adds only the pieces that the store lacks, in time
+  that follows the number of bytes. If the seed is lost or has leaked, load with a new one. The
+  contents are the same, but it may take about one edit for each saved piece, and leaves spare pieces.
+  Saving and loading once more sheds those.
+- **Keep the seed apart from bytes that others may see.** The bytes depend only on the seed and the
+  listed contents, so they show nothing else that the store has held. They aren't encrypted, and they
+  show where pieces end, which lets someone test a guess at the seed. So pick it at random.
+- A save takes at most 16 bytes for each distinct piece, 8 for each entry in the list and 64 more.
+  About 4 a piece is usual. Its time follows those counts, however long the sequences are.
+- Bytes may come from anyone. A load checks all of them before it changes the store, and takes memory
+  in proportion to the bytes that are there. The check value catches damage, and not forgery, so
+  someone can still write bytes for any sequence, including one that's too long to copy out.
+
+bench/history.stet types 100,000 keystrokes into 5 million characters, which leaves a store of 3.8
+million pieces and 138 MB. Each load is a new run, and its memory is the whole program's.
+
+| | The last version | All 100,001 versions |
+|-|-|-|
+| Saved bytes | 4.1 MB | 15.6 MB |
+| Time to save | 0.1 to 0.2 s | 0.4 to 0.7 s, with a peak of 297 MB |
+| Time to load with the same seed | 0.4 s | 2 s |
+| Pieces and memory after that | 1.0 million, 60 MB (peak 91 MB) | 3.8 million, 146 MB (peak 267 MB) |
+| Time to load with another seed | 0.4 s | 5 to 7 s |
+| Pieces and memory after that | 1.1 million, 63 MB (peak 94 MB) | 11.4 million, 388 MB (peak 512 MB) |
+
+The last version is then at least as quick to read as it was in the store that saved it.
+
+### The format
+Later releases will go on loading this version. A *number* is an unsigned LEB128 varint of up to 64
+bits and 10 bytes: 7 bits a byte, lowest first, with the top bit set in every byte but the last.
+
+| Part | What it holds |
+|-|-|
+| Header | The four bytes `SEQS`, and one byte for the version, which is 1 |
+| Counts | Two numbers: how many pieces, and how many entries |
+| Pieces | Two numbers each, as below. The first piece is piece 1. |
+| Entries | One number each: the piece that's the whole sequence, or 0 for the empty sequence |
+| Check value | The CRC-32 of all the bytes before it, as in zlib, in four bytes with the lowest first |
+
+A piece names its parts by counting back, so 1 is the piece just before it.
+
+| Piece | First number | Second number |
+|-|-|-|
+| One item, x | 0 | 2x, or -2x - 1 if x is negative |
+| A pair: the piece that's a back, and then the one that's b back | 2a | b |
+| A run: n copies of the piece that's a back | 2a + 1 | n, which is at least 2 |
+
+A load fails unless the header and the check value are right, the counts match the numbers that follow,
+every part is an earlier piece, every entry is a piece or 0, and no piece has more than 2^63 - 1 items.
+It accepts pieces that are cut in any way, and cuts them again as its own seed says. `save` goes
+through the list in order, and writes each distinct piece once, after its left part and then its right.
+
+So "aaab" and the empty sequence are saved as these bytes, in hex:
+
+    53 45 51 53 01   04 02   00 c2 01   03 03   00 c4 01   04 01   04 00   58 ab 98 69
+    header           counts  a          aaa     b          aaab    entries check value
 
 ## How it works
 A sequence starts as a row of single items. Odd rounds collapse each run of equal pieces into one.
@@ -84,6 +173,8 @@ These make it quick, and none of them changes where a piece ends:
 | shapes.stet, packed.stet | A query reads 12 bytes a piece, and stops at the first piece whose items are packed. |
 | sort_key.stet | A handle has its first few items in it, which settles most comparisons. |
 | ranks.stet | `has` finds a handle among those that the store has issued, without a search. |
+| boundary.stet, loading.stet | A load checks a saved pair along the two edges that touch, and only reparses if that fails. |
+| planning.stet | A load parses stretches that are mostly new as `add` does, so their items are packed. |
 
 internal/plain/ is the same package written plainly. It isn't built into your program, and nor is
 internal/proofs/, which has each module's lemmas.
@@ -132,13 +223,19 @@ hashes collide. They're the claims in sequences.stet.
   that a list would.
 - `add_text` and `code_points` give a text's code points. `text` gives the text that has a sequence's,
   and is none exactly when an item isn't a character.
+- What `save` returns loads into any store, whatever its seed or history, and gives exactly the items
+  that were saved, in the same order.
+- `load` fails exactly when the bytes aren't in the format above. Otherwise it gives the items that
+  they describe, as handles that `has` accepts, and all these rules still hold, whatever the bytes were.
+  Checking the bytes always ends, and never panics.
 - A call fails with `OutOfRange` exactly when a position is outside the sequence, and otherwise with
   `TooLong` exactly when the result would be too long. A call that fails changes nothing.
 
 proved.stet uses these as a caller would, to prove such things as that joining the halves of a split
 gives the old handle.
 
-Every proof is about the calls that return. None says anything about time, memory or `piece_count`.
+Apart from that check of the bytes, every proof is about the calls that return.
+None says anything about time, memory or `piece_count`.
 
 ## What's checked at run time
 - Each call tests its handles with `has`, and panics if one fails.
@@ -151,6 +248,12 @@ Every proof is about the calls that return. None says anything about time, memor
 - That an edit stays near the cut, and that a comparison skips what's shared. tests/locality.tests
   counts the pieces that each kind of edit adds to text, random items, runs and repeats. Other tests
   edit and compare sequences of 2^62 items and more.
+- That saved bytes depend on the seed and the contents alone, leave out the seed, and keep to their
+  size (tests/saving.tests).
+- That a load with the same seed adds only the missing pieces, and that a long repeat costs about as
+  much as a short one with another (tests/loading.tests). The times above are only measured.
+- That bytes fail if they're cut short, added to or changed in one place, and that a sample from
+  version 1 still loads (tests/bytes.tests).
 - That another store's handle is refused by every call, and that a copy of a store refuses the
   original's later handles (tests/handles.tests). It can't be proved, since two stores may give the
   same handle to different items.
@@ -159,5 +262,6 @@ Every proof is about the calls that return. None says anything about time, memor
 
 The tests also compare the calls with plain lists, and the boundaries with a plain parser, and they
 make fingerprints collide on purpose. tests/plain.tests makes the same calls on internal/plain/, and
-expects the same answers, the same boundaries and the same number of pieces. test/load.sh expects the
-plain version's answers for the whole load.
+expects the same answers, the same boundaries, the same number of pieces and the same saved bytes. It
+also loads made-up bytes into both. test/load.sh expects the plain version's answers for the whole
+load, and test/history.sh saves and loads the history above.

@@ -17,12 +17,28 @@ release_prints() {
   diff expected printed
 }
 
-sed -n '/^```stet$/,/^```$/ { /^```/d; p; }' "$package/README.md" > src/main.stet
+# Prints the README's example that has this number.
+example() {
+  awk -v wanted="$1" '/^```$/ { inside = 0 } inside && seen == wanted; /^```stet$/ { inside = 1; seen++ }' \
+    "$package/README.md"
+}
+
+example 1 > src/main.stet
 release_prints <<END
 true
 10
 less
 END
+
+# This one keeps its last two versions between runs.
+example 2 > src/main.stet
+stet needs src/main.stet --fix
+release_prints <<END
+la
+END
+out/main
+out/main
+test "$(out/main)" = "lala lalala lalalala"
 
 # A release only proves what the program reaches, so the next one has to use every call and lemma.
 for name in $(sed -nE 's/^pub (inline |proof )?fn ([A-Za-z]+\.)?([a-z_0-9]+).*/\3/p' "$package/sequences.stet"); do

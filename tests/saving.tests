@@ -1,7 +1,14 @@
 // What's in saved bytes, and how many there are.
 
+import codec
 import random
 import sequences { Handle, Store, empty }
+
+test "the README's sample is saved as it says" {
+  var store = Store.new(1)
+  handle = store.add_text("aaab")
+  expect codec.hex(store.save([handle, empty])) == "5345515301040200c201030300c4010401040058ab9869"
+}
 
 test "two stores save the same contents as the same bytes" {
   var one = Store.new(7), other = Store.new(7)
