@@ -65,8 +65,8 @@ CantLoad is Shown {
   }
 }
 
-// `issued` has the handles that edits have returned for new pieces, in the order of their numbers,
-// and `ranks` finds one there. They only make `has` quick.
+// `issued` has the handles that edits and loads have returned for new pieces, in the order of their
+// numbers, and `ranks` finds one there. They only make `has` quick.
 pub type Store { pieces: Pieces, row: Row, batch: Batch, issued: List<Handle>, ranks: Ranks }
   // An old handle never changes its contents.
   claim every method { @keeps(old self) }
@@ -328,15 +328,13 @@ pub fn Store.load(edit self, bytes: [u8]) -> List<Handle> fails CantLoad {
   numbers = format.read(bytes) else fail CantLoad {}
   checked = Recipe.of(numbers) else fail CantLoad {}
 
-  var handles = List<Handle>()
   found = loading.follow(edit @pieces, edit @row, edit @batch, checked)
-  for done, piece in found {
-    invariant handles.size == done
-    invariant every i, handle in handles { @owns(handle) and handle.id == found[i].id }
+  handles = found.map(piece => @handle(piece))
 
-    handles.push(@issue(@handle(piece)))
-  }
-
+  // `issue` only keeps handles that come in the order of their numbers.
+  var by_number = copy handles
+  by_number.sort_by_int(handle => handle.id)
+  for handle in by_number { _ = @issue(handle) }
   handles
 }
 

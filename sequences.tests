@@ -289,3 +289,12 @@ test "a long text gets the handle that its code points do, wherever its batches 
   expect store.add(code_points(text)) == handle and store.piece_count() == piece_count
   expect store.text(handle) == text
 }
+
+// A load makes its short sequences first, so their numbers aren't in the list's order.
+test "`has` finds each newly loaded handle with one lookup" {
+  var saver = Store.new(1), store = Store.new(each(1, 2))
+  saved = [10_000, 30, 20_000, 40].map(size => saver.add(List.filled_by(size, i => size * i + 1)))
+  for handle in store.load(saver.save(saved)) {
+    expect store.issued.get(store.ranks.of(handle.id)) == handle
+  }
+}
