@@ -1,7 +1,10 @@
 # Notes
 
 ## Open questions about the spec
-None.
+- Should `matches_seed` tell two seeds apart when they save the very same bytes? They always do for
+  an empty list or "aaab", and often for a few items. Today both get a yes, as rule 12 needs, and
+  either loads them at no extra cost. A no would take a new format with a one-way mark of the seed,
+  which old bytes wouldn't have, and which would let even an empty save test a guess at the seed.
 
 ## Rules that must always hold
 1. Two handles from one store are equal exactly when their contents are, whatever edits made them.
@@ -20,6 +23,8 @@ None.
 10. Saved bytes depend on the seed and the listed contents alone, and don't have the seed in them.
     They take at most 16 bytes for each distinct piece, 8 for each entry in the list, and 64 more.
 11. Bytes that any release has saved load in every later one.
+12. Bytes that were saved with a store's seed, by any release, get a yes from its `matches_seed`.
+13. Whatever the bytes, `matches_seed` leaves the store as it was, and fails exactly when a load would.
 
 ## Other rules
 - A save's time doesn't depend on the rest of the store.
