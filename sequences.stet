@@ -7,6 +7,7 @@
 pub module
 
 import ./internal/batch { Batch }
+import ./internal/cuts
 import ./internal/direction { Direction }
 import ./internal/format
 import ./internal/loading
@@ -325,9 +326,7 @@ pub fn Store.load(edit self, bytes: [u8]) -> List<Handle> fails CantLoad {
   claim if fails { identical(self, old self) }
   claim if succeeds { @holds_each(result, saved_in(bytes)) }
 
-  numbers = format.read(bytes) else fail CantLoad {}
-  checked = Recipe.of(numbers) else fail CantLoad {}
-
+  checked = recipe_in(bytes)
   found = loading.follow(edit @pieces, edit @row, edit @batch, checked)
   handles = found.map(piece => @handle(piece))
 
@@ -336,6 +335,20 @@ pub fn Store.load(edit self, bytes: [u8]) -> List<Handle> fails CantLoad {
   by_number.sort_by_int(handle => handle.id)
   for handle in by_number { _ = @issue(handle) }
   handles
+}
+
+// Whether these bytes were saved with this store's seed. It goes by where their pieces end, so it
+// also says yes if another seed cut them just as this one would, which is common for a few items. A
+// no is only advice: the bytes still load, at a higher cost.
+pub fn Store.matches_seed(self, bytes: [u8]) -> Bool fails CantLoad {
+  claim succeeds == can_load(bytes)
+
+  cuts.suit_seed(recipe_in(bytes), @pieces.seed)
+}
+
+fn recipe_in(bytes: [u8]) -> Recipe {
+  numbers = format.read(bytes) else fail CantLoad {}
+  Recipe.of(numbers) else fail CantLoad {}
 }
 
 fn Store.compare_pieces(self, first: Piece, second: Piece) -> Order {

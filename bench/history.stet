@@ -3,6 +3,7 @@
 //
 //     history save FOLDER        types into a text, and saves FOLDER/all and FOLDER/last
 //     history load FILE SEED     loads one of those into a new store, and reads its last version
+//     history ask FILE SEED      says whether one of those was saved with this seed
 //
 // The answers go to standard output, and the times go to the log.
 
@@ -20,8 +21,10 @@ fn main() -> u8 {
     [command, folder] if "{command}" == "save" => save("{folder}")
     [command, file, number] if "{command}" == "load" and number.to_u64() is some(new_seed) =>
       load("{file}", new_seed)
+    [command, file, number] if "{command}" == "ask" and number.to_u64() is some(new_seed) =>
+      ask("{file}", new_seed)
     else => {
-      Log.line("usage: history save FOLDER, or history load FILE SEED")
+      Log.line("usage: history save FOLDER, history load FILE SEED, or history ask FILE SEED")
       return 2
     }
   }
@@ -76,6 +79,12 @@ fn load(file: Path, new_seed: u64) {
   versions = time("load", () => store.load(bytes))
   Log.line("{bytes.size} bytes, {versions.size} versions, {store.piece_count()} pieces")
   read(store, versions[versions.size - 1])
+}
+
+fn ask(file: Path, new_seed: u64) {
+  (store, bytes) = (Store.new(new_seed), io.read(file))
+  answer = time("ask", () => store.matches_seed(bytes))
+  Console.print("{answer}")
 }
 
 // allow(slow-guard): as above.

@@ -24,7 +24,9 @@ fn main() {
   Console.print("{prefix} {suffix} {store.compare(word, edited)}")
   Console.print("{store.has(word)} {store.piece_count() > other.piece_count()}")
 
-  loaded = other.load(store.save([edited, word]))
+  bytes = store.save([edited, word])
+  Console.print("{other.matches_seed(bytes)}")
+  loaded = other.load(bytes)
   Console.print("{other.text(loaded[0]) else "?"} {loaded[1] == same_word}")
 }
 

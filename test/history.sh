@@ -1,6 +1,6 @@
 #!/bin/sh
 # Saves a history of 100,000 keystrokes from an optimized build, and expects later runs to read the
-# same last version from it, with the same seed and with another.
+# same last version from it, with the same seed and with another, and to tell which is which.
 set -e
 folder=$(mktemp -d)
 trap 'rm -rf "$folder"' EXIT
@@ -11,4 +11,6 @@ for file in last all; do
     "$folder/history" load "$folder/$file" $seed > "$folder/answers"
     diff "$folder/expected" "$folder/answers"
   done
+  test "$("$folder/history" ask "$folder/$file" 2027)" = true
+  test "$("$folder/history" ask "$folder/$file" 1)" = false
 done

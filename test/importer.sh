@@ -53,5 +53,6 @@ ban ana banana an bandana
 7 100 [98, 97, 110] [97, 110]
 3 3 less
 true true
+true
 bandana true
 END

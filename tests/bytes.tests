@@ -1,5 +1,5 @@
-// Loads bytes that this release didn't save: old ones, damaged ones, and ones written by hand as
-// README.md describes them.
+// Loads and asks about bytes that this release didn't save: old ones, damaged ones, and ones
+// written by hand as README.md describes them.
 
 import codec
 import crc
@@ -26,6 +26,11 @@ test "bytes that version 1 saved still load" {
   expect store.items(extremes) == [Int.min_value(), Int.max_value(), 0, -1]
 }
 
+test "bytes that version 1 saved match their seed, and not another" {
+  bytes = codec.from_hex(version_1.replace("\n", "")) else panic("it's hex")
+  expect Store.new(1).matches_seed(bytes) and not Store.new(2).matches_seed(bytes)
+}
+
 test "bytes that are cut short, longer or changed fail, and change nothing" {
   var saver = Store.new(1), store = Store.new(each(1, 2))
   (brown, red) = (saver.add_text("the quick brown fox"), saver.add_text("the quick red fox"))
@@ -45,6 +50,7 @@ test "bytes that are cut short, longer or changed fail, and change nothing" {
 
   for each_one in damaged {
     expect store.load(each_one) fails CantLoad {}
+    expect store.matches_seed(each_one) fails CantLoad {}
     expect store.piece_count() == piece_count and store.text(kept) == "the quick red fox"
   }
 }
@@ -56,7 +62,9 @@ test "the failure says that the bytes can't be loaded" {
 test "an unknown version fails" {
   var store = Store.new(1)
   expect store.load(by_hand([0, 0])).is_empty()
-  expect store.load(by_hand([0, 0], each(0, 2, 255))) fails CantLoad {}
+  bytes = by_hand([0, 0], each(0, 2, 255))
+  expect store.load(bytes) fails CantLoad {}
+  expect store.matches_seed(bytes) fails CantLoad {}
 }
 
 test "however bytes cut a sequence, it gets the handle that adding it gives" (seed: u64) {
@@ -86,6 +94,7 @@ test "bytes that describe what can't be fail, and add none of their good pieces"
   var store = Store.new(1)
   for numbers in impossible {
     expect store.load(by_hand(numbers)) fails CantLoad {}
+    expect store.matches_seed(by_hand(numbers)) fails CantLoad {}
     expect store.piece_count() == 0
   }
 }
