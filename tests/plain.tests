@@ -110,6 +110,7 @@ fn Both.check_saving(self, edit rng: Rng) {
   handles = twins.map(twin => twin.fast)
   bytes = @fast.save(handles)
   expect bytes == @plain.save(twins.map(twin => twin.plain))
+  expect @fast.matches_seed(bytes)
 
   var other = Store.new(rng.next()), original = copy @fast
   loaded = other.load(bytes)
@@ -198,6 +199,19 @@ test "long lists agree with the plain version" (seed: u64) {
   })
 }
 
+// Two seeds often cut a few items alike, or differ in just one cut.
+test "another seed's bytes get the plain version's answer" (seeds: [u64; 2]) {
+  var saver = Store.new(seeds[0]), rng = random.new(seeds[0])
+  both = Both.new(seeds[1])
+  for _ in 0..20 {
+    kinds = [2, 3, 40][rng.below(3)]
+    var handle = saver.add(List.filled_by(rng.below(10), _ => rng.below(kinds)))
+    for _ in 0..[0, 1, 3, 20][rng.below(4)] { handle = saver.join(handle, handle) }
+    bytes = saver.save([handle])
+    expect both.fast.matches_seed(bytes) == both.plain.matches_seed(bytes)
+  }
+}
+
 // Numbers that nearly always describe some sequences, cut in any way.
 fn any_numbers(edit rng: Rng) -> List<u64> {
   steps = rng.below(25)
@@ -229,10 +243,12 @@ test "any numbers with the right check value load as in the plain version" (seed
     piece_count = both.fast.piece_count()
     slow = both.plain.load(bytes) catch plain.CantLoad(_) {
       expect both.fast.load(bytes) fails sequences.CantLoad {}
+      expect both.fast.matches_seed(bytes) fails sequences.CantLoad {}
       expect both.fast.piece_count() == piece_count
       continue
     }
 
+    _ = both.fast.matches_seed(bytes)  // It may give either answer, but mustn't fail.
     fast = both.fast.load(bytes)
     expect both.fast.save(fast) == both.plain.save(slow)
     for i, handle in fast {

@@ -74,6 +74,13 @@ pub fn Store.load(edit self, bytes: [u8]) -> List<Handle> fails CantLoad {
   handles
 }
 
+// Whether this seed would save the same sequences as the same bytes.
+pub fn Store.matches_seed(self, bytes: [u8]) -> Bool fails CantLoad {
+  var scratch = Store.new(@pieces.seed)
+  handles = scratch.load(bytes)
+  scratch.save(handles) == bytes
+}
+
 fn next_number(bytes: [u8], edit at: Int) -> u64 {
   leb128.read(bytes, edit at) else fail CantLoad {}
 }

@@ -1,6 +1,6 @@
 // The plain version of sequences.stet, with the same calls. It parses one round at a time, and its
 // claims are proved. Only tests use it, to check that the tuned version gives the same answers.
-// saving.stet has the two calls that are only tested.
+// saving.stet has the three calls that are only tested.
 
 part saving
 
