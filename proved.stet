@@ -62,3 +62,19 @@ pub fn gets_its_handles_back(edit store: Store, saved: Handle, other_bytes: [u8]
   proof equal_exactly_when_contents_are(store, loaded[0], saved)
   loaded == [saved]
 }
+
+// Every store that has the saver's seed says yes to its bytes, whatever either has done.
+pub fn knows_its_seed(saver: Store, saved: [Handle], asker: Store) -> Bool {
+  proved require saver.seed() == asker.seed(), every handle in saved { saver.owns(handle) }
+  claim succeeds and result
+
+  asker.matches_seed(saver.save(saved))
+}
+
+// The answer depends on the seed and the bytes alone.
+pub fn same_seed_same_answer(one: Store, other: Store, bytes: [u8]) -> Bool {
+  proved require one.seed() == other.seed()
+  claim if succeeds { result }
+
+  one.matches_seed(bytes) == other.matches_seed(bytes)
+}

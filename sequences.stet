@@ -314,6 +314,7 @@ pub fn Store.compare(self, first: Handle, second: Handle) -> Order {
 pub fn Store.save(self, handles: [Handle]) -> List<u8> {
   require every handle in handles { @has(handle) }
   claim can_load(result), @holds_each(handles, saved_in(result))
+  claim is_cut_by(result, @seed())
 
   format.write(saving.recipe_for(@pieces, handles.map(handle => handle.piece())))
 }
@@ -342,6 +343,7 @@ pub fn Store.load(edit self, bytes: [u8]) -> List<Handle> fails CantLoad {
 // no is only advice: the bytes still load, at a higher cost.
 pub fn Store.matches_seed(self, bytes: [u8]) -> Bool fails CantLoad {
   claim succeeds == can_load(bytes)
+  claim if succeeds and is_cut_by(bytes, @seed()) { result }
 
   cuts.suit_seed(recipe_in(bytes), @pieces.seed)
 }
@@ -491,6 +493,11 @@ pub spec fn can_load(bytes: [u8]) -> Bool {
 
 // The items of each sequence that such bytes describe, which no seed or store has a part in.
 pub spec fn saved_in(bytes: [u8]) -> [[Int]] { recipe.sequences_of(format.numbers_in(bytes)) }
+
+// Each piece in such bytes is one that this seed makes, as in all that's saved with it.
+pub spec fn is_cut_by(bytes: [u8], seed: u64) -> Bool {
+  recipe.is_cut_by(format.numbers_in(bytes), seed)
+}
 
 pub spec fn Store.keeps(self, older: Store) -> Bool {
   @seed() == older.seed() and every handle: Handle {

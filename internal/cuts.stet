@@ -4,9 +4,14 @@
 // coins can tell two seeds apart: another seed's would pair something across a cut, before the
 // parts on its two sides were whole.
 
+part proofs/cuts
+
 import masks
-import ./recipe { Recipe }
-import ./rule { Salts }
+import ./plain/trees { Tree, first_merge_in }
+import ./proofs/edges { coin }
+import ./recipe { Recipe, Step, are_trees, is_cut_by, is_tree }
+import ./rule { Round, Salts }
+import ./tosses { bit }
 
 // The last three have a bit for each of the first 64 tosses, which make pieces of about 100 million
 // items. Later tosses aren't checked, so every step takes the same time, and no later era is
@@ -17,14 +22,42 @@ import ./rule { Salts }
 type Coins { fingerprint: u64, early: u64, left: u64, right: u64 }
 
 pub simd fn suit_seed(recipe: Recipe, seed: u64) -> Bool {
+  claim if is_cut_by(recipe.numbers, seed) { result }
+
+  proof unfold is_cut_by(recipe.numbers, seed)
   salts = Salts.new(seed, 0)
   var all = List.filled(recipe.last_step() + 1, Coins.new(0, 0, 0, 0))
   for at in 1..all.size {
-    all[at] = match recipe.step(at) {
-      :item(item) => Coins.new(salts.of_item(item), 0, 0, 0)
-      :pair(left, right) => pair(salts, all[left], all[right]) else return false
-      :run(base, count) => run(salts, all[base], count) else return false
+    invariant all.size == recipe.numbers[0] + 1
+    invariant every made: [Tree] {
+      if made.size == all.size and are_trees(recipe.numbers, seed, made) {
+        every i in 1..at { all[i].are_of(seed, made[i]) }
+      }
     }
+
+    step = recipe.step(at)
+    coins: Coins? = match step {
+      :item(item) => Coins.new(salts.of_item(item), 0, 0, 0)
+      :pair(left, right) => pair(salts, all[left], all[right])
+      :run(base, count) => run(salts, all[base], count)
+    }
+
+    prove every made: [Tree] {
+      if made.size == all.size and are_trees(recipe.numbers, seed, made) {
+        coins is some(found) and found.are_of(seed, made[at])
+      }
+    } by {
+      unfold are_trees(recipe.numbers, seed, made)
+      unfold is_tree(recipe.numbers, made, at)
+      prove step.builds(made, made[at])
+      match step {
+        :item(item) => item_passes(seed, item)
+        :pair(left, right) => pair_passes(seed, made[at], all[left], all[right])
+        :run(base, count) => run_passes(seed, made[at], all[base], count)
+      }
+    }
+
+    all[at] = coins else return false
   }
 
   true
@@ -48,6 +81,8 @@ inline fn run(salts: Salts, base: Coins, count: Int) -> Coins? {
 
 // A piece shows its parts' coins up to its birth, and then its own.
 inline fn Coins.new(fingerprint: u64, early: u64, left: u64, right: u64) -> Coins {
+  claim result.are_from(fingerprint, early, left, right)
+
   own = masks.bitmask_x64(i => rule.leads(fingerprint, 2 * (i + 1))) & ~early
   Coins { fingerprint, early, left: (left & early) | own, right: (right & early) | own }
 }

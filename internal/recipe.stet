@@ -6,7 +6,7 @@
 // names the step that makes one of the sequences.
 
 import leb128
-import ./plain/trees { repeated }
+import ./plain/trees { Tree, repeated }
 
 // A pair has the positions of two steps, and a run has the position of one, and a count.
 pub type Step = item(Int) | pair(Int, Int) | run(Int, Int)
@@ -34,7 +34,7 @@ inline fn step_from(head: u64, value: u64, at: Int) -> Step? {
 
 // Numbers that have been checked, so that following them can't fail. `sizes` has how many items
 // each step makes.
-pub type Recipe { numbers: List<u64>, sizes: List<Int> }
+pub type Recipe { pub readonly numbers: List<u64>, sizes: List<Int> }
   claim is_recipe(@numbers), @sizes.size == @numbers[0] + 1
   claim every at, size in @sizes {
     size == items_of(@numbers, at).size and (size > 0 or at == 0)
@@ -47,6 +47,7 @@ pub fn Recipe.of(take numbers: List<u64>) -> Recipe? {
   claim terminates
   claim (result is not none) == is_recipe(numbers)
   claim if result is some(recipe) { recipe.sequences() == sequences_of(numbers) }
+  claim if result is some(recipe) { recipe.numbers == numbers }
 
   [steps, entries, ..] = numbers else return none
   if 2 + 2 * i128(steps) + i128(entries) != numbers.size { return none }
@@ -173,6 +174,43 @@ pub spec fn Step.makes(self, numbers: [u64], at: Int, items: [Int]) -> Bool {
       and items == items_of(numbers, left) + items_of(numbers, right)
     :run(base, count) =>
       0 < base < at and count >= 2 and items == repeated(items_of(numbers, base), count)
+  }
+}
+
+// Every step makes a piece that this seed's rule would make, and from the same parts.
+pub spec fn is_cut_by(numbers: [u64], seed: u64) -> Bool {
+  opaque
+  numbers.size > 0 and any made: [Tree] {
+    made.size == numbers[0] + 1 and are_trees(numbers, seed, made)
+  }
+}
+
+// `made` has the tree that each step makes.
+pub spec fn are_trees(numbers: [u64], seed: u64, made: [Tree]) -> Bool {
+  opaque
+  every at in 1..made.size { is_tree(numbers, made, at) and made[at].follows_rule(seed) }
+}
+
+pub spec fn is_tree(numbers: [u64], made: [Tree], at: Int) -> Bool {
+  opaque
+  if not (is_step(numbers, at) and at < made.size) { return false }
+  (head, value) = (numbers[2 * at], numbers[2 * at + 1])
+  match made[at] {
+    :item(item) => head == 0 and item == leb128.from_zigzag(value)
+    :pair(_, left, right) =>
+      head > 0 and head % 2 == 0 and left == made[at - head / 2] and right == made[at - value]
+    :run(_, base, count) => head % 2 == 1 and base == made[at - head / 2] and count == value
+  }
+}
+
+// The step would make this tree from those.
+pub spec fn Step.builds(self, made: [Tree], tree: Tree) -> Bool {
+  match self {
+    :item(item) => tree == :item(item)
+    :pair(left, right) =>
+      tree is :pair(_, first, second) and made.get(left) == first and made.get(right) == second
+    :run(base, count) =>
+      tree is :run(_, part, copies) and made.get(base) == part and copies == count
   }
 }
 
