@@ -24,11 +24,9 @@ type Coins { fingerprint: u64, early: u64, left: u64, right: u64 }
 pub simd fn suit_seed(recipe: Recipe, seed: u64) -> Bool {
   claim if is_cut_by(recipe.numbers, seed) { result }
 
-  proof unfold is_cut_by(recipe.numbers, seed)
   salts = Salts.new(seed, 0)
   var all = List.filled(recipe.last_step() + 1, Coins.new(0, 0, 0, 0))
   for at in 1..all.size {
-    invariant all.size == recipe.numbers[0] + 1
     invariant every made: [Tree] {
       if made.size == all.size and are_trees(recipe.numbers, seed, made) {
         every i in 1..at { all[i].are_of(seed, made[i]) }
@@ -47,7 +45,6 @@ pub simd fn suit_seed(recipe: Recipe, seed: u64) -> Bool {
         coins is some(found) and found.are_of(seed, made[at])
       }
     } by {
-      unfold are_trees(recipe.numbers, seed, made)
       unfold is_tree(recipe.numbers, made, at)
       prove step.builds(made, made[at])
       match step {

@@ -152,12 +152,4 @@ proof fn one_more_tree(numbers: [u64], seed: u64, made: [Tree], tree: Tree) {
   require are_trees(numbers, seed, made), tree.follows_rule(seed)
   require is_tree(numbers, made + [tree], made.size)
   claim are_trees(numbers, seed, made + [tree])
-
-  unfold are_trees(numbers, seed, made)
-  prove every at in 1..made.size { is_tree(numbers, made + [tree], at) } by {
-    unfold is_tree(numbers, made, at)
-    unfold is_tree(numbers, made + [tree], at)
-  }
-
-  unfold are_trees(numbers, seed, made + [tree])
 }

@@ -32,8 +32,6 @@ proof fn first_pairing(
   claim every i in 0..min(round / 2, 64) {
     bit(first.right & ~second.left, i) == (2 * (i + 1) == round)
   } by {
-    unfold first.are_of(seed, one)
-    unfold second.are_of(seed, other)
     tosses.bit_of_difference(first.right, second.left, i)
     unfold coin(seed, one, :right, i + 1)
     unfold coin(seed, other, :left, i + 1)
@@ -61,17 +59,6 @@ proof fn after_birth(seed: u64, tree: Tree, early: u64, left: u64, right: u64) {
 
   spec coins = Coins.new(tree.fingerprint(Salts.new(seed, 0)), early, left, right)
   claim coins.are_of(seed, tree)
-
-  prove every i in 0..64 {
-    bit(coins.left, i) == coin(seed, tree, :left, i + 1)
-      and bit(coins.right, i) == coin(seed, tree, :right, i + 1)
-  } by {
-    unfold coin(seed, tree, :left, i + 1)
-    unfold coin(seed, tree, :right, i + 1)
-    unfold tree.leads(seed, 2 * (i + 1))
-  }
-
-  unfold coins.are_of(seed, tree)
 }
 
 proof fn item_passes(seed: u64, item: Int) {
@@ -89,17 +76,9 @@ proof fn pair_passes(seed: u64, tree: Tree, first: Coins, second: Coins) {
   if tree is :pair(round, left, right) {
     pairings = first.right & ~second.left
     first_pairing(seed, left, first, right, second, round)
-    unfold first.are_of(seed, left)
-    unfold second.are_of(seed, right)
     low_zeros(pairings, first.early, left.round())
     low_zeros(pairings, second.early, right.round())
-    prove pairings & (first.early | second.early) == 0
     up_to_first(pairings, round)
-    prove every i in 0..min(round / 2, 64) {
-      coin(seed, tree, :left, i + 1) == coin(seed, left, :left, i + 1)
-        and coin(seed, tree, :right, i + 1) == coin(seed, right, :right, i + 1)
-    }
-
     after_birth(seed, tree, pairings ^ (pairings -% 1), first.left, second.right)
   }
 }
@@ -112,13 +91,7 @@ proof fn run_passes(seed: u64, tree: Tree, base: Coins, count: Int) {
   if tree is :run(round, part, _) {
     edges.run_of_copies(seed, tree)
     first_pairing(seed, part, base, part, base, round)
-    unfold base.are_of(seed, part)
     low_zeros(base.right & ~base.left, base.early, part.round())
-    prove every i in 0..min(round / 2, 64) {
-      coin(seed, tree, :left, i + 1) == coin(seed, part, :left, i + 1)
-        and coin(seed, tree, :right, i + 1) == coin(seed, part, :right, i + 1)
-    }
-
     after_birth(seed, tree, base.early, base.left, base.right)
   }
 }
@@ -126,10 +99,6 @@ proof fn run_passes(seed: u64, tree: Tree, base: Coins, count: Int) {
 proof fn low_zeros(bits: u64, early: u64, round: Round) {
   require are_early(early, round), every i in 0..min(round / 2, 64) { not bit(bits, i) }
   claim bits & early == 0
-
-  i = (bits & early).trailing_zeros()
-  unfold bit(bits, i)
-  unfold bit(early, i)
 }
 
 proof fn up_to_first(bits: u64, round: Round) {
@@ -137,8 +106,6 @@ proof fn up_to_first(bits: u64, round: Round) {
   require every i in 0..min(round / 2, 64) { bit(bits, i) == (2 * (i + 1) == round) }
   claim are_early(bits ^ (bits -% 1), round)
 
-  unfold bit(bits, bits.trailing_zeros())
-  unfold bit(bits, round / 2 - 1)
   prove bits.trailing_zeros() == min(round / 2 - 1, 64)
   prove every i in 0..64 { bit(bits ^ (bits -% 1), i) == (i <= bits.trailing_zeros()) }
 }
