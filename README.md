@@ -44,6 +44,7 @@ An item is any `Int`. A text is stored as its code points, so its positions coun
 | `pieces_at(a, round)` | The handles of a's pieces at the end of a round, which make content-defined chunks |
 | `save(handles)` | Bytes that hold these sequences |
 | `load(bytes)` | The handles of the sequences that any store saved in these bytes, in their order |
+| `matches_seed(bytes)` | Whether these bytes were saved with this store's seed, so far as their cuts show (see below) |
 | `has(a)`, `piece_count()` | Whether a handle is this store's, and how many pieces the store holds |
 
 - A position outside the sequence fails with `OutOfRange`. More than 2^63 - 1 items fails with
@@ -68,7 +69,7 @@ An item is any `Int`. A text is stored as its code points, so its positions coun
 
 ## Saving and loading
 This keeps a history between runs, and gives back the memory of all but its last two versions.
-Neither call touches files. `stet needs src/main.stet --fix` lets your program use these two.
+None of the calls touches files. `stet needs src/main.stet --fix` lets your program use these two.
 
 ```stet
 import io
@@ -81,11 +82,18 @@ fn main() {
   seed = io.read("seed").le64(0) else panic("the seed's file is damaged")
 
   var store = Store.new(seed), history = List<Handle>()
-  if io.exists("history") { history = store.load(io.read("history")) }
+  if io.exists("history") {
+    saved = io.read("history")
+    if not store.matches_seed(saved) {
+      Console.print("The history was saved with another seed, so it's slower to load this time.")
+    }
+
+    history = store.load(saved)
+  }
 
   latest = history.last() else sequences.empty
-  history.push(store.join(latest, store.add_text("la")))
-  Console.print("{history.map(version => store.text(version) else "?").join(" ")}")
+  history.push(store.join(latest, store.add_text("The quick brown fox jumps over the lazy dog.")))
+  for version in history { Console.print(store.text(version) else "?") }
 
   // Dropping the old store frees its memory. Its handles go with it, so use the loaded ones.
   bytes = store.save(history.last_items(2))
@@ -120,8 +128,30 @@ million pieces and 138 MB. Each load is a new run, and its memory is the whole p
 | Pieces and memory after that | 1.0 million, 60 MB (peak 91 MB) | 3.8 million, 146 MB (peak 267 MB) |
 | Time to load with another seed | 0.4 s | 5 to 7 s |
 | Pieces and memory after that | 1.1 million, 63 MB (peak 94 MB) | 11.4 million, 388 MB (peak 512 MB) |
+| Time for `matches_seed` to say yes | 0.1 s (peak 63 MB) | 0.3 to 0.4 s (peak 237 MB) |
+| Time for it to say no | 0.03 s | 0.1 s |
 
 The last version is then at least as quick to read as it was in the store that saved it.
+
+### Asking about the seed
+`store.matches_seed(bytes)` says, before you pay for a load, whether the bytes were saved with this
+store's seed. After a no you can try your other seeds, each with a new store, or load anyway and plan
+the extra save and load.
+
+- Bytes that were saved with the seed always get a yes, whichever store saved them and whatever this
+  one holds. Asking changes nothing. Bytes that `load` refuses fail with `CantLoad` here too.
+- The format hasn't changed, so it works on bytes that you've already saved. They don't have the seed
+  in them, so it checks that each piece ends where this seed would end it.
+- **Another seed's bytes also get a yes if both seeds cut them alike.** Then they're the very bytes
+  that this seed would save, and cost nothing extra to load. That's always so for an empty list or
+  "aaab", and common for a few items or a repeat of a few. In a million trials each, another seed said
+  yes to "the" 50% of the time, to "la" repeated 100 times 38%, to 10 characters of a sentence 0.1%, and
+  to 20 characters never.
+- It checks every piece, but only for the first 128 rounds of the parse, which make pieces of about 100
+  million items. Two seeds that cut alike through all of those count as the same.
+- Handwritten bytes may get either answer, so a yes doesn't show that the writer knew the seed.
+- Its time and memory follow the number of bytes, however long the sequences are and however large the
+  store. The times above are with AVX-512. With no vector code, a yes for all versions took 0.7 to 0.9 s.
 
 ### The format
 Later releases will go on loading this version. A *number* is an unsigned LEB128 varint of up to 64
@@ -175,6 +205,7 @@ These make it quick, and none of them changes where a piece ends:
 | ranks.stet | `has` finds a handle among those that the store has issued, without a search. |
 | boundary.stet, loading.stet | A load checks a saved pair along the two edges that touch, and only reparses if that fails. |
 | planning.stet | A load parses stretches that are mostly new as `add` does, so their items are packed. |
+| cuts.stet | `matches_seed` checks 64 tosses of a saved piece at once, and needs no table. |
 
 internal/plain/ is the same package written plainly. It isn't built into your program, and nor is
 internal/proofs/, which has each module's lemmas.
@@ -228,6 +259,9 @@ hashes collide. They're the claims in sequences.stet.
 - `load` fails exactly when the bytes aren't in the format above. Otherwise it gives the items that
   they describe, as handles that `has` accepts, and all these rules still hold, whatever the bytes were.
   Checking the bytes always ends, and never panics.
+- `matches_seed` says yes to what any store with the same seed has saved, and fails exactly when `load`
+  would. Two stores with the same seed give the same answer for any bytes. It can't change the store,
+  which it only reads. That it ever says no is only tested.
 - A call fails with `OutOfRange` exactly when a position is outside the sequence, and otherwise with
   `TooLong` exactly when the result would be too long. A call that fails changes nothing.
 
@@ -252,6 +286,8 @@ None says anything about time, memory or `piece_count`.
   size (tests/saving.tests).
 - That a load with the same seed adds only the missing pieces, and that a long repeat costs about as
   much as a short one with another (tests/loading.tests). The times above are only measured.
+- That `matches_seed` says no to another seed's bytes (tests/seeds.tests), unless this seed would save
+  the same ones (tests/plain.tests), and that it knows the seed of an old sample (tests/bytes.tests).
 - That bytes fail if they're cut short, added to or changed in one place, and that a sample from
   version 1 still loads (tests/bytes.tests).
 - That another store's handle is refused by every call, and that a copy of a store refuses the
@@ -264,4 +300,4 @@ The tests also compare the calls with plain lists, and the boundaries with a pla
 make fingerprints collide on purpose. tests/plain.tests makes the same calls on internal/plain/, and
 expects the same answers, the same boundaries, the same number of pieces and the same saved bytes. It
 also loads made-up bytes into both. test/load.sh expects the plain version's answers for the whole
-load, and test/history.sh saves and loads the history above.
+load, and test/history.sh saves, loads and asks about the history above.

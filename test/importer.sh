@@ -33,12 +33,26 @@ END
 # This one keeps its last two versions between runs.
 example 2 > src/main.stet
 stet needs src/main.stet --fix
+line="The quick brown fox jumps over the lazy dog."
 release_prints <<END
-la
+$line
 END
 out/main
 out/main
-test "$(out/main)" = "lala lalala lalalala"
+test "$(out/main)" = "$line$line
+$line$line$line
+$line$line$line$line"
+
+# If its seed is lost, it says so once, and keeps the history.
+rm seed
+three=$line$line$line
+test "$(out/main)" = "The history was saved with another seed, so it's slower to load this time.
+$three
+$three$line
+$three$line$line"
+test "$(out/main)" = "$three$line
+$three$line$line
+$three$three"
 
 # A release only proves what the program reaches, so the next one has to use every call and lemma.
 for name in $(sed -nE 's/^pub (inline |proof )?fn ([A-Za-z]+\.)?([a-z_0-9]+).*/\3/p' "$package/sequences.stet"); do
