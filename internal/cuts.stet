@@ -9,7 +9,7 @@ part proofs/cuts
 import masks
 import ./plain/trees { Tree, first_merge_in }
 import ./proofs/edges { coin }
-import ./recipe { Recipe, Step, are_trees, is_cut_by, is_tree }
+import ./recipe { Recipe, Step, are_all_trees, is_cut_by, is_tree }
 import ./rule { Round, Salts }
 import ./tosses { bit }
 
@@ -28,7 +28,7 @@ pub simd fn suit_seed(recipe: Recipe, seed: u64) -> Bool {
   var all = List.filled(recipe.last_step() + 1, Coins.new(0, 0, 0, 0))
   for at in 1..all.size {
     invariant every made: [Tree] {
-      if made.size == all.size and are_trees(recipe.numbers, seed, made) {
+      if are_all_trees(recipe.numbers, seed, made) {
         every i in 1..at { all[i].are_of(seed, made[i]) }
       }
     }
@@ -41,7 +41,7 @@ pub simd fn suit_seed(recipe: Recipe, seed: u64) -> Bool {
     }
 
     prove every made: [Tree] {
-      if made.size == all.size and are_trees(recipe.numbers, seed, made) {
+      if are_all_trees(recipe.numbers, seed, made) {
         coins is some(found) and found.are_of(seed, made[at])
       }
     } by {

@@ -180,12 +180,16 @@ pub spec fn Step.makes(self, numbers: [u64], at: Int, items: [Int]) -> Bool {
 // Every step makes a piece that this seed's rule would make, and from the same parts.
 pub spec fn is_cut_by(numbers: [u64], seed: u64) -> Bool {
   opaque
-  numbers.size > 0 and any made: [Tree] {
-    made.size == numbers[0] + 1 and are_trees(numbers, seed, made)
-  }
+  any made: [Tree] { are_all_trees(numbers, seed, made) }
 }
 
 // `made` has the tree that each step makes.
+pub spec fn are_all_trees(numbers: [u64], seed: u64, made: [Tree]) -> Bool {
+  opaque
+  numbers.size > 0 and made.size == numbers[0] + 1 and are_trees(numbers, seed, made)
+}
+
+// The same, for as many steps as it has.
 pub spec fn are_trees(numbers: [u64], seed: u64, made: [Tree]) -> Bool {
   opaque
   every at in 1..made.size { is_tree(numbers, made, at) and made[at].follows_rule(seed) }

@@ -41,6 +41,7 @@ pub fn recipe_for(pieces: Pieces, roots: [Piece]) -> List<u64> {
   prove recipe.entries_of(numbers) == entries
   proof same_steps(written, numbers, written.size / 2 - 1)
   proof same_trees(written, numbers, pieces.seed, made)
+  prove recipe.are_all_trees(numbers, pieces.seed, made)
   numbers
 }
 
@@ -136,7 +137,6 @@ proof fn same_trees(one: [u64], other: [u64], seed: u64, made: [Tree]) {
   require are_trees(one, seed, made), 0 < 2 * made.size <= min(one.size, other.size)
   require every i in 2..2 * made.size { one[i] == other[i] }
   claim are_trees(other, seed, made)
-  claim if made.size == other[0] + 1 { recipe.is_cut_by(other, seed) }
 
   unfold are_trees(one, seed, made)
   prove every at in 1..made.size { is_tree(other, made, at) } by {
@@ -145,7 +145,6 @@ proof fn same_trees(one: [u64], other: [u64], seed: u64, made: [Tree]) {
   }
 
   unfold are_trees(other, seed, made)
-  unfold recipe.is_cut_by(other, seed)
 }
 
 proof fn one_more_tree(numbers: [u64], seed: u64, made: [Tree], tree: Tree) {
