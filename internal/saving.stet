@@ -41,6 +41,8 @@ pub fn recipe_for(pieces: Pieces, roots: [Piece]) -> List<u64> {
   prove recipe.entries_of(numbers) == entries
   proof same_steps(written, numbers, written.size / 2 - 1)
   proof same_trees(written, numbers, pieces.seed, made)
+
+  // These are the trees that `is_cut_by` asks for.
   prove recipe.are_all_trees(numbers, pieces.seed, made)
   numbers
 }
@@ -137,14 +139,6 @@ proof fn same_trees(one: [u64], other: [u64], seed: u64, made: [Tree]) {
   require are_trees(one, seed, made), 0 < 2 * made.size <= min(one.size, other.size)
   require every i in 2..2 * made.size { one[i] == other[i] }
   claim are_trees(other, seed, made)
-
-  unfold are_trees(one, seed, made)
-  prove every at in 1..made.size { is_tree(other, made, at) } by {
-    unfold is_tree(one, made, at)
-    unfold is_tree(other, made, at)
-  }
-
-  unfold are_trees(other, seed, made)
 }
 
 proof fn one_more_tree(numbers: [u64], seed: u64, made: [Tree], tree: Tree) {
