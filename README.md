@@ -243,33 +243,33 @@ bench/unusual.stet has tiny stores, 64-bit items, long repeats and enormous sequ
 
 ## What's proved
 These are proved of the code that you run, for every seed and every handle that `has` accepts, even if
-hashes collide. They're the claims in sequences.stet.
+hashes collide. They say what a call gives if it returns. That it does return, without a panic, is only
+tested, and nothing is proved about time, memory or `piece_count`. The main claims are in sequences.stet.
 - Two handles from one store are equal exactly when their contents are.
 - No call changes the contents of an old handle, makes `has` refuse it, or changes the seed.
-- Two stores with the same seed cut the same contents into the same pieces, in every round, whatever
-  either did before.
+- The pieces from `pieces_at` make up the whole sequence, in order. Two stores with the same seed cut
+  the same contents into the same pieces, in every round, whatever either did before.
 - `add`, `join`, `split`, `slice` and `replace` give exactly the items that they would on a list, and
   `has` accepts the handles that they return.
 - `size`, `get`, `items`, `items_in`, `compare`, `shared_prefix` and `shared_suffix` give the answers
   that a list would.
-- `add_text` and `code_points` give a text's code points. `text` gives the text that has a sequence's,
+- `add_text` and `code_points` give a text's code points. `text` turns code points back into text,
   and is none exactly when an item isn't a character.
 - What `save` returns loads into any store, whatever its seed or history, and gives exactly the items
   that were saved, in the same order.
 - `load` fails exactly when the bytes aren't in the format above. Otherwise it gives the items that
-  they describe, as handles that `has` accepts, and all these rules still hold, whatever the bytes were.
-  Checking the bytes always ends, and never panics.
+  they describe, as handles that `has` accepts. No bytes can make a store break any of these rules.
+- The first step of `load` and `matches_seed`, which checks the format, always ends and never panics,
+  whatever the bytes. That isn't proved of the work that follows it.
 - `matches_seed` says yes to what any store with the same seed has saved, and fails exactly when `load`
   would. Two stores with the same seed give the same answer for any bytes. It can't change the store,
   which it only reads. That it ever says no is only tested.
-- A call fails with `OutOfRange` exactly when a position is outside the sequence, and otherwise with
-  `TooLong` exactly when the result would be too long. A call that fails changes nothing.
+- `split`, `slice`, `replace` and `items_in` fail with `OutOfRange` exactly when a position is outside
+  the sequence, or a range ends before it starts. Otherwise, `join` and `replace` fail with `TooLong`
+  exactly when the result would have more than 2^63 - 1 items. A call that fails changes nothing.
 
 proved.stet uses these as a caller would, to prove such things as that joining the halves of a split
 gives the old handle.
-
-Apart from that check of the bytes, every proof is about the calls that return.
-None says anything about time, memory or `piece_count`.
 
 ## What's checked at run time
 - Each call tests its handles with `has`, and panics if one fails.
