@@ -294,8 +294,9 @@ gives the old handle.
   original's later handles (tests/handles.tests). It can't be proved, since two stores may give the
   same handle to different items.
 - That a program which imports the package can be released, since it proves the claims again
-  (slow/importer.sh). The first time, that takes about half a minute on four cores. That script also
-  runs the examples above. `stet test` doesn't run it, so run `sh slow/importer.sh` after a change.
+  (test/importer.sh). The first time, that takes most of a minute on four cores.
+- That the examples above can be released, and run as shown (test/first_example.sh and
+  test/history_example.sh). `stet test --scripts` runs all the scripts in test/.
 
 The tests also compare the calls with plain lists, and the boundaries with a plain parser, and they
 make fingerprints collide on purpose. tests/plain.tests makes the same calls on internal/plain/, and

@@ -1,4 +1,4 @@
-// Uses every call and lemma that the package offers. slow/importer.sh releases it as a program of
+// Uses every call and lemma that the package offers. test/importer.sh releases it as a program of
 // its own.
 
 import sequences { Handle, Store, code_points }

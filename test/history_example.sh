@@ -1,0 +1,28 @@
+#!/bin/sh
+# Releases README.md's example that keeps a history, and runs it.
+set -e
+. test/support/new_program.sh
+
+# It keeps its last two versions between runs.
+example 2 > src/main.stet
+stet needs src/main.stet --fix
+line="The quick brown fox jumps over the lazy dog."
+release_prints <<END
+$line
+END
+out/main
+out/main
+test "$(out/main)" = "$line$line
+$line$line$line
+$line$line$line$line"
+
+# If its seed is lost, it says so once, and keeps the history.
+rm seed
+three=$line$line$line
+test "$(out/main)" = "The history was saved with another seed, so it's slower to load this time.
+$three
+$three$line
+$three$line$line"
+test "$(out/main)" = "$three$line
+$three$line$line
+$three$three"
