@@ -26,3 +26,16 @@ $three$line$line"
 test "$(out/main)" = "$three$line
 $three$line$line
 $three$three"
+
+# Runs that overlap share one seed, and keep every edit.
+program=$folder/out/main
+mkdir "$folder/together"
+cd "$folder/together"
+runs=
+for run in 1 2 3 4 5 6 7 8; do
+  "$program" > "$folder/printed.$run" &
+  runs="$runs $!"
+done
+for run in $runs; do wait "$run"; done
+test "$("$program" | tail -n 1)" = "$three$three$three" || { echo "an edit was lost"; exit 1; }
+if grep "another seed" "$folder"/printed.?; then exit 1; fi
