@@ -25,6 +25,7 @@
 11. Bytes that any release has saved load in every later one.
 12. Bytes that were saved with a store's seed, by any release, get a yes from its `matches_seed`.
 13. Whatever the bytes, `matches_seed` leaves the store as it was, and fails exactly when a load would.
+14. A run of README.md's history example that exits with 0 has kept its edit.
 
 ## Other rules
 - A save's time doesn't depend on the rest of the store.

@@ -69,7 +69,7 @@ An item is any `Int`. A text is stored as its code points, so its positions coun
 
 ## Saving and loading
 This keeps a history between runs, and gives back the memory of all but its last two versions.
-None of the calls touches files. `stet needs src/main.stet --fix` lets your program use these two.
+None of the calls touches files. `stet needs src/main.stet --fix` lets your program use these three.
 
 ```stet
 import io
@@ -77,6 +77,10 @@ import local/sequences { Handle, Store }
 
 // allow(slow-guard): each call checks its handles, which is quick.
 fn main() {
+  // Runs that overlap wait here for their turn, or they'd save over each other's seed and edits.
+  // The lock lasts until main ends. It needs a file of its own, since a save replaces its file.
+  _lock = io.lock("history.lock")
+
   // The seed isn't in the saved bytes, so it has a file of its own, which only its owner can read.
   if not io.exists("seed") { io.save_private("seed", Random.bytes(8)) }
   seed = io.read("seed").le64(0) else panic("the seed's file is damaged")
@@ -296,7 +300,8 @@ gives the old handle.
 - That a program which imports the package can be released, since it proves the claims again
   (test/importer.sh). The first time, that takes most of a minute on four cores.
 - That the examples above can be released, and run as shown (test/first_example.sh and
-  test/history_example.sh). `stet test --scripts` runs all the scripts in test/.
+  test/history_example.sh), and that runs of the second that overlap share a seed and keep every edit.
+  `stet test --scripts` runs all the scripts in test/.
 
 The tests also compare the calls with plain lists, and the boundaries with a plain parser, and they
 make fingerprints collide on purpose. tests/plain.tests makes the same calls on internal/plain/, and
