@@ -39,3 +39,15 @@ done
 for run in $runs; do wait "$run"; done
 test "$("$program" | tail -n 1)" = "$three$three$three" || { echo "an edit was lost"; exit 1; }
 if grep "another seed" "$folder"/printed.?; then exit 1; fi
+
+# These 22 bytes are 2^40 copies of "a".
+printf 'SEQS\001\002\001\000\302\001\003\200\200\200\200\200\040\002\162\023\140\232' > history
+"$program" > printed
+"$program" >> printed
+diff - printed <<END
+(1,099,511,627,776 items)
+(1,099,511,627,820 items)
+(1,099,511,627,776 items)
+(1,099,511,627,820 items)
+(1,099,511,627,864 items)
+END
