@@ -51,3 +51,38 @@ diff - printed <<END
 (1,099,511,627,820 items)
 (1,099,511,627,864 items)
 END
+
+varint() {
+  rest=$1
+  while [ "$rest" -ge 128 ]; do
+    printf "\\$(printf %o $((128 + rest % 128)))"
+    rest=$((rest / 128))
+  done
+  printf "\\$(printf %o "$rest")"
+}
+
+# Writes a history with this many copies of "a", then one "a", and then the copies again.
+write_history() {
+  { printf 'SEQS\001\002\003\000\302\001\003'; varint "$1"; printf '\002\001\002'; } > body
+  { cat body; gzip < body | tail -c 8 | head -c 4; } > history  # gzip has the same check value.
+}
+
+# The line for this many copies of "a", followed by this text, but with no commas.
+line_for() {
+  if [ $(($1 + ${#2})) -le 1000000 ]; then
+    printf "%$1s" "" | tr " " a
+    echo "$2"
+  else
+    echo "($(($1 + ${#2})) items)"
+  fi
+}
+
+# A version of any size gets a line, which has its text only up to a million items.
+sizes="999956 999957 1000000 1000001 $((0x7fffffffffffffff - ${#line}))"
+for bits in $(seq 62); do sizes="$sizes $((1 << bits))"; done
+for size in $sizes; do
+  write_history "$size"
+  "$program" > printed
+  { line_for "$size" ""; echo a; line_for "$size" ""; line_for "$size" "$line"; } > expected
+  tr -d , < printed | cmp - expected || { echo "it's wrong for a history of $size items"; exit 1; }
+done
