@@ -97,7 +97,15 @@ fn main() {
 
   latest = history.last() else sequences.empty
   history.push(store.join(latest, store.add_text("The quick brown fox jumps over the lazy dog.")))
-  for version in history { Console.print(store.text(version) else "?") }
+  for version in history {
+    // A few bytes can hold a sequence that's far too long to copy out.
+    size = store.size(version)
+    if size > 1_000_000 {
+      Console.print("({size.with_commas()} items)")
+    } else {
+      Console.print(store.text(version) else "?")
+    }
+  }
 
   // Dropping the old store frees its memory. Its handles go with it, so use the loaded ones.
   bytes = store.save(history.last_items(2))
@@ -301,7 +309,7 @@ gives the old handle.
   (test/importer.sh). The first time, that takes most of a minute on four cores.
 - That the examples above can be released, and run as shown (test/first_example.sh and
   test/history_example.sh), and that runs of the second that overlap share a seed and keep every edit.
-  `stet test --scripts` runs all the scripts in test/.
+  It's also given versions of up to 2^63 - 1 items. `stet test --scripts` runs all the scripts in test/.
 
 The tests also compare the calls with plain lists, and the boundaries with a plain parser, and they
 make fingerprints collide on purpose. tests/plain.tests makes the same calls on internal/plain/, and
