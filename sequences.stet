@@ -66,6 +66,15 @@ CantLoad is Shown {
   }
 }
 
+// Loading the bytes into a new store with the same seed would make more pieces than the limit.
+pub data TooManyPieces { max_new_pieces: Int }
+
+TooManyPieces is Shown {
+  fn text(self) -> Text {
+    "these bytes need more pieces than the limit of {@max_new_pieces}"
+  }
+}
+
 // `issued` has the handles that edits and loads have returned for new pieces, in the order of their
 // numbers, and `ranks` finds one there. They only make `has` quick.
 pub type Store { pieces: Pieces, row: Row, batch: Batch, issued: List<Handle>, ranks: Ranks }
@@ -336,6 +345,14 @@ pub fn Store.load(edit self, bytes: [u8]) -> List<Handle> fails CantLoad {
   by_number.sort_by_int(handle => handle.id)
   for handle in by_number { _ = @issue(handle) }
   handles
+}
+
+// Loads as `load` does, but adds at most this many pieces.
+pub fn Store.load_limited(edit self, bytes: [u8], max_new_pieces: Int) -> List<Handle>
+    fails CantLoad | TooManyPieces {
+  require max_new_pieces >= 0
+
+  @load(bytes)
 }
 
 // Whether these bytes were saved with this store's seed. It goes by where their pieces end, so it

@@ -28,6 +28,8 @@ fn main() {
   Console.print("{other.matches_seed(bytes)}")
   loaded = other.load(bytes)
   Console.print("{other.text(loaded[0]) else "?"} {loaded[1] == same_word}")
+  reloaded = other.load_limited(bytes, 100)
+  Console.print("{reloaded == loaded}")
 }
 
 // allow(slow-guard): as above.

@@ -19,4 +19,5 @@ ban ana banana an bandana
 true true
 true
 bandana true
+true
 END

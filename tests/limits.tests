@@ -1,0 +1,91 @@
+// Loads with a limit on new pieces.
+
+import codec
+import random
+import sequences { CantLoad, Store, TooManyPieces, empty }
+import tasks
+import ../internal/format
+
+// Each block has 30 items of its own, and then layers of 30 random pairs from the layer below. Its
+// top layer's are entries, of 2^62 items each.
+fn costly_bytes(blocks: Int) -> List<u8> {
+  var numbers: List<u64> = [u64(blocks * 30 * 63), u64(blocks * 30)], rng = random.new(1)
+  for block in 0..blocks {
+    for i in 0..30 { numbers.extend([0, u64(2 * (30 * block + i))]) }
+    for i in 0..30 * 62 {
+      (left, right) = (i % 30 + rng.between(1, 30), i % 30 + rng.between(1, 30))
+      numbers.extend([u64(2 * left), u64(right)])
+    }
+  }
+
+  for block in 1..=blocks {
+    for i in 0..30 { numbers.push(u64(block * 30 * 63 - i)) }
+  }
+
+  format.write(numbers)
+}
+
+// The whole load would take about 490 MB.
+test "a small file that would fill the store is refused, within 150 MB" {
+  set_time_limit(120s)
+  bytes = costly_bytes(1000)
+  tasks.isolated(limits: tasks.Limits { memory: 150_000_000 }, () => {
+    var store = Store.new(7)
+    hello = store.add_text("hello")
+    piece_count = store.piece_count()
+    expect store.load_limited(bytes, 100_000) fails TooManyPieces { max_new_pieces: 100_000 }
+    expect store.piece_count() == piece_count and store.text(hello) == "hello"
+  })
+}
+
+test "README.md's bytes need a limit of 4" (seed: u64) {
+  bytes = codec.from_hex("5345515301040200c201030300c4010401040058ab9869") else panic("it's hex")
+  var store = Store.new(seed)
+  for limit in [0, 3] {
+    expect store.load_limited(bytes, limit) fails TooManyPieces { .. }
+    expect store.piece_count() == 0
+  }
+
+  [first, second] = store.load_limited(bytes, 4) else panic("two were saved")
+  expect store.text(first) == "aaab" and second == empty and store.piece_count() == 4
+}
+
+test "the empty sequence loads at a limit of 0" (seed: u64) {
+  var store = Store.new(seed)
+  expect store.load_limited(Store.new(1).save([empty]), 0) == [empty]
+}
+
+const counting: List<Int> = List.filled_by(10_000, i => i)
+
+fn saved_counting() -> List<u8> {
+  var saver = Store.new(1)
+  saver.save([saver.add(counting)])
+}
+
+test "a store's older pieces don't count against the limit" {
+  var store = Store.new(1)
+  _ = store.add([-1, -2])
+  expect store.load_limited(saved_counting(), 19_998) fails TooManyPieces { .. }
+  expect store.piece_count() == 3
+
+  loaded = store.load_limited(saved_counting(), 19_999)
+  expect store.piece_count() == 20_002 and loaded == [store.add(counting)]
+}
+
+test "spare pieces count against the limit" {
+  var store = Store.new(2)
+  expect store.load_limited(saved_counting(), 20_062) fails TooManyPieces { .. }
+  loaded = store.load_limited(saved_counting(), 20_063)
+  expect store.piece_count() == 20_063 and loaded == [store.add(counting)]
+}
+
+test "damaged bytes can't be loaded, whatever the limit" {
+  var store = Store.new(each(1, 2))
+  bytes = saved_counting()
+  expect store.load_limited(bytes[..bytes.size - 1], each(0, Int.max_value())) fails CantLoad {}
+  expect store.load_limited(bytes, Int.max_value()) == [store.add(counting)]
+}
+
+test "the failure gives the limit" {
+  expect "{TooManyPieces { max_new_pieces: 12 }}".contains("limit of 12")
+}
