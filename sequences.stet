@@ -351,6 +351,10 @@ pub fn Store.load(edit self, bytes: [u8]) -> List<Handle> fails CantLoad {
 pub fn Store.load_limited(edit self, bytes: [u8], max_new_pieces: Int) -> List<Handle>
     fails CantLoad | TooManyPieces {
   require max_new_pieces >= 0
+  claim if can_load(bytes) { succeeds or fails TooManyPieces } else { fails CantLoad }
+  claim if fails { identical(self, old self) }
+  claim if succeeds { @holds_each(result, saved_in(bytes)) }
+  claim @piece_count() <= (old self).piece_count() + max_new_pieces
 
   @load(bytes)
 }

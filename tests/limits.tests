@@ -1,10 +1,11 @@
 // Loads with a limit on new pieces.
 
 import codec
-import random
-import sequences { CantLoad, Store, TooManyPieces, empty }
+import random { Rng }
+import sequences { CantLoad, Handle, Store, TooManyPieces, empty }
 import tasks
 import ../internal/format
+import ./handwritten { any_numbers }
 
 // Each block has 30 items of its own, and then layers of 30 random pairs from the layer below. Its
 // top layer's are entries, of 2^62 items each.
@@ -88,4 +89,58 @@ test "damaged bytes can't be loaded, whatever the limit" {
 
 test "the failure gives the limit" {
   expect "{TooManyPieces { max_new_pieces: 12 }}".contains("limit of 12")
+}
+
+// Loads the bytes, and expects the limit to decide just whether that happens.
+fn check_limits(edit store: Store, seed: u64, bytes: [u8], edit rng: Rng) {
+  var new_store = Store.new(seed), unlimited = copy store
+  before = store.piece_count()
+  _ = new_store.load(bytes) catch CantLoad(_) {
+    for limit in [0, rng.below(100), Int.max_value()] {
+      expect store.load_limited(bytes, limit) fails CantLoad {}
+      expect store.piece_count() == before
+    }
+
+    return
+  }
+
+  needed = new_store.piece_count()
+  if needed > 0 {
+    for limit in [0, rng.below(needed), needed - 1] {
+      expect store.load_limited(bytes, limit) fails TooManyPieces { .. }
+      expect store.piece_count() == before
+    }
+  }
+
+  enough = [needed, needed + 1, Int.max_value()][rng.below(3)]
+  expect store.load_limited(bytes, enough) == unlimited.load(bytes)
+  expect store.piece_count() == unlimited.piece_count() and store.piece_count() <= before + needed
+}
+
+test "handwritten bytes load exactly when a new store would keep to the limit" (seed: u64) {
+  var store = Store.new(seed), rng = random.new(seed)
+  for _ in 0..5 {
+    bytes = format.write(any_numbers(edit rng))
+    check_limits(edit store, seed, bytes, edit rng)
+  }
+}
+
+// The store has more of the pieces each time, and sometimes all of them.
+test "saved versions load exactly when a new store would keep to the limit" (seeds: [u64; 2]) {
+  seed = seeds[each(0, 1)]
+  var saver = Store.new(seeds[0]), store = Store.new(seed), rng = random.new(seeds[0])
+  kinds = [2, 3, 40, 1 << 40][rng.below(4)]
+  var versions: List<Handle> = [saver.add(List.filled_by(rng.below(300), _ => rng.below(kinds)))]
+  for _ in 0..8 {
+    version = versions[rng.below(versions.size)]
+    at = rng.between(0, saver.size(version))
+    versions.push(match rng.below(4) {
+      0 => version
+      1 => saver.join(version, versions[rng.below(versions.size)])
+      else => saver.replace(version, at, at, List.filled_by(rng.below(50), _ => rng.below(kinds)))
+    })
+
+    bytes = saver.save(versions.last_items(rng.below(5)))
+    check_limits(edit store, seed, bytes, edit rng)
+  }
 }

@@ -7,6 +7,7 @@ import sequences { Handle, Store }
 import ../internal/collisions
 import ../internal/format
 import ../internal/plain/store as plain
+import ./handwritten { any_numbers }
 
 // One sequence's handles in the two stores.
 data Twin { fast: Handle, plain: plain.Handle }
@@ -210,29 +211,6 @@ test "another seed's bytes get the plain version's answer" (seeds: [u64; 2]) {
     bytes = saver.save([handle])
     expect both.fast.matches_seed(bytes) == both.plain.matches_seed(bytes)
   }
-}
-
-// Numbers that nearly always describe some sequences, cut in any way.
-fn any_numbers(edit rng: Rng) -> List<u64> {
-  steps = rng.below(25)
-  var numbers: List<u64> = [u64(steps), u64(steps + 1)]
-  for at in 1..=steps {
-    earlier = max(at - 1, 1)
-    (back, other) = (u64(rng.between(1, min(earlier, 4))), u64(rng.between(1, earlier)))
-    numbers.extend(match if at == 1 { 0 } else { rng.below(8) } {
-      0 | 1 => [0, u64(rng.below(3))]
-      2 => [2 * back + 1, u64(rng.between(2, 5))]
-      3 => [2 * back + 1, 2 + (rng.next() >> rng.between(30, 63))]
-      else => [2 * back, other]
-    })
-  }
-
-  for at in 0..=steps { numbers.push(u64(at)) }
-  if rng.below(4) == 0 {
-    numbers[rng.below(numbers.size)] = rng.next() >> rng.below(64)
-  }
-
-  numbers
 }
 
 // Equal bytes show that the two have cut the same contents in the same places.
