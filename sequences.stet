@@ -337,14 +337,9 @@ pub fn Store.load(edit self, bytes: [u8]) -> List<Handle> fails CantLoad {
   claim if succeeds { @holds_each(result, saved_in(bytes)) }
 
   checked = recipe_in(bytes)
-  found = loading.follow(edit @pieces, edit @row, edit @batch, checked)
-  handles = found.map(piece => @handle(piece))
-
-  // `issue` only keeps handles that come in the order of their numbers.
-  var by_number = copy handles
-  by_number.sort_by_int(handle => handle.id)
-  for handle in by_number { _ = @issue(handle) }
-  handles
+  followed =
+    loading.follow(edit @pieces, edit @row, edit @batch, checked) else panic("there's no limit")
+  @issue_each(followed.entries(checked))
 }
 
 // Loads as `load` does, but adds at most this many pieces.
@@ -434,6 +429,20 @@ fn Store.splice(
   }
 
   @issue(@handle(piece))
+}
+
+fn Store.issue_each(edit self, found: [Piece]) -> List<Handle> {
+  proved require every piece in found { @pieces.fits(piece) }
+  claim identical(@pieces, old @pieces), result.size == found.size
+  claim every i, handle in result { @owns(handle) and handle.id == found[i].id }
+
+  handles = found.map(piece => @handle(piece))
+
+  // `issue` only keeps handles that come in the order of their numbers.
+  var by_number = copy handles
+  by_number.sort_by_int(handle => handle.id)
+  for handle in by_number { _ = @issue(handle) }
+  handles
 }
 
 fn Store.issue(edit self, handle: Handle) -> Handle {

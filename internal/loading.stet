@@ -7,23 +7,28 @@
 import ./batch { Batch }
 import ./boundary
 import ./pieces { Pieces }
-import ./planning
+import ./planning { Way }
 import ./plain/trees { repeated }
 import ./proofs/edges
 import ./recipe { Recipe }
 import ./row { Row }
 import ./shapes { Id, Piece, nothing }
 
-// Returns the piece for each entry.
+// How each step was made, and the number of its piece.
+pub type Followed { ways: List<Way>, ids: List<Id> }
+
+// Returns none if the table gets more than `max_pieces`, after the step that takes it past them.
 pub fn follow(
   edit pieces: Pieces,
   edit row: Row,
   edit batch: Batch,
   recipe: Recipe,
-) -> List<Piece> {
-  proved require row.is_empty()
-  claim row.is_empty(), pieces.extends(old pieces), result.size == recipe.sequences().size
-  claim every i, piece in result { holds(pieces, piece, recipe.sequences()[i]) }
+  max_pieces: Int = Int.max_value(),
+) -> Followed? {
+  proved require row.is_empty(), pieces.count() <= max_pieces
+  claim row.is_empty(), pieces.extends(old pieces)
+  claim (result is none) == (pieces.count() > max_pieces)
+  claim if result is some(followed) { followed.is_in(pieces, recipe) }
 
   ways = planning.plan(recipe)
   var ids = List.filled(ways.size, nothing), items = List<Int>()
@@ -38,6 +43,7 @@ pub fn follow(
     if ways[at] is not :parse { continue }
     recipe.copy_items(at, edit items)
     ids[at] = batch.parse_alone(edit pieces, edit row, items).id
+    if pieces.count() > max_pieces { return none }
   }
 
   for at in 1..ways.size {
@@ -56,9 +62,16 @@ pub fn follow(
         join(edit pieces, edit row, made(recipe, ids, left), made(recipe, ids, right)).id
       :run(base, count) => repeat(edit pieces, edit row, made(recipe, ids, base), count).id
     }
+
+    if pieces.count() > max_pieces { return none }
   }
 
-  recipe.entries().map(entry => made(recipe, ids, Int(entry)))
+  Followed { ways, ids }
+}
+
+// The piece for each entry.
+pub fn Followed.entries(self, recipe: Recipe) -> List<Piece> {
+  recipe.entries().map(entry => made(recipe, @ids, Int(entry)))
 }
 
 inline fn made(recipe: Recipe, ids: [Id], at: Int) -> Piece {
@@ -122,6 +135,14 @@ fn repeat(edit pieces: Pieces, edit row: Row, base: Piece, count: Int) -> Piece 
 
 pub spec fn holds(pieces: Pieces, piece: Piece, items: [Int]) -> Bool {
   pieces.fits(piece) and pieces.items(piece.id) == items
+}
+
+pub spec fn Followed.is_in(self, pieces: Pieces, recipe: Recipe) -> Bool {
+  @ids.size == recipe.last_step() + 1
+    and @ways.size == @ids.size
+    and @ids[0] == nothing
+    and (every entry in recipe.entries() { @ways[Int(entry)] is not :skip })
+    and every at in 1..@ids.size { @ways[at] is :skip or is_made(pieces, recipe, @ids[at], at) }
 }
 
 spec fn is_made(pieces: Pieces, recipe: Recipe, id: Id, at: Int) -> Bool {
