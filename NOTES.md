@@ -26,6 +26,10 @@
 12. Bytes that were saved with a store's seed, by any release, get a yes from its `matches_seed`.
 13. Whatever the bytes, `matches_seed` leaves the store as it was, and fails exactly when a load would.
 14. A run of README.md's history example that exits with 0 has kept its edit.
+15. Whatever the bytes, a load with a limit adds no more pieces than that, and gives exactly the saved
+    items or leaves the store as it was.
+16. A load with a limit gives the handles that `load` would whenever a new store with the same seed would
+    keep within it. Bytes that `load` refuses fail in the same way, whatever the limit.
 
 ## Other rules
 - A save's time doesn't depend on the rest of the store.

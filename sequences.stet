@@ -23,6 +23,7 @@ import ./internal/rule { Salts }
 import ./internal/saving
 import ./internal/shapes { Id, Piece, nothing }
 import ./internal/sort_key
+import ./internal/trial { Trial }
 
 // Stands for a sequence of Ints. Two handles from one store are == exactly when their items are,
 // and a handle can be the key of a Map or a Set.
@@ -342,7 +343,8 @@ pub fn Store.load(edit self, bytes: [u8]) -> List<Handle> fails CantLoad {
   @issue_each(followed.entries(checked))
 }
 
-// Loads as `load` does, but adds at most this many pieces.
+// Loads as `load` does, but adds at most this many pieces. It fails with TooManyPieces if a new
+// store with this seed would need more, even if this one already has them.
 pub fn Store.load_limited(edit self, bytes: [u8], max_new_pieces: Int) -> List<Handle>
     fails CantLoad | TooManyPieces {
   require max_new_pieces >= 0
@@ -351,7 +353,10 @@ pub fn Store.load_limited(edit self, bytes: [u8], max_new_pieces: Int) -> List<H
   claim if succeeds { @holds_each(result, saved_in(bytes)) }
   claim @piece_count() <= (old self).piece_count() + max_new_pieces
 
-  @load(bytes)
+  tried = Trial.of(recipe_in(bytes), @pieces.seed, max_new_pieces)
+    else fail TooManyPieces { max_new_pieces }
+  found = tried.copy_to(edit @pieces)
+  @issue_each(found)
 }
 
 // Whether these bytes were saved with this store's seed. It goes by where their pieces end, so it

@@ -74,6 +74,16 @@ pub fn Followed.entries(self, recipe: Recipe) -> List<Piece> {
   recipe.entries().map(entry => made(recipe, @ids, Int(entry)))
 }
 
+// The pieces that were parsed from their items, which were made first and in this order.
+pub fn Followed.stretches(self, recipe: Recipe) -> List<Piece> {
+  var found = List<Piece>()
+  for at, way in @ways {
+    if way is :parse { found.push(made(recipe, @ids, at)) }
+  }
+
+  found
+}
+
 inline fn made(recipe: Recipe, ids: [Id], at: Int) -> Piece {
   Piece { id: ids[at], size: recipe.size(at) }
 }

@@ -45,7 +45,7 @@ pub type Pieces {
 pub spec data PackedList { place: Place, first_id: Id, items: List<Int> }
 
 pub fn Pieces.new(seed: u64) -> Pieces {
-  claim result.seed == seed
+  claim result.seed == seed, result.count() == 0
 
   // `nothing` is born last, so that no track seems to cover it.
   facts = Facts { fingerprint: 0, marks: Marks.new(0xffff, 0, 0, 0) }
@@ -151,6 +151,7 @@ pub inline fn Pieces.part_on(self, id: Id, side: Side) -> Id {
 
 pub inline fn Pieces.add_item(edit self, item: Int) -> Id {
   claim @adds_to(old self), @has(result), @tree(result) == :item(item)
+  claim @count() <= (old self).count() + 1
 
   if 0 <= item < 256 and @byte_ids[item] != nothing {
     @byte_ids[item]
@@ -161,6 +162,7 @@ pub inline fn Pieces.add_item(edit self, item: Int) -> Id {
 
 fn Pieces.add_rare_item(edit self, item: Int) -> Id {
   claim @adds_to(old self), @has(result), @tree(result) == :item(item)
+  claim @count() <= (old self).count() + 1
 
   parts = Parts { left: nothing, right: nothing, word: item }
   id = @number(parts)
@@ -177,6 +179,7 @@ pub fn Pieces.add_run(edit self, base: Id, count: Int) -> Id {
   spec copied = (old self).tree(base)
   proved require @has(base), can_repeat(@seed, copied), count >= 2
   claim @adds_to(old self), @has(result)
+  claim @count() <= (old self).count() + 1
   claim @tree(result) is :run(round, part, copies)
     and round == copied.round() + 1
     and part == copied
@@ -221,6 +224,7 @@ pub inline fn Pieces.add_pair(
   spec pair = Tree.pair(2 * toss, (old self).tree(left), (old self).tree(right))
   proved require @has(left), @has(right), left_size == @items(left).size
   proved require first_merge_in(@seed, @tree(left), @tree(right), 2 * toss)
+  claim @count() <= (old self).count() + 1
   claim @adds_to(old self),
     @has(result.0),
     @tree(result.0) == pair,
@@ -314,7 +318,7 @@ pub inline fn Pieces.pack(edit self, id: Id, list: Place, index: Int) {
   proved require 0 <= index,
     end <= @last_list.items.size,
     @items(id) == @last_list.items[index..end]
-  claim @adds_to(old self)
+  claim @adds_to(old self), @known == old @known
 
   proof entry_is_sound(self, id)
   @shapes.pack(id, list, index)
@@ -328,7 +332,7 @@ const max_bytes_per_piece = 32
 // adding a list that the store already has, or one long run, takes no more memory than its pieces.
 pub fn Pieces.review_packed(edit self, place: Place, first: Id) {
   proved require place == @last_list.place, first == @last_list.first_id
-  claim @extends(old self)
+  claim @extends(old self), @known == old @known
 
   if @packed.bytes_from(place) <= max_bytes_per_piece * Int(@next_id() - first) { return }
   @packed.remove_from(place)
