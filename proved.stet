@@ -78,3 +78,14 @@ pub fn same_seed_same_answer(one: Store, other: Store, bytes: [u8]) -> Bool {
 
   one.matches_seed(bytes) == other.matches_seed(bytes)
 }
+
+// Whether a limit refuses some bytes doesn't depend on what the store holds.
+pub fn same_seed_same_refusal(edit one: Store, edit other: Store, bytes: [u8], limit: Int) -> Bool {
+  proved require one.seed() == other.seed(), limit >= 0
+  claim result
+
+  var refusals = 0
+  _ = one.load_limited(bytes, limit) catch _ { refusals += 1 }
+  _ = other.load_limited(bytes, limit) catch _ { refusals += 1 }
+  refusals != 1
+}
