@@ -3,6 +3,7 @@
 //
 //     history save FOLDER        types into a text, and saves FOLDER/all and FOLDER/last
 //     history load FILE SEED     loads one of those into a new store, and reads its last version
+//     history load FILE SEED N   does the same, with a limit of N new pieces
 //     history ask FILE SEED      says whether one of those was saved with this seed
 //
 // The answers go to standard output, and the times go to the log.
@@ -20,11 +21,16 @@ fn main() -> u8 {
   match Env.args() {
     [command, folder] if "{command}" == "save" => save("{folder}")
     [command, file, number] if "{command}" == "load" and number.to_u64() is some(new_seed) =>
-      load("{file}", new_seed)
+      load("{file}", new_seed, none)
+    [command, file, number, count]
+      if "{command}" == "load"
+        and number.to_u64() is some(new_seed)
+        and count.to_int() is some(limit)
+        and limit >= 0 => load("{file}", new_seed, limit)
     [command, file, number] if "{command}" == "ask" and number.to_u64() is some(new_seed) =>
       ask("{file}", new_seed)
     else => {
-      Log.line("usage: history save FOLDER, history load FILE SEED, or history ask FILE SEED")
+      Log.line("usage: history save FOLDER, history load FILE SEED [N], or history ask FILE SEED")
       return 2
     }
   }
@@ -73,10 +79,13 @@ fn save(folder: Path) {
   read(store, document)
 }
 
-fn load(file: Path, new_seed: u64) {
+fn load(file: Path, new_seed: u64, limit: Int?) {
   var store = Store.new(new_seed)
   bytes = io.read(file)
-  versions = time("load", () => store.load(bytes))
+  versions = time("load", () => {
+    if limit is some(most) { store.load_limited(bytes, most) } else { store.load(bytes) }
+  })
+
   Log.line("{bytes.size} bytes, {versions.size} versions, {store.piece_count()} pieces")
   read(store, versions[versions.size - 1])
 }

@@ -14,3 +14,8 @@ for file in last all; do
   test "$("$folder/history" ask "$folder/$file" 2027)" = true
   test "$("$folder/history" ask "$folder/$file" 1)" = false
 done
+
+# All the versions load with a limit of just their own pieces, and not with one less.
+"$folder/history" load "$folder/all" 2027 3849304 > "$folder/answers"
+diff "$folder/expected" "$folder/answers"
+"$folder/history" load "$folder/all" 2027 3849303 2>&1 | grep "more pieces than the limit"

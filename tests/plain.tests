@@ -213,6 +213,23 @@ test "another seed's bytes get the plain version's answer" (seeds: [u64; 2]) {
   }
 }
 
+// The two leave different spare pieces. With the saver's seed and no runs, neither leaves any.
+test "a limit refuses the loads that it does in the plain version" (seed: u64, size: u8) {
+  var saver = Store.new(seed), both = Both.new(seed)
+  bytes = saver.save([saver.add(List.filled_by(size, i => i))])
+  both.add([0, 1, 2])
+  if size > 0 {
+    expect both.fast.load_limited(bytes, saver.piece_count() - 1) fails sequences.TooManyPieces {
+      ..,
+    }
+
+    expect both.plain.load_limited(bytes, saver.piece_count() - 1) fails plain.TooManyPieces {}
+  }
+
+  fast = both.fast.load_limited(bytes, saver.piece_count())
+  both.keep(Twin { fast: fast[0], plain: both.plain.load_limited(bytes, saver.piece_count())[0] })
+}
+
 // Equal bytes show that the two have cut the same contents in the same places.
 test "any numbers with the right check value load as in the plain version" (seed: u64) {
   var both = Both.new(seed), rng = random.new(seed)

@@ -4,6 +4,7 @@
 part of store
 
 pub data CantLoad {}
+pub data TooManyPieces {}
 
 pub fn Store.save(self, handles: [Handle]) -> List<u8> {
   require every handle in handles { @has(handle) }
@@ -72,6 +73,14 @@ pub fn Store.load(edit self, bytes: [u8]) -> List<Handle> fails CantLoad {
   if at != body.size { fail CantLoad {} }
   self = scratch
   handles
+}
+
+pub fn Store.load_limited(edit self, bytes: [u8], max_new_pieces: Int) -> List<Handle>
+    fails CantLoad | TooManyPieces {
+  var scratch = Store.new(@pieces.seed)
+  _ = scratch.load(bytes)
+  if scratch.piece_count() > max_new_pieces { fail TooManyPieces {} }
+  @load(bytes)
 }
 
 // Whether this seed would save the same sequences as the same bytes.
