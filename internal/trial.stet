@@ -46,7 +46,7 @@ pub fn Trial.copy_to(self, edit pieces: Pieces) -> List<Piece> {
     invariant pieces.count() < (old pieces).count() + copies.size
 
     items.grow_to(stretch.size, 0)
-    reading.copy_range(@table, stretch, 0, edit items[..stretch.size])
+    reading.copy_items(@table, stretch, 0, edit items[..stretch.size])
     (list, first_new) = (pieces.pack_list(items[..stretch.size]), pieces.next_id())
     copy_through(@table, stretch.id, edit pieces, edit copies)
     pack_new_pairs(edit pieces, copy_of(stretch, copies), first_new, list, 0)
