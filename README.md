@@ -44,11 +44,13 @@ An item is any `Int`. A text is stored as its code points, so its positions coun
 | `pieces_at(a, round)` | The handles of a's pieces at the end of a round, which make content-defined chunks |
 | `save(handles)` | Bytes that hold these sequences |
 | `load(bytes)` | The handles of the sequences that any store saved in these bytes, in their order |
+| `load_limited(bytes, max_new_pieces)` | The same, if that takes no more pieces than this. Use it for other people's bytes (see below). |
 | `matches_seed(bytes)` | Whether these bytes were saved with this store's seed, so far as their cuts show (see below) |
 | `has(a)`, `piece_count()` | Whether a handle is this store's, and how many pieces the store holds |
 
 - A position outside the sequence fails with `OutOfRange`. More than 2^63 - 1 items fails with
-  `TooLong`. Bytes that can't be loaded fail with `CantLoad`. A call that fails changes nothing.
+  `TooLong`. Bytes that can't be loaded fail with `CantLoad`, and a load that's over its limit with
+  `TooManyPieces`. A call that fails changes nothing.
 - Use a handle only with the store that made it. Another store's handle causes a panic, unless it
   equals one of this store's in every part. Then it stands for this store's sequence, and can do no
   damage. With different items, that happens by chance about once in 2^32 times at most, but someone
@@ -125,9 +127,8 @@ fn main() {
   show where pieces end, which lets someone test a guess at the seed. So pick it at random.
 - A save takes at most 16 bytes for each distinct piece, 8 for each entry in the list and 64 more.
   About 4 a piece is usual. Its time follows those counts, however long the sequences are.
-- Bytes may come from anyone. A load checks all of them before it changes the store, and takes memory
-  in proportion to the bytes that are there. The check value catches damage, and not forgery, so
-  someone can still write bytes for any sequence, including one that's too long to copy out.
+- A load checks all of the bytes before it changes the store. The check value catches damage, and not
+  forgery, so someone can still write bytes for any sequence. See "Other people's bytes", below.
 
 bench/history.stet types 100,000 keystrokes into 5 million characters, which leaves a store of 3.8
 million pieces and 138 MB. Each load is a new run, and its memory is the whole program's.
@@ -140,10 +141,38 @@ million pieces and 138 MB. Each load is a new run, and its memory is the whole p
 | Pieces and memory after that | 1.0 million, 60 MB (peak 91 MB) | 3.8 million, 146 MB (peak 267 MB) |
 | Time to load with another seed | 0.4 s | 5 to 7 s |
 | Pieces and memory after that | 1.1 million, 63 MB (peak 94 MB) | 11.4 million, 388 MB (peak 512 MB) |
+| Peak memory with `load_limited`, for the same seed and another | 115 MB, 142 MB | 303 MB, 843 MB |
 | Time for `matches_seed` to say yes | 0.1 s (peak 63 MB) | 0.3 to 0.4 s (peak 237 MB) |
 | Time for it to say no | 0.03 s | 0.1 s |
 
 The last version is then at least as quick to read as it was in the store that saved it.
+
+### Other people's bytes
+**Load these with `store.load_limited(bytes, max_new_pieces)`.** A load without a limit can take
+hundreds of times its bytes in memory. One file of 3.9 MB, which anyone could write, adds 12.8 million
+pieces and takes 488 MB. A limit of 100,000 refuses it in 0.1 s and 75 MB.
+
+- It gives the handles that `load` would, or else fails and changes nothing. It never adds more pieces
+  than the limit, spare ones included. The limit is from 0 up, and a negative one causes a panic.
+- It fails with `TooManyPieces` exactly when loading the bytes into a new store with the same seed
+  would make more pieces than the limit. **So it fails even if they'd fit because your store already
+  has some of the pieces.** Bytes that `load` refuses fail with `CantLoad`, whatever the limit.
+- A refusal's time and memory follow the limit and the number of bytes, however large the store.
+- A success takes 1.2 to 1.9 times as long as `load`. If the store already has the pieces, `load` gains
+  more from that, so it's 1.4 to 2.2 times for text, and up to 2.7 for items that all differ.
+
+To choose a limit:
+- **Allow for the largest save that you mean to accept.** Load one into a new store, read
+  `piece_count()`, and leave some room, since it varies with the seed. Use a seed other than the one
+  that saved it, as the history above then needs three times the pieces. One sequence needs up to about
+  2 pieces an item, or 0.2 for the text above, and each keystroke there adds about 100.
+- **Check that you can spare the memory.** The store keeps about 35 bytes for each new piece, or up to
+  65 for large items, and the load takes twice that while it runs.
+- **Limit the number of bytes too.** However few pieces they add, handwritten ones have taken 60 times
+  their size in memory, and 4 s a megabyte.
+
+The limit is on pieces, and not on items. Two pieces can hold 2^63 - 1 items, so test `size` before you
+copy a sequence out, as the example does.
 
 ### Asking about the seed
 `store.matches_seed(bytes)` says, before you pay for a load, whether the bytes were saved with this
@@ -217,6 +246,7 @@ These make it quick, and none of them changes where a piece ends:
 | ranks.stet | `has` finds a handle among those that the store has issued, without a search. |
 | boundary.stet, loading.stet | A load checks a saved pair along the two edges that touch, and only reparses if that fails. |
 | planning.stet | A load parses stretches that are mostly new as `add` does, so their items are packed. |
+| trial.stet | `load_limited` loads into a table of its own, and copies the pieces over instead of parsing again. |
 | cuts.stet | `matches_seed` checks 64 tosses of a saved piece at once, and needs no table. |
 
 internal/plain/ is the same package written plainly. It isn't built into your program, and nor is
@@ -256,7 +286,7 @@ bench/unusual.stet has tiny stores, 64-bit items, long repeats and enormous sequ
 ## What's proved
 These are proved of the code that you run, for every seed and every handle that `has` accepts, even if
 hashes collide. They say what a call gives if it returns. That it does return, without a panic, is only
-tested, and nothing is proved about time, memory or `piece_count`. The main claims are in sequences.stet.
+tested, and nothing is proved about time or memory. The main claims are in sequences.stet.
 - Two handles from one store are equal exactly when their contents are.
 - No call changes the contents of an old handle, makes `has` refuse it, or changes the seed.
 - The pieces from `pieces_at` make up the whole sequence, in order. Two stores with the same seed cut
@@ -271,7 +301,10 @@ tested, and nothing is proved about time, memory or `piece_count`. The main clai
   that were saved, in the same order.
 - `load` fails exactly when the bytes aren't in the format above. Otherwise it gives the items that
   they describe, as handles that `has` accepts. No bytes can make a store break any of these rules.
-- The first step of `load` and `matches_seed`, which checks the format, always ends and never panics,
+- Whatever the bytes, `load_limited` adds no more pieces than its limit, and either gives the items that
+  they describe or fails and changes nothing. It fails with `CantLoad` exactly when `load` would, and two
+  stores with the same seed refuse the same bytes at the same limit. That it ever succeeds is only tested.
+- The first step of a load and of `matches_seed`, which checks the format, always ends and never panics,
   whatever the bytes. That isn't proved of the work that follows it.
 - `matches_seed` says yes to what any store with the same seed has saved, and fails exactly when `load`
   would. Two stores with the same seed give the same answer for any bytes. It can't change the store,
@@ -298,6 +331,8 @@ gives the old handle.
   size (tests/saving.tests).
 - That a load with the same seed adds only the missing pieces, and that a long repeat costs about as
   much as a short one with another (tests/loading.tests). The times above are only measured.
+- That `load_limited` succeeds exactly when a new store would keep within the limit, gives the handles
+  that `load` would, and refuses the file of 3.9 MB within 150 MB (tests/limits.tests).
 - That `matches_seed` says no to another seed's bytes (tests/seeds.tests), unless this seed would save
   the same ones (tests/plain.tests), and that it knows the seed of an old sample (tests/bytes.tests).
 - That bytes fail if they're cut short, added to or changed in one place, and that a sample from

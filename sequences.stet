@@ -330,8 +330,8 @@ pub fn Store.save(self, handles: [Handle]) -> List<u8> {
 }
 
 // Adds the sequences that were saved in these bytes, and returns their handles in the saved order.
-// The bytes may come from anyone. It's quickest, and adds the fewest pieces, with the seed that
-// saved them.
+// It's quickest, and adds the fewest pieces, with the seed that saved them. Other people's bytes
+// can take hundreds of times their size in memory, so use `load_limited` for those.
 pub fn Store.load(edit self, bytes: [u8]) -> List<Handle> fails CantLoad {
   claim succeeds == can_load(bytes)
   claim if fails { identical(self, old self) }
