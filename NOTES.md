@@ -18,8 +18,9 @@
 8. What's loaded has exactly the items that were saved, in the same order, whatever either store's
    seed or history.
 9. No bytes can damage a store. A load gives ordinary handles, or else fails and changes nothing.
-   Apart from a store's own limits, it never panics, hangs, or takes memory for a count that the bytes
-   merely state.
+   If the seed is random and secret, then apart from a store's own limits, it never panics, hangs, or
+   takes memory for a count that the bytes merely state. That needs such a seed even with a limit on
+   pieces, since bytes that were written for a known one can stall a load for minutes.
 10. Saved bytes depend on the seed and the listed contents alone, and don't have the seed in them.
     They take at most 16 bytes for each distinct piece, 8 for each entry in the list, and 64 more.
 11. Bytes that any release has saved load in every later one.
@@ -27,7 +28,7 @@
 13. Whatever the bytes, `matches_seed` leaves the store as it was, and fails exactly when a load would.
 14. A run of README.md's history example that exits with 0 has kept its edit.
 15. Whatever the bytes, a load with a limit adds no more pieces than that, and gives exactly the saved
-    items or leaves the store as it was.
+    items or leaves the store as it was. It's only quick with a random, secret seed, as in rule 9.
 16. A load with a limit gives the handles that `load` would whenever a new store with the same seed would
     keep within it. Bytes that `load` refuses fail in the same way, whatever the limit.
 

@@ -118,10 +118,10 @@ fn main() {
 }
 ```
 
-- **Keep the seed, and load with it.** Then a load adds only the pieces that the store lacks, in time
-  that follows the number of bytes. If the seed is lost or has leaked, load with a new one. The
-  contents are the same, but it may take about one edit for each saved piece, and leaves spare pieces.
-  Saving and loading once more sheds those.
+- **Keep the seed, and load with it.** Then loading what you saved adds only the pieces that the store
+  lacks, in time that follows the number of bytes, so long as the seed is random and secret. If it's lost
+  or has leaked, load with a new one. The contents are the same, but it may take about one edit for each
+  saved piece, and leaves spare pieces. Saving and loading once more sheds those.
 - **Keep the seed apart from bytes that others may see.** The bytes depend only on the seed and the
   listed contents, so they show nothing else that the store has held. They aren't encrypted, and they
   show where pieces end, which lets someone test a guess at the seed. So pick it at random.
@@ -152,6 +152,18 @@ The last version is then at least as quick to read as it was in the store that s
 hundreds of times its bytes in memory. One file of 3.9 MB, which anyone could write, adds 12.8 million
 pieces and takes 488 MB. A limit of 100,000 refuses it in 0.1 s and 75 MB.
 
+**They also need a random, secret seed, even with a limit on pieces.** So does all that this page says
+of a load's time and memory. Someone who knows the seed can stall a load:
+
+| Handwritten for seed 1 | Time to load with that seed | With another |
+|-|-|-|
+| 368 KB | 37 s | 0.03 s |
+| 408 KB | 131 s | 0.04 s |
+
+A seed that isn't random doesn't stay secret. From one saved sentence, 10 s of guessing found the seed
+20270108.
+
+`load_limited` works like this:
 - It gives the handles that `load` would, or else fails and changes nothing. It never adds more pieces
   than the limit, spare ones included. The limit is from 0 up, and a negative one causes a panic.
 - It fails with `TooManyPieces` exactly when loading the bytes into a new store with the same seed
@@ -193,6 +205,7 @@ the extra save and load.
 - Handwritten bytes may get either answer, so a yes doesn't show that the writer knew the seed.
 - Its time and memory follow the number of bytes, however long the sequences are and however large the
   store. The times above are with AVX-512. With no vector code, a yes for all versions took 0.7 to 0.9 s.
+  A yes doesn't make other people's bytes safe to load. They still need a limit, and a random, secret seed.
 
 ### The format
 Later releases will go on loading this version. A *number* is an unsigned LEB128 varint of up to 64
@@ -301,6 +314,7 @@ tested, and nothing is proved about time or memory. The main claims are in seque
   that were saved, in the same order.
 - `load` fails exactly when the bytes aren't in the format above. Otherwise it gives the items that
   they describe, as handles that `has` accepts. No bytes can make a store break any of these rules.
+  But they can stall a load, even with a limit on pieces, unless the seed is random and secret.
 - Whatever the bytes, `load_limited` adds no more pieces than its limit, and either gives the items that
   they describe or fails and changes nothing. It fails with `CantLoad` exactly when `load` would, and two
   stores with the same seed refuse the same bytes at the same limit. That it ever succeeds is only tested.

@@ -344,7 +344,8 @@ pub fn Store.load(edit self, bytes: [u8]) -> List<Handle> fails CantLoad {
 }
 
 // Loads as `load` does, but adds at most this many pieces. It fails with TooManyPieces if a new
-// store with this seed would need more, even if this one already has them.
+// store with this seed would need more, even if this one already has them. Other people's bytes
+// also need a random, secret seed, or they can make it very slow, whatever the limit.
 pub fn Store.load_limited(edit self, bytes: [u8], max_new_pieces: Int) -> List<Handle>
     fails CantLoad | TooManyPieces {
   require max_new_pieces >= 0
