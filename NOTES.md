@@ -1,10 +1,7 @@
 # Notes
 
 ## Open questions about the spec
-- Should `matches_seed` tell two seeds apart when they save the very same bytes? They always do for
-  an empty list or "aaab", and often for a few items. Today both get a yes, as rule 12 needs, and
-  either loads them at no extra cost. A no would take a new format with a one-way mark of the seed,
-  which old bytes wouldn't have, and which would let even an empty save test a guess at the seed.
+None.
 
 ## Rules that must always hold
 1. Two handles from one store are equal exactly when their contents are, whatever edits made them.
@@ -33,6 +30,8 @@
     keep within it. Bytes that `load` refuses fail in the same way, whatever the limit.
 
 ## Other rules
+- Seeds that save the very same bytes both get a yes from `matches_seed`. The format has no mark of the
+  seed, and won't get one.
 - A save's time doesn't depend on the rest of the store.
 - Handwritten bytes may have a piece twice, a piece that no entry needs, or a padded number. A piece
   that no entry needs isn't added, but the load still fails if it's malformed or too long.
