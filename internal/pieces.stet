@@ -449,8 +449,6 @@ fn Pieces.long_track_up_to(self, id: Id, side: Side, toss: Toss) -> u64 {
   proved require @has(id), @birth(id) <= toss
   claim are_coins(@seed, @tree(id), side, toss - past, past, result)
 
-  proof facts_are_right(self, id)
-
   var track = @facts[id].marks.track(side), end = @born(id)
   while toss - end > future {
     invariant @birth(id) <= end <= toss, track < 1 << (past + future)

@@ -38,7 +38,6 @@ pub fn recipe_for(pieces: Pieces, roots: [Piece]) -> List<u64> {
   var numbers = take writer.numbers
   (numbers[0], numbers[1]) = (u64(numbers.size / 2 - 1), u64(entries.size))
   numbers.extend(entries)
-  prove recipe.entries_of(numbers) == entries
   proof same_steps(written, numbers, written.size / 2 - 1)
   proof same_trees(written, numbers, pieces.seed, made)
 
