@@ -178,8 +178,8 @@ To choose a limit:
   `piece_count()`, and leave some room, since it varies with the seed. Use a seed other than the one
   that saved it, as the history above then needs three times the pieces. One sequence needs up to about
   2 pieces an item, or 0.2 for the text above, and each keystroke there adds about 100.
-- **Check that you can spare the memory.** The store keeps about 35 bytes for each new piece, or up to
-  65 for large items, and the load takes twice that while it runs.
+- **Check that you can spare the memory.** The store keeps about 35 bytes for each new piece, and up to
+  32 more for packed items. The load takes twice that while it runs.
 - **Limit the number of bytes too.** However few pieces they add, handwritten ones have taken 60 times
   their size in memory, and 4 s a megabyte.
 
