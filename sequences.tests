@@ -256,7 +256,21 @@ test "a text's positions count characters" {
 
 test "a sequence that has other items than characters has no text" {
   var store = Store.new(1)
-  expect store.text(store.add([65, each(-1, 0xd800, 0x11_0000, (1 << 32) + 65)])) is none
+  expect store.text(store.add([65, each(-1, 0xd800, 0xdfff, 0x11_0000, (1 << 32) + 65)])) is none
+}
+
+test "the characters at each end of Unicode's two ranges have a text" {
+  var store = Store.new(1)
+  handle = store.add([0, 0xd7ff, 0xe000, 0x10_ffff])
+  text = store.text(handle) else panic("they're all characters")
+  expect store.add_text(text) == handle
+}
+
+test "a text isn't normalized" {
+  var store = Store.new(1)
+  (composed, decomposed) = (store.add_text("\u{e9}"), store.add_text("e\u{301}"))
+  expect store.size(composed) == 1 and store.size(decomposed) == 2
+  expect decomposed != composed and store.compare(decomposed, composed) == :less
 }
 
 test "a list that adds few pieces, or none, leaves no copy of itself" {

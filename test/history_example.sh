@@ -61,9 +61,9 @@ varint() {
   printf "\\$(printf %o "$rest")"
 }
 
-# Writes a history with this many copies of "a", then one "a", and then the copies again.
+# Writes a history that has the bytes on standard input, and then their check value.
 write_history() {
-  { printf 'SEQS\001\002\003\000\302\001\003'; varint "$1"; printf '\002\001\002'; } > body
+  cat > body
   { cat body; gzip < body | tail -c 8 | head -c 4; } > history  # gzip has the same check value.
 }
 
@@ -81,8 +81,34 @@ line_for() {
 sizes="999956 999957 1000000 1000001 $((0x7fffffffffffffff - ${#line}))"
 for bits in $(seq 62); do sizes="$sizes $((1 << bits))"; done
 for size in $sizes; do
-  write_history "$size"
+  # The versions are this many copies of "a", then one "a", and then the copies again.
+  { printf 'SEQS\001\002\003\000\302\001\003'; varint "$size"; printf '\002\001\002'; } | write_history
   "$program" > printed
   { line_for "$size" ""; echo a; line_for "$size" ""; line_for "$size" "$line"; } > expected
   tr -d , < printed | cmp - expected || { echo "it's wrong for a history of $size items"; exit 1; }
 done
+
+# Expects a run to exit with this code and give this message, and to print and change no version.
+expect_refusal() {
+  cp history before
+  code=0
+  "$program" > printed 2> logged || code=$?
+  test "$code" = "$1" || { echo "it exited with $code, and not $1"; exit 1; }
+  grep -F "$2" logged
+  diff /dev/null printed
+  cmp before history
+}
+
+# The sentence would make the one version an item too long.
+too_many=$((0x7fffffffffffffff - ${#line} + 1))
+{ printf 'SEQS\001\002\001\000\302\001\003'; varint $too_many; printf '\002'; } | write_history
+expect_refusal 1 "a sequence can't have more than 9223372036854775807 items"
+
+# These are README.md's bytes for "aaab", without the last.
+printf 'SEQS\001\004\002\000\302\001\003\003\000\304\001\004\001\004\000\130\253\230' > history
+expect_refusal 1 "these bytes can't be loaded"
+
+# Now they're whole, but the seed is cut short, which is a panic.
+printf '\151' >> history
+printf abc > seed
+expect_refusal 101 "the seed's file is damaged"

@@ -82,6 +82,16 @@ test "a piece's handle is the one that its items would get" (seed: u64, text: Te
   }
 }
 
+test "pieces go from single items to the whole sequence, and listing them adds none" {
+  var store = Store.new(1)
+  handle = store.add_text("aaab")
+  expect items_by_piece(store, handle, 0) == [['a'], ['a'], ['a'], ['b']]
+  expect items_by_piece(store, handle, 1) == [['a', 'a', 'a'], ['b']]
+  expect store.pieces_at(handle, 1_000_000) == [handle]
+  expect store.pieces_at(sequences.empty, each(0, 1_000_000)).is_empty()
+  expect store.piece_count() == 4
+}
+
 test "another seed cuts in other places" {
   items = List.filled_by(100, i => i)
   var one = Store.new(1), other = Store.new(2)

@@ -4,7 +4,7 @@
 import codec
 import crc
 import leb128
-import sequences { CantLoad, Store, empty }
+import sequences { CantLoad, Store, TooManyPieces, empty }
 
 fn by_hand(numbers: [u64], version: u8 = 1) -> List<u8> {
   var bytes = concat(["SEQS", [version]])
@@ -97,6 +97,28 @@ test "bytes that describe what can't be fail, and add none of their good pieces"
     expect store.matches_seed(by_hand(numbers)) fails CantLoad {}
     expect store.piece_count() == 0
   }
+}
+
+// These have a padded number for "a", then "b", and then the one entry's "aaa".
+test "a padded number is read, and a piece that no entry needs isn't added or counted" (seed: u64) {
+  bytes = codec.from_hex("5345515301030100c2810000c401050303133fad9a") else panic("it's hex")
+  var store = Store.new(seed)
+  expect store.load_limited(bytes, 1) fails TooManyPieces { max_new_pieces: 1 }
+
+  loaded = if each(false, true) { store.load_limited(bytes, 2) } else { store.load(bytes) }
+  expect loaded.size == 1 and store.text(loaded[0]) == "aaa" and store.piece_count() == 2
+  expect codec.hex(store.save(loaded)) == "5345515301020100c20103030290aac2e7"
+}
+
+// These have the one entry's "a", and then a run of one copy.
+test "a malformed piece fails, even if no entry needs it" {
+  bytes = codec.from_hex("5345515301020100c201030101a899fd4c") else panic("it's hex")
+  expect bytes == by_hand([2, 1, 0, 2 * 'a', 3, 1, 1])  // So the check value is right.
+
+  var store = Store.new(1)
+  expect store.load(bytes) fails CantLoad {}
+  expect store.matches_seed(bytes) fails CantLoad {}
+  expect store.load_limited(bytes, 9) fails CantLoad {}
 }
 
 test "pieces may be nested to any depth" {

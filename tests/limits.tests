@@ -3,6 +3,7 @@
 import codec
 import random { Rng }
 import sequences { CantLoad, Handle, Store, TooManyPieces, empty }
+import sim
 import tasks
 import ../internal/format
 import ./handwritten { any_numbers }
@@ -39,8 +40,13 @@ test "a small file that would fill the store is refused, within 150 MB" {
   })
 }
 
+// They hold "aaab" and the empty sequence.
+fn readme_bytes() -> List<u8> {
+  codec.from_hex("5345515301040200c201030300c4010401040058ab9869") else panic("it's hex")
+}
+
 test "README.md's bytes need a limit of 4" (seed: u64) {
-  bytes = codec.from_hex("5345515301040200c201030300c4010401040058ab9869") else panic("it's hex")
+  bytes = readme_bytes()
   var store = Store.new(seed)
   for limit in [0, 3] {
     expect store.load_limited(bytes, limit) fails TooManyPieces { .. }
@@ -49,6 +55,23 @@ test "README.md's bytes need a limit of 4" (seed: u64) {
 
   [first, second] = store.load_limited(bytes, 4) else panic("two were saved")
   expect store.text(first) == "aaab" and second == empty and store.piece_count() == 4
+}
+
+fn limit_panics(limit: Int) -> Bool {
+  sim.allow_panics(1)
+  tasks.isolated(() => {
+    var store = Store.new(1)
+    _ = store.load_limited(readme_bytes(), limit) catch _ {}
+  }) catch tasks.StopReport(_) {
+    return true
+  }
+
+  false
+}
+
+test "a negative limit panics" {
+  limit = each(Int.min_value(), -1, 0, 4)
+  expect limit_panics(limit) == (limit < 0)
 }
 
 test "the empty sequence loads at a limit of 0" (seed: u64) {
