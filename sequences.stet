@@ -337,10 +337,9 @@ pub fn Store.load(edit self, bytes: [u8]) -> List<Handle> fails CantLoad {
   claim if fails { identical(self, old self) }
   claim if succeeds { @holds_each(result, saved_in(bytes)) }
 
-  checked = recipe_in(bytes)
-  followed =
-    loading.follow(edit @pieces, edit @row, edit @batch, checked) else panic("there's no limit")
-  @issue_each(followed.entries(checked))
+  // Nothing can stop this load once the bytes are checked, so it works in the store's own table.
+  loaded = loading.follow(edit @pieces, edit @row, edit @batch, recipe_in(bytes), _ => {})
+  @issue_each(loaded.entries)
 }
 
 // Loads as `load` does, but adds at most this many pieces. It fails with TooManyPieces if a new
@@ -354,10 +353,11 @@ pub fn Store.load_limited(edit self, bytes: [u8], max_new_pieces: Int) -> List<H
   claim if succeeds { @holds_each(result, saved_in(bytes)) }
   claim @piece_count() <= (old self).piece_count() + max_new_pieces
 
+  // The limit may stop this load partway, so it follows the recipe in a table of its own first.
   tried = Trial.of(recipe_in(bytes), @pieces.seed, max_new_pieces)
     else fail TooManyPieces { max_new_pieces }
-  found = tried.copy_to(edit @pieces)
-  @issue_each(found)
+  entries = tried.copy_to(edit @pieces)
+  @issue_each(entries)
 }
 
 // Whether these bytes were saved with this store's seed. It goes by where their pieces end, so it

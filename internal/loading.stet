@@ -1,4 +1,6 @@
-// Follows a recipe in a store.
+// Follows a recipe in a table of pieces, which is the work that both kinds of load share.
+// `Store.load` does it in the store's own table. `Store.load_limited` does it in a new one, which
+// it then either drops or copies to the store (see trial.stet).
 //
 // The recipe's cuts aren't trusted. A pair or a run only goes straight into the table if this
 // store's rule would have made it, which holds for all that was saved with the same seed. Anything
@@ -7,43 +9,50 @@
 import ./batch { Batch }
 import ./boundary
 import ./pieces { Pieces }
-import ./planning { Way }
+import ./planning
 import ./plain/trees { repeated }
 import ./proofs/edges
 import ./recipe { Recipe }
 import ./row { Row }
 import ./shapes { Id, Piece, nothing }
 
-// How each step was made, and the number of its piece.
-pub type Followed { ways: List<Way>, ids: List<Id> }
+// What following a recipe made: the piece for each entry, and those for its stretches (see
+// planning.stet). The stretches were made before anything else, and in this order.
+pub data Loaded { entries: List<Piece>, stretches: List<Piece> }
 
-// Returns none if the table gets more than `max_pieces`, after the step that takes it past them.
-pub fn follow(
+// `after_step` is told how many pieces the table has, and can stop the load by failing. The table
+// then keeps what was made so far.
+pub fn follow<E>(
   edit pieces: Pieces,
   edit row: Row,
   edit batch: Batch,
   recipe: Recipe,
-  max_pieces: Int = Int.max_value(),
-) -> Followed? {
-  proved require row.is_empty(), pieces.count() <= max_pieces
+  after_step: pure fn(Size) fails E,
+) -> Loaded fails E {
+  proved require row.is_empty(), after_step(pieces.count()) returns _
   claim row.is_empty(), pieces.extends(old pieces)
-  claim (result is none) == (pieces.count() > max_pieces)
-  claim if result is some(followed) { followed.is_in(pieces, recipe) }
+  claim succeeds == (after_step(pieces.count()) returns _)
+  claim if succeeds {
+    result.is_in(pieces) and result.sequences(pieces) == recipe.sequences()
+  }
 
   ways = planning.plan(recipe)
-  var ids = List.filled(ways.size, nothing), items = List<Int>()
+  var ids = List.filled(ways.size, nothing), items = List<Int>(), stretches = List<Piece>()
 
-  // These come first, since a parse only packs the pieces that are new to the store.
+  // The stretches come first, since a parse only packs the pieces that are new to the store.
   for at in 1..ways.size {
     invariant row.is_empty(), pieces.extends(old pieces), ids.size == ways.size, ids[0] == nothing
+    invariant every stretch in stretches { pieces.fits(stretch) }
     invariant every i in 1..at {
       if ways[i] is :parse { is_made(pieces, recipe, ids[i], i) }
     }
 
     if ways[at] is not :parse { continue }
     recipe.copy_items(at, edit items)
-    ids[at] = batch.parse_alone(edit pieces, edit row, items).id
-    if pieces.count() > max_pieces { return none }
+    stretch = batch.parse_alone(edit pieces, edit row, items)
+    ids[at] = stretch.id
+    stretches.push(stretch)
+    after_step(pieces.count())
   }
 
   for at in 1..ways.size {
@@ -63,25 +72,10 @@ pub fn follow(
       :run(base, count) => repeat(edit pieces, edit row, made(recipe, ids, base), count).id
     }
 
-    if pieces.count() > max_pieces { return none }
+    after_step(pieces.count())
   }
 
-  Followed { ways, ids }
-}
-
-// The piece for each entry.
-pub fn Followed.entries(self, recipe: Recipe) -> List<Piece> {
-  recipe.entries().map(entry => made(recipe, @ids, Int(entry)))
-}
-
-// The pieces that were parsed from their items, which were made first and in this order.
-pub fn Followed.stretches(self, recipe: Recipe) -> List<Piece> {
-  var found = List<Piece>()
-  for at, way in @ways {
-    if way is :parse { found.push(made(recipe, @ids, at)) }
-  }
-
-  found
+  Loaded { entries: recipe.entries().map(entry => made(recipe, ids, Int(entry))), stretches }
 }
 
 inline fn made(recipe: Recipe, ids: [Id], at: Int) -> Piece {
@@ -147,12 +141,13 @@ pub spec fn holds(pieces: Pieces, piece: Piece, items: [Int]) -> Bool {
   pieces.fits(piece) and pieces.items(piece.id) == items
 }
 
-pub spec fn Followed.is_in(self, pieces: Pieces, recipe: Recipe) -> Bool {
-  @ids.size == recipe.last_step() + 1
-    and @ways.size == @ids.size
-    and @ids[0] == nothing
-    and (every entry in recipe.entries() { @ways[Int(entry)] is not :skip })
-    and every at in 1..@ids.size { @ways[at] is :skip or is_made(pieces, recipe, @ids[at], at) }
+pub spec fn Loaded.is_in(self, pieces: Pieces) -> Bool {
+  (every entry in @entries { pieces.fits(entry) })
+    and every stretch in @stretches { pieces.fits(stretch) }
+}
+
+pub spec fn Loaded.sequences(self, pieces: Pieces) -> [[Int]] {
+  @entries.map(entry => pieces.items(entry.id))
 }
 
 spec fn is_made(pieces: Pieces, recipe: Recipe, id: Id, at: Int) -> Bool {

@@ -1,8 +1,8 @@
 // Chooses how a load makes each step of a recipe.
 //
-// A stretch that's mostly new is copied out and parsed, as `add` would. That keeps a packed copy of
-// its items, without which it would take several times as long to read. With another seed, it also
-// saves making a piece for each of the steps inside it.
+// A stretch is a step that's short and mostly new, and whose items are copied out and parsed, as
+// `add` would. That keeps a packed copy of them, without which it would take several times as long
+// to read. With another seed, it also saves making a piece for each of the steps inside it.
 
 import ./batch
 import ./recipe { Recipe }

@@ -5,7 +5,7 @@
 // store that had most of the pieces would take three times as long as for a direct load.
 
 import ./batch { Batch }
-import ./loading { holds }
+import ./loading { Loaded, holds }
 import ./packed { Place }
 import ./pieces { Pieces }
 import ./proofs/edges
@@ -14,9 +14,10 @@ import ./recipe { Recipe }
 import ./row { Row }
 import ./shapes { Id, Piece, nothing }
 
-pub type Trial { pub readonly table: Pieces, stretches: List<Piece>, entries: List<Piece> }
-  claim every piece in @stretches { @table.fits(piece) }
-  claim every piece in @entries { @table.fits(piece) }
+pub type Trial { pub readonly table: Pieces, loaded: Loaded }
+  claim @loaded.is_in(@table)
+
+data OverLimit {}
 
 // Returns none if the recipe takes more than this many pieces.
 pub fn Trial.of(recipe: Recipe, seed: u64, max_pieces: Int) -> Trial? {
@@ -28,11 +29,17 @@ pub fn Trial.of(recipe: Recipe, seed: u64, max_pieces: Int) -> Trial? {
   }
 
   var table = Pieces.new(seed), row = Row.new(), batch = Batch.new()
-  followed = try loading.follow(edit table, edit row, edit batch, recipe, max_pieces)
-  Trial { table, stretches: followed.stretches(recipe), entries: followed.entries(recipe) }
+  loaded = loading.follow(edit table, edit row, edit batch, recipe, piece_count => {
+    if piece_count > max_pieces { fail OverLimit {} }
+  }) catch OverLimit(_) {
+    return none
+  }
+
+  Trial { table, loaded }
 }
 
-// Returns the piece for each entry.
+// Adds the trial's pieces to another table, and packs its stretches there as a direct load would.
+// Returns that table's piece for each entry.
 pub fn Trial.copy_to(self, edit pieces: Pieces) -> List<Piece> {
   proved require pieces.seed == @table.seed
   claim pieces.extends(old pieces), pieces.count() <= (old pieces).count() + @table.count()
@@ -41,20 +48,38 @@ pub fn Trial.copy_to(self, edit pieces: Pieces) -> List<Piece> {
 
   var copies: List<Id> = [nothing], items = List<Int>()
   copies.reserve(@table.count())
-  for stretch in @stretches {
+  for stretch in @loaded.stretches {
     invariant pieces.extends(old pieces), are_copied(@table, pieces, copies)
     invariant pieces.count() < (old pieces).count() + copies.size
 
     items.grow_to(stretch.size, 0)
     reading.copy_items(@table, stretch, 0, edit items[..stretch.size])
-    (list, first_new) = (pieces.pack_list(items[..stretch.size]), pieces.next_id())
-    copy_through(@table, stretch.id, edit pieces, edit copies)
-    pack_new_pairs(edit pieces, copy_of(stretch, copies), first_new, list, 0)
-    pieces.review_packed(list, first_new)
+    copy_and_pack(@table, stretch, items[..stretch.size], edit pieces, edit copies)
   }
 
+  // The rest were made from their parts, which packs nothing.
   copy_through(@table, Id(@table.count()), edit pieces, edit copies)
-  @entries.map(entry => copy_of(entry, copies))
+  @loaded.entries.map(entry => copy_of(entry, copies))
+}
+
+// Copies a stretch's pieces, and replays the packing that batch.stet does when it parses one. The
+// trial's own packing is of no use, since what's packed depends on which pieces are new to a table.
+// A change to batch.stet's packing needs one here too, and trial.tests checks that they agree.
+inline fn copy_and_pack(
+  table: Pieces,
+  stretch: Piece,
+  items: [Int],
+  edit pieces: Pieces,
+  edit copies: List<Id>,
+) {
+  proved require are_copied(table, pieces, copies), holds(table, stretch, items)
+  claim are_copied(table, pieces, copies), pieces.extends(old pieces)
+  claim pieces.count() - (old pieces).count() <= copies.size - old copies.size
+
+  (list, first_new) = (pieces.pack_list(items), pieces.next_id())
+  copy_through(table, stretch.id, edit pieces, edit copies)
+  pack_new_pairs(edit pieces, copy_of(stretch, copies), first_new, list, 0)
+  pieces.review_packed(list, first_new)
 }
 
 inline fn copy_of(piece: Piece, copies: [Id]) -> Piece { Piece { ..piece, id: copies[piece.id] } }
@@ -82,7 +107,7 @@ simd fn copy_through(table: Pieces, last: Id, edit pieces: Pieces, edit copies: 
   }
 }
 
-// The piece's items start at this index of the packed list.
+// Points each new pair in the piece to its items. The piece's own start at this index of the list.
 // allow(may-not-terminate): each part is from an earlier round, and there are only hundreds of those.
 fn pack_new_pairs(edit pieces: Pieces, piece: Piece, first_new: Id, list: Place, index: Int) {
   spec all = (old pieces).last_list.items
@@ -108,7 +133,7 @@ fn pack_new_pairs(edit pieces: Pieces, piece: Piece, first_new: Id, list: Place,
 
 // The rest is for proofs.
 
-pub spec fn Trial.sequences(self) -> [[Int]] { @entries.map(entry => @table.items(entry.id)) }
+pub spec fn Trial.sequences(self) -> [[Int]] { @loaded.sequences(@table) }
 
 spec fn are_copied(table: Pieces, pieces: Pieces, copies: [Id]) -> Bool {
   table.seed == pieces.seed

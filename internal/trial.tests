@@ -25,10 +25,10 @@ test "copying a trial leaves a table just as a direct load does" (seeds: [u64; 2
     recipe = Recipe.of(saving.recipe_for(saver, versions.last_items(rng.below(4))))
       else panic("it's well formed")
 
-    followed =
-      loading.follow(edit direct, edit row, edit parser, recipe) else panic("there's no limit")
-    tried = Trial.of(recipe, copied.seed, Int.max_value()) else panic("there's no limit")
-    expect tried.copy_to(edit copied) == followed.entries(recipe)
+    loaded = loading.follow(edit direct, edit row, edit parser, recipe, _ => {})
+    tried =
+      Trial.of(recipe, copied.seed, Int.max_value()) else panic("no table has that many pieces")
+    expect tried.copy_to(edit copied) == loaded.entries
     expect copied.facts == direct.facts and copied.packed == direct.packed
     expect all_shapes(copied) == all_shapes(direct)
   }
