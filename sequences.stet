@@ -3,6 +3,9 @@
 // A store parses each sequence in rounds, which collapse runs and pair neighbors by turns, and
 // gives each distinct piece one number. A handle names the one piece that's left after the last
 // round.
+//
+// Code that's marked as a shortcut gives the same answer as the general case, and is only there for
+// speed.
 
 pub module
 
@@ -136,7 +139,11 @@ pub fn Store.add(edit self, items: [Int]) -> Handle {
 pub fn Store.add_text(edit self, text: Str) -> Handle {
   claim @holds(result, code_points(text))
 
+  // A text that fits in one batch is quickest as a list, since `splice` has a shortcut for that.
   if text.size <= batch.max_size { return @add(code_points(text)) }
+
+  // Shortcut: a longer one is decoded a batch at a time, because a list of all its code points
+  // would take up to eight times the text's memory.
   proof empty_row(@pieces, @row)
   @batch.add_text_to(edit @pieces, edit @row, text)
   piece = @row.parse(edit @pieces)
@@ -311,6 +318,7 @@ pub fn Store.compare(self, first: Handle, second: Handle) -> Order {
     same_items_same_id(@pieces, first.id, second.id)
   }
 
+  // Shortcut: the keys settle most comparisons without reading the store.
   if first.key != second.key {
     return if first.key < second.key { :less } else { :greater }
   }
@@ -392,17 +400,19 @@ fn Store.read(self, handle: Handle, from: Int, to: Int) -> List<Int> {
   claim result == @contents(handle)[from..to]
 
   var items = List.filled(to - from, 0)
-  if items.size <= 64 {
-    reading.copy_items(@pieces, handle.piece(), from, edit items)
+  if items.size <= reading.max_short_range {
+    reading.copy_depth_first(@pieces, handle.piece(), from, edit items)
   } else {
-    reading.copy_range(@pieces, handle.piece(), from, edit items)
+    // Shortcut: a long range has many pieces, and this way they wait for memory together.
+    reading.copy_breadth_first(@pieces, handle.piece(), from, edit items)
   }
 
   items
 }
 
 // Every edit is this one: the items of `first` before `end`, then `items`, and then the items of
-// `second` from `start` on.
+// `second` from `start` on. In general it cuts the two open in the row, adds the items in the gap,
+// parses the row into one piece, and reads that piece's sort key.
 fn Store.splice(
   edit self,
   first: Handle,
@@ -417,6 +427,7 @@ fn Store.splice(
   claim @holds(result, head[..end] + items + tail[start..])
 
   piece = if end == 0 and start == second.size {
+    // Shortcut: with no neighbors to merge with, items that fit in one batch don't need the row.
     @batch.parse_alone(edit @pieces, edit @row, items)
   } else {
     @row.cut(@pieces, first.piece(), end, second.piece(), start)
@@ -429,7 +440,10 @@ fn Store.splice(
     sort_key.later_items_are_ignored(@pieces.items(piece.id), items)
   }
 
+  // Shortcut: a sort key only depends on the first few items, so an edit after those keeps it.
   if end >= sort_key.max_items { return @issue(@handle_with(piece, first.key)) }
+
+  // Shortcut: if those few are all in `items`, there's no need to read them back.
   if end == 0 and items.size >= sort_key.max_items {
     return @issue(@handle_with(piece, sort_key.of(items)))
   }
@@ -463,17 +477,19 @@ fn Store.issue(edit self, handle: Handle) -> Handle {
   handle
 }
 
+// Makes a piece's handle, walking down to its first few items for the sort key.
 fn Store.handle(self, piece: Piece) -> Handle {
   proved require @pieces.fits(piece)
   claim @owns(result), result.id == piece.id
 
+  // Shortcut: a single item needs no walk, and `pieces_at` may make a handle for millions of them.
   if piece.size == 1 {
     return @handle_with(piece, sort_key.of([@pieces.item(piece.id)]))
   }
 
   var start = [0; sort_key.max_items]
   count = min(piece.size, start.size)
-  reading.copy_items(@pieces, piece, 0, edit start[..count])
+  reading.copy_depth_first(@pieces, piece, 0, edit start[..count])
   proof sort_key.later_items_are_ignored(@pieces.items(piece.id), start[..count])
   @handle_with(piece, sort_key.of(start[..count]))
 }

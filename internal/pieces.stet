@@ -7,7 +7,7 @@ import ./packed { Packed, Place }
 import ./plain/trees { Tree, first_merge_in }
 import ./proofs/edges { are_coins, are_own_coins, can_repeat }
 import ./rule { Salts }
-import ./shapes { Id, Parts, Piece, Shapes, nothing }
+import ./shapes { Id, Parts, Piece, Shapes, nothing, pieces_per_cache_line }
 import ./tosses { Marks, Side, Toss, future, last_birth, max_link, past }
 
 // What parsing needs to know about a piece. The fingerprint is the first era's.
@@ -122,10 +122,13 @@ pub inline fn Pieces.born(self, id: Id) -> Toss {
   @facts[id].marks.born()
 }
 
+// About how many pieces an edit adds to a sequence of 20 million items, in bench/main.stet.
+const pieces_per_edit = 35
+
 // Starts loading the pieces that were numbered just before this one. An edit numbers its pieces
 // from the cut up, so a walk down from the last of them is likely to want those.
 pub inline fn Pieces.expect_walk(self, root: Id) {
-  for before in 0..35 by 5 { @shapes.prefetch(Int(root) - before) }
+  for before in 0..pieces_per_edit by pieces_per_cache_line { @shapes.prefetch(Int(root) - before) }
 }
 
 // Starts loading a piece that's beside an edit's path, which may be paired or opened.

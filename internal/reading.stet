@@ -5,8 +5,7 @@ part proofs/reading
 import ./pieces { Pieces }
 import ./plain/trees { Tree, repeated, stay_apart }
 import ./proofs/edges
-
-import ./shapes { Id, Piece, nothing }
+import ./shapes { Id, Piece, nothing, pieces_per_cache_line }
 
 // Works out a piece's size, by going down its right edge.
 pub fn measured(pieces: Pieces, root: Id) -> Piece {
@@ -41,7 +40,9 @@ pub fn item_at(pieces: Pieces, root: Piece, index: Int) -> Int {
       if parts.is_packed() { return pieces.packed.item(pieces.place(piece.id, at)) }
 
       (piece, at) = parts.half_at(piece.size, at)
-      pieces.shapes.prefetch(Int(piece.id) - 5)  // Its parts often come just before it.
+
+      // Its parts often come just before it.
+      pieces.shapes.prefetch(Int(piece.id) - pieces_per_cache_line)
     } else {
       proof trees.item_of_repeat(pieces.items(parts.left), parts.word, at)
       piece = parts.base(piece.size)
@@ -55,23 +56,28 @@ pub fn item_at(pieces: Pieces, root: Piece, index: Int) -> Int {
 // A piece whose first item belongs at this position of the output, which may be outside it.
 data Placed { piece: Piece, at: Int }
 
-const max_stretch = 4096
+// A range of up to this many items has too few pieces to pay for the lists that
+// `copy_breadth_first` allocates. Any value gives the same answers.
+pub const max_short_range = 64
 
-// Does what `copy_items` does, and is quicker for a long range. It goes down all the paths to a
-// stretch together, so that they wait for memory at the same time.
-pub simd fn copy_range(pieces: Pieces, root: Piece, from: Int, edit all: [Int]) {
+// `copy_breadth_first` fills its output one window at a time, so that its lists stay small.
+const window_size = 4096
+
+// Does what `copy_depth_first` does, and is quicker for a long range. It goes down all the paths to
+// a window together, so that they wait for memory at the same time.
+pub simd fn copy_breadth_first(pieces: Pieces, root: Piece, from: Int, edit all: [Int]) {
   proved require pieces.fits(root), 0 <= from, from + all.size <= root.size
   claim every i in 0..all.size { all[i] == pieces.items(root.id)[from + i] }
 
   var queue = List<Placed>(), leaves = List<Placed>(), start = 0
-  queue.reserve(min(all.size, max_stretch) / 2)
-  leaves.reserve(min(all.size, max_stretch) / 4)
+  queue.reserve(min(all.size, window_size) / 2)
+  leaves.reserve(min(all.size, window_size) / 4)
   while start < all.size {
-    // The stretches before this one are done.
+    // The windows before this one are done.
     invariant 0 <= start <= all.size,
       every i in 0..start { all[i] == pieces.items(root.id)[from + i] }
 
-    end = min(start + max_stretch, all.size)
+    end = min(start + window_size, all.size)
     spec wanted = pieces.items(root.id)[from + start..from + end]
     whole = Placed { piece: root, at: -(from + start) }
     find_leaves(pieces, whole, edit queue, edit leaves, edit all[start..end], proof_only(wanted))
@@ -161,14 +167,15 @@ inline fn copy_leaves(
     if parts.is_pair() and parts.is_packed() {
       pieces.packed.copy_items(pieces.place(piece.id, first - at), edit out[first..end])
     } else {
-      copy_items(pieces, piece, first - at, edit out[first..end])
+      copy_depth_first(pieces, piece, first - at, edit out[first..end])
     }
   }
 }
 
-// Fills `out` with the piece's items, starting at `from`.
+// Fills `out` with the piece's items, starting at `from`. It goes down one path at a time, and
+// allocates nothing.
 // allow(may-not-terminate): each part is from an earlier round, and there are only hundreds of those.
-pub simd fn copy_items(pieces: Pieces, root: Piece, from: Int, edit out: [Int]) {
+pub simd fn copy_depth_first(pieces: Pieces, root: Piece, from: Int, edit out: [Int]) {
   proved require pieces.fits(root), 0 <= from, from + out.size <= root.size
   decreases (root.size, 0)
   claim every i in 0..out.size { out[i] == pieces.items(root.id)[from + i] }
@@ -202,7 +209,7 @@ pub simd fn copy_items(pieces: Pieces, root: Piece, from: Int, edit out: [Int]) 
     } else {
       pieces.shapes.prefetch(right.id)
       end = done + left.size - at
-      copy_items(pieces, left, at, edit out[done..end])
+      copy_depth_first(pieces, left, at, edit out[done..end])
       (piece, at, done) = (right, 0, end)
     }
   }
@@ -218,8 +225,8 @@ fn copy_repeats(pieces: Pieces, base: Piece, from: Int, edit out: [Int]) {
   at = from % base.size
   var done = min(base.size, out.size)
   first = min(base.size - at, done)
-  copy_items(pieces, base, at, edit out[..first])
-  copy_items(pieces, base, 0, edit out[first..done])
+  copy_depth_first(pieces, base, at, edit out[..first])
+  copy_depth_first(pieces, base, 0, edit out[first..done])
   prove every i in 0..done { out[i] == cycled(period, from + i) } by {
     first_period(period, from, i)
   }

@@ -61,6 +61,9 @@ pub inline fn Parts.base(self, size: Int) -> Piece { Piece { id: @left, size: si
 // packed pair's with a left size of 0, and has its position there as the offset.
 data Node { left: Id, right: Id, word: i32 }
 
+// This many whole nodes of 12 bytes fit in the 64 that a processor fetches from memory at once.
+pub const pieces_per_cache_line = 5
+
 inline fn offset_word(offset: Int, left_size: Int) -> i32 {
   claim if 0 <= offset < (1 << 31) / packed_limit and 0 <= left_size < packed_limit {
     result < 0 and offset_in(result) == offset and Int(result) & (packed_limit - 1) == left_size

@@ -53,7 +53,7 @@ pub fn Trial.copy_to(self, edit pieces: Pieces) -> List<Piece> {
     invariant pieces.count() < (old pieces).count() + copies.size
 
     items.grow_to(stretch.size, 0)
-    reading.copy_items(@table, stretch, 0, edit items[..stretch.size])
+    reading.copy_depth_first(@table, stretch, 0, edit items[..stretch.size])
     copy_and_pack(@table, stretch, items[..stretch.size], edit pieces, edit copies)
   }
 
