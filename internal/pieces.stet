@@ -1,6 +1,6 @@
 // The table that gives each distinct piece one number. Pieces are only ever added to it.
 
-part proofs/pieces
+part pieces/packing, pieces/prefetching, proofs/pieces
 
 import ./numbering { Numbering }
 import ./packed { Packed, Place }
@@ -40,9 +40,6 @@ pub type Pieces {
   claim are_findable(@facts, @numbering, @shapes.all)
   claim are_packed(@packed, @shapes.places, @known, @last_list)
   claim every byte, id in @byte_ids { id == nothing or @known.get(id) == some(Tree.item(byte)) }
-
-// The last list that was packed. Only pieces from `first_id` on can point into it.
-pub spec data PackedList { place: Place, first_id: Id, items: List<Int> }
 
 pub fn Pieces.new(seed: u64) -> Pieces {
   claim result.seed == seed, result.count() == 0
@@ -101,40 +98,11 @@ pub inline fn Pieces.item(self, id: Id) -> Int {
   @parts_of(Piece { id, size: 1 }).word
 }
 
-// Where a packed pair's items are, from this index on.
-pub inline fn Pieces.place(self, id: Id, from: Int) -> Place {
-  proved require @has(id), @is_packed(id), 0 <= from <= @items(id).size
-  claim @packed.holds(result, @items(id)[from..])
-
-  start = @shapes.place(id)
-  place = start.after(from)
-  proof {
-    packed.holds_part(@packed, start, @items(id), place, from, @items(id).size)
-  }
-
-  place
-}
-
 pub inline fn Pieces.born(self, id: Id) -> Toss {
   claim id < @known.size
   claim if @has(id) { result == @birth(id) and result <= last_birth } else { result == 0xffff }
 
   @facts[id].marks.born()
-}
-
-// About how many pieces an edit adds to a sequence of 20 million items, in bench/main.stet.
-const pieces_per_edit = 35
-
-// Starts loading the pieces that were numbered just before this one. An edit numbers its pieces
-// from the cut up, so a walk down from the last of them is likely to want those.
-pub inline fn Pieces.expect_walk(self, root: Id) {
-  for before in 0..pieces_per_edit by pieces_per_cache_line { @shapes.prefetch(Int(root) - before) }
-}
-
-// Starts loading a piece that's beside an edit's path, which may be paired or opened.
-pub inline fn Pieces.expect_sibling(self, id: Id) {
-  @facts.prefetch(id)
-  @shapes.prefetch(id)
 }
 
 // The round that made the piece. Its parts were made in earlier rounds.
@@ -199,19 +167,6 @@ pub fn Pieces.add_run(edit self, base: Id, count: Int) -> Id {
     @push(parts, @salts.of_run(fingerprint, count), marks.born(), left, right, proof_only(run))
   }
 
-  id
-}
-
-// Starts loading what `add_pair` may need.
-pub inline fn Pieces.expect_pair(self, left: Id, right: Id) {
-  @numbering.prefetch(@numbering.pair_hash(left, right))
-}
-
-// Returns the pair's likeliest number, without a branch, and starts loading that piece.
-pub inline fn Pieces.guess_pair(self, left: Id, right: Id) -> Id {
-  newer = max(left, right)
-  id = @numbering.guess(@numbering.pair_hash(left, right), newer + Id(@facts[newer].marks.link()))
-  @expect_sibling(id)
   id
 }
 
@@ -297,51 +252,6 @@ inline fn Pieces.file_pair(edit self, parts: Parts, marks: Marks, id: Id) {
     unfold numbering.hash_of(@numbering.seed, parts)
     filing_loses_nothing(old self, newer, @facts, @numbering)
   }
-}
-
-// Keeps a packed copy of a list that's about to be parsed.
-pub inline fn Pieces.pack_list(edit self, items: [Int]) -> Place {
-  claim @seed == old @seed, @known == old @known
-  claim @last_list.place == result, @last_list.first_id == @known.size, @last_list.items == items
-
-  _first_id = @next_id()
-  place = @packed.add(items)
-  @last_list = proof_only(PackedList { place, first_id: _first_id, items })
-  proof repacking(old self, @packed, @shapes.places, @last_list)
-  place
-}
-
-// Records that a new pair's items start at this index of the last packed list.
-pub inline fn Pieces.pack(edit self, id: Id, list: Place, index: Int) {
-  spec end = index + (old self).items(id).size
-  proved require @has(id),
-    @tree(id) is :pair(_, _, _),
-    id >= @last_list.first_id,
-    list == @last_list.place
-  proved require 0 <= index,
-    end <= @last_list.items.size,
-    @items(id) == @last_list.items[index..end]
-  claim @adds_to(old self), @known == old @known
-
-  proof entry_is_sound(self, id)
-  @shapes.pack(id, list, index)
-  proof packing(old self, @shapes.places, id, index)
-}
-
-// A packed list is only worth its memory if there's a new piece for every so many of its bytes.
-const max_bytes_per_piece = 32
-
-// Takes back the last packed list, if the pieces from `first` on are too few to be worth it. So
-// adding a list that the store already has, or one long run, takes no more memory than its pieces.
-pub fn Pieces.review_packed(edit self, place: Place, first: Id) {
-  proved require place == @last_list.place, first == @last_list.first_id
-  claim @extends(old self), @known == old @known
-
-  if @packed.bytes_from(place) <= max_bytes_per_piece * Int(@next_id() - first) { return }
-  @packed.remove_from(place)
-  @shapes.unpack_from(first)
-  @last_list = proof_only(PackedList { place, first_id: first, items: [] })
-  proof repacking(old self, @packed, @shapes.places, @last_list)
 }
 
 // Finds a run or an item, or else files it under the next number.
@@ -570,8 +480,6 @@ pub spec fn Pieces.are_parts_of(self, parts: Parts, piece: Piece) -> Bool {
         and piece.size / parts.word == left.size
     }
 }
-
-pub spec fn Pieces.is_packed(self, id: Id) -> Bool { @shapes.places.get(id) is some(some(_)) }
 
 // Each of the older table's numbers still stands for the same piece.
 pub spec fn Pieces.extends(self, older: Pieces) -> Bool {
