@@ -1,6 +1,6 @@
 // The table that gives each distinct piece one number. Pieces are only ever added to it.
 
-part pieces/packing, pieces/prefetching, proofs/pieces
+part pieces/eras, pieces/packing, pieces/prefetching, pieces/tracks, proofs/pieces
 
 import ./numbering { Numbering }
 import ./packed { Packed, Place }
@@ -280,34 +280,11 @@ inline fn Pieces.push(
   proved require @builds(parts, tree), tree.follows_rule(@seed)
   proved require if parts.is_pair() { parts.word == @items(parts.left).size }
   proved require fingerprint == tree.fingerprint(@salts), born == tree.round() / 2
-  proved require if parts.left != nothing {
-    are_coins(@seed, @tree(parts.left), :left, born - past, past, left)
-      and are_coins(@seed, @tree(parts.right), :right, born - past, past, right)
-  } else {
-    left == 0 and right == 0
-  }
-
+  proved require @are_tracks_up_to(parts, born, left, right)
   claim @adds_to(old self), @known == old @known + [tree], are_marks_of(@seed, result, tree)
 
-  coins = if tosses.are_in_first_era(born) {
-    tosses.coins_after(fingerprint, born)
-  } else if born <= last_birth {
-    @late_coins(parts, born, tree)
-  } else {
-    panic("a parse took too many rounds")
-  }
-
-  marks = Marks.new(born, left, coins, right)
+  marks = @marks_at_birth(parts, fingerprint, born, left, right, tree)
   proof {
-    if parts.left != nothing {
-      edges.edge_coins_show(@seed, tree, :left, tree.round() - 1, born - past, past, left)
-      edges.edge_coins_show(@seed, tree, :right, tree.round() - 1, born - past, past, right)
-    } else {
-      no_coins_yet(@seed, tree)
-    }
-
-    longer_track(@seed, tree, :left, born, left, coins)
-    longer_track(@seed, tree, :right, born, right, coins)
     still_sound(self, parts, tree)
     still_described(self, Facts { fingerprint, marks }, tree)
     still_findable(self, Facts { fingerprint, marks }, parts, Id(@known.size))
@@ -317,124 +294,6 @@ inline fn Pieces.push(
   @facts.push(Facts { fingerprint, marks })
   @known = proof_only(@known + [tree])
   marks
-}
-
-// The piece's coins for the `future` tosses after this one.
-pub simd fn Pieces.coins_after(self, id: Id, toss: Toss) -> u64 {
-  proved require @has(id)
-  claim result < 1 << future, are_own_coins(@seed, @tree(id), toss, result)
-
-  if not tosses.are_in_first_era(toss) {
-    return @late_coins(@parts(id), toss, proof_only(@tree(id)))
-  }
-
-  coins = tosses.coins_after(@facts[id].fingerprint, toss)
-  proof facts_are_right(self, id)
-
-  coins
-}
-
-// The piece's track on this side, moved along so that its past ends with this toss.
-inline fn Pieces.track_up_to(self, id: Id, side: Side, toss: Toss) -> u64 {
-  proved require @has(id), @birth(id) <= toss
-  claim are_coins(@seed, @tree(id), side, toss - past, past, result)
-
-  proof facts_are_right(self, id)
-
-  marks = @facts[id].marks
-  age = toss - marks.born()
-  proof if age <= future {
-    edges.later_coins(
-      @seed,
-      @tree(id),
-      side,
-      marks.born() - past,
-      past + future,
-      marks.track(side),
-      age,
-    )
-  }
-
-  if 0 <= age <= future { marks.track(side) >> age } else { @long_track_up_to(id, side, toss) }
-}
-
-fn Pieces.long_track_up_to(self, id: Id, side: Side, toss: Toss) -> u64 {
-  proved require @has(id), @birth(id) <= toss
-  claim are_coins(@seed, @tree(id), side, toss - past, past, result)
-
-  var track = @facts[id].marks.track(side), end = @born(id)
-  while toss - end > future {
-    invariant @birth(id) <= end <= toss, track < 1 << (past + future)
-
-    // The track is the one that the piece would have if it were born in toss `end`.
-    invariant are_coins(@seed, @tree(id), side, end - past, past + future, track)
-
-    proof edges.later_coins(@seed, @tree(id), side, end - past, past + future, track, future)
-    end += future
-    coins = @coins_after(id, end)
-    proof longer_track(@seed, @tree(id), side, end, track >> future, coins)
-    prove (track >> future) | (coins <<% past) == tosses.track_of(track >> future, coins) by bits
-    track = (track >> future) | (coins << past)
-  }
-
-  proof edges.later_coins(@seed, @tree(id), side, end - past, past + future, track, toss - end)
-
-  track >> (toss - end)
-}
-
-// Only a fingerprint collision gets as far as needing this.
-fn Pieces.late_coins(self, parts: Parts, toss: Toss, tree: ProofOnly<Tree>) -> u64 {
-  proved require @builds(parts, tree)
-  claim result < 1 << future, are_own_coins(@seed, tree, toss, result)
-
-  var coins: u64 = 0, fingerprint: u64 = 0
-  for i in 0..future {
-    invariant every k in 0..i {
-      tosses.bit(coins, k) == tree.leads(@seed, 2 * (toss + 1 + k))
-    }
-
-    invariant i == 0 or fingerprint == tree.fingerprint(Salts.new(@seed, rule.era(2 * (toss + i))))
-
-    round = 2 * (toss + 1 + i)
-    if i == 0 or rule.era(round) != rule.era(round - 2) {
-      var seen = Map<Id, u64>()
-      fingerprint = @fingerprint_of(Salts.new(@seed, rule.era(round)), parts, edit seen, tree)
-    }
-
-    leads = rule.leads(fingerprint, round)
-    proof tosses.one_more_bit(coins, i, leads)
-    coins |= u64(Int(leads)) << i
-  }
-
-  coins
-}
-
-// Works out a fingerprint for any era, visiting each distinct part of the piece once.
-// allow(may-not-terminate): each part is from an earlier round, and there are only hundreds of those.
-fn Pieces.fingerprint_with(self, salts: Salts, id: Id, edit seen: Map<Id, u64>) -> u64 {
-  proved require @has(id), @are_fingerprints(salts, seen)
-  claim result == @tree(id).fingerprint(salts), @are_fingerprints(salts, seen)
-
-  if seen.get(id) is some(found) { return found }
-  fingerprint = @fingerprint_of(salts, @parts(id), edit seen, proof_only(@tree(id)))
-  seen[id] = fingerprint
-  fingerprint
-}
-
-fn Pieces.fingerprint_of(
-  self,
-  salts: Salts,
-  parts: Parts,
-  edit seen: Map<Id, u64>,
-  _tree: ProofOnly<Tree>,
-) -> u64 {
-  proved require @builds(parts, _tree), @are_fingerprints(salts, seen)
-  claim result == _tree.fingerprint(salts), @are_fingerprints(salts, seen)
-
-  if parts.left == nothing { return salts.of_item(parts.word) }
-  first = @fingerprint_with(salts, parts.left, edit seen)
-  if not parts.is_pair() { return salts.of_run(first, parts.word) }
-  salts.of_pair(first, @fingerprint_with(salts, parts.right, edit seen))
 }
 
 // Claims are written in terms of these.
