@@ -1,4 +1,13 @@
 // The table that gives each distinct piece one number. Pieces are only ever added to it.
+//
+// `add_item`, `add_run` and `add_pair` each look for a piece with the same parts, by `number` or
+// `number_pair`. If there's none, that files it under the next number, and `push` then stores it.
+//
+// The table's other jobs are in pieces/:
+// - tracks.stet works out the coins along a piece's edges.
+// - eras.stet works out the fingerprints and coins of later eras.
+// - packing.stet keeps the packed lists.
+// - prefetching.stet has hints for the processor's cache.
 
 part pieces/eras, pieces/packing, pieces/prefetching, pieces/tracks, proofs/pieces
 
@@ -63,62 +72,6 @@ pub fn Pieces.count(self) -> Size { @facts.size - 1 }
 
 // The number that the next new piece will get.
 pub inline fn Pieces.next_id(self) -> Id { @shapes.next_id() }
-
-pub inline fn Pieces.parts(self, id: Id) -> Parts {
-  claim if @has(id) {
-    @builds(result, @tree(id)) and result.right < id
-  } else {
-    result.left == nothing and result.right == nothing
-  }
-
-  claim if result.is_pair() { result.left_size() == @items(result.left).size }
-  claim (result.is_pair() and result.is_packed()) == @is_packed(id)
-
-  proof entry_is_sound(self, id)
-
-  @shapes.parts(id)
-}
-
-// The same, with a claim that's about items and sizes, which is all that a query needs.
-pub inline fn Pieces.parts_of(self, piece: Piece) -> Parts {
-  proved require @fits(piece)
-  claim @are_parts_of(result, piece),
-    (result.is_pair() and result.is_packed()) == @is_packed(piece.id)
-
-  proof edges.run_of_copies(@seed, @tree(piece.id))
-
-  @parts(piece.id)
-}
-
-// The item of a piece that has only one.
-pub inline fn Pieces.item(self, id: Id) -> Int {
-  proved require @has(id), @items(id).size == 1
-  claim @items(id) == [result]
-
-  @parts_of(Piece { id, size: 1 }).word
-}
-
-pub inline fn Pieces.born(self, id: Id) -> Toss {
-  claim id < @known.size
-  claim if @has(id) { result == @birth(id) and result <= last_birth } else { result == 0xffff }
-
-  @facts[id].marks.born()
-}
-
-// The round that made the piece. Its parts were made in earlier rounds.
-pub inline fn Pieces.round(self, id: Id) -> Int {
-  claim if @has(id) { result == @tree(id).round() }
-
-  2 * @born(id) + Int(@shapes.is_run(id))
-}
-
-pub inline fn Pieces.part_on(self, id: Id, side: Side) -> Id {
-  proved require @has(id), @tree(id).round() > 0
-  claim @has(result), @tree(result) == @tree(id).edge(edges.from_side(side), @tree(id).round() - 1)
-
-  proof entry_is_sound(self, id)
-  @shapes.part_on(id, side)
-}
 
 pub inline fn Pieces.add_item(edit self, item: Int) -> Id {
   claim @adds_to(old self), @has(result), @tree(result) == :item(item)
@@ -207,6 +160,19 @@ pub inline fn Pieces.add_pair(
   (id, @push(parts, fingerprint, toss, tracks.0, tracks.1, proof_only(pair)))
 }
 
+// Finds a run or an item, or else files it under the next number.
+fn Pieces.number(edit self, parts: Parts) -> Id {
+  proved require not parts.is_pair()
+  claim @has_table_of(old self), @is_number_for(parts, result)
+
+  hash = @numbering.hash(parts)
+  id = @numbering.find(@shapes, hash, parts)
+  if id != nothing { return id }
+
+  @numbering.add(@shapes, hash, @next_id())
+  @next_id()
+}
+
 // Finds a pair, or else files it under the next number.
 inline fn Pieces.number_pair(edit self, parts: Parts) -> Id {
   proved require parts.is_pair()
@@ -254,19 +220,8 @@ inline fn Pieces.file_pair(edit self, parts: Parts, marks: Marks, id: Id) {
   }
 }
 
-// Finds a run or an item, or else files it under the next number.
-fn Pieces.number(edit self, parts: Parts) -> Id {
-  proved require not parts.is_pair()
-  claim @has_table_of(old self), @is_number_for(parts, result)
-
-  hash = @numbering.hash(parts)
-  id = @numbering.find(@shapes, hash, parts)
-  if id != nothing { return id }
-
-  @numbering.add(@shapes, hash, @next_id())
-  @next_id()
-}
-
+// Stores the piece that was just filed under the next number. `left` and `right` are the tracks of
+// its edges up to its birth.
 inline fn Pieces.push(
   edit self,
   parts: Parts,
@@ -294,6 +249,64 @@ inline fn Pieces.push(
   @facts.push(Facts { fingerprint, marks })
   @known = proof_only(@known + [tree])
   marks
+}
+
+// These read what a number stands for.
+
+pub inline fn Pieces.parts(self, id: Id) -> Parts {
+  claim if @has(id) {
+    @builds(result, @tree(id)) and result.right < id
+  } else {
+    result.left == nothing and result.right == nothing
+  }
+
+  claim if result.is_pair() { result.left_size() == @items(result.left).size }
+  claim (result.is_pair() and result.is_packed()) == @is_packed(id)
+
+  proof entry_is_sound(self, id)
+
+  @shapes.parts(id)
+}
+
+// The same, with a claim that's about items and sizes, which is all that a query needs.
+pub inline fn Pieces.parts_of(self, piece: Piece) -> Parts {
+  proved require @fits(piece)
+  claim @are_parts_of(result, piece),
+    (result.is_pair() and result.is_packed()) == @is_packed(piece.id)
+
+  proof edges.run_of_copies(@seed, @tree(piece.id))
+
+  @parts(piece.id)
+}
+
+// The item of a piece that has only one.
+pub inline fn Pieces.item(self, id: Id) -> Int {
+  proved require @has(id), @items(id).size == 1
+  claim @items(id) == [result]
+
+  @parts_of(Piece { id, size: 1 }).word
+}
+
+pub inline fn Pieces.born(self, id: Id) -> Toss {
+  claim id < @known.size
+  claim if @has(id) { result == @birth(id) and result <= last_birth } else { result == 0xffff }
+
+  @facts[id].marks.born()
+}
+
+// The round that made the piece. Its parts were made in earlier rounds.
+pub inline fn Pieces.round(self, id: Id) -> Int {
+  claim if @has(id) { result == @tree(id).round() }
+
+  2 * @born(id) + Int(@shapes.is_run(id))
+}
+
+pub inline fn Pieces.part_on(self, id: Id, side: Side) -> Id {
+  proved require @has(id), @tree(id).round() > 0
+  claim @has(result), @tree(result) == @tree(id).edge(edges.from_side(side), @tree(id).round() - 1)
+
+  proof entry_is_sound(self, id)
+  @shapes.part_on(id, side)
 }
 
 // Claims are written in terms of these.
