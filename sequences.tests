@@ -1,5 +1,6 @@
 import random
 import ./internal/collisions
+import ./tests/samples { doubled }
 
 test "a sequence reads back as it was added" (seed: u64, items: List<Int>) {
   var store = Store.new(seed)
@@ -108,13 +109,6 @@ test "every short list splits into the handles of its parts, and they join into 
   }
 }
 
-// Returns 2^doublings copies of the sequence.
-fn Store.doubled(edit self, handle: Handle, doublings: Int) -> Handle {
-  var copies = handle
-  for _ in 0..doublings { copies = @join(copies, copies) }
-  copies
-}
-
 test "a join can make the longest sequence, and no longer one" {
   var store = Store.new(1), longest = empty, power = store.add([each(0, 5)])
   for doublings in 0..63 {
@@ -138,8 +132,8 @@ test "a join can make the longest sequence, and no longer one" {
 test "a repeat has one handle, wherever its period was taken to start" (seed: u64) {
   var store = Store.new(seed)
   (a, bc) = (store.add([1]), store.add([2, 3]))
-  repeats = store.doubled(store.join(a, bc), 50)
-  rotated = store.doubled(store.join(bc, a), 50)
+  repeats = doubled(edit store, store.join(a, bc), 50)
+  rotated = doubled(edit store, store.join(bc, a), 50)
   expect store.join(repeats, a) == store.join(a, rotated)
   expect repeats != rotated
 }
@@ -150,7 +144,8 @@ test "enormous pieces that share a fingerprint can be joined" {
   seed: u64 = each(0, 1, 2)
   var store = Store.new(seed)
   (first, second) = collisions.twins(seed)
-  (one, other) = (store.doubled(store.add(first), 39), store.doubled(store.add(second), 39))
+  one = doubled(edit store, store.add(first), 39)
+  other = doubled(edit store, store.add(second), 39)
   expect one.stamp == other.stamp
   expect store.split(store.join(one, other), 1 << 40) == (one, other)
 }
@@ -211,8 +206,8 @@ test "the smallest and largest items are in order" {
 test "one changed item is found in an enormous sequence" {
   var store = Store.new(each(0, 1, 2, 3)), rng = random.new(1)
   word = store.fibonacci_word(90)
-  run = store.doubled(store.add([0]), 62)
-  periodic = store.doubled(store.add([0, 1, 1]), 60)
+  run = doubled(edit store, store.add([0]), 62)
+  periodic = doubled(edit store, store.add([0, 1, 1]), 60)
   for handle in [word, run, periodic] {
     size = store.size(handle)
     for at in [0, rng.below(size), rng.below(size), size - 1] {
@@ -226,7 +221,7 @@ test "one changed item is found in an enormous sequence" {
 
 test "an enormous repeat agrees with itself when it's shifted by its period" (seed: u64) {
   var store = Store.new(seed)
-  repeats = store.doubled(store.add([0, 1, 1, 0, 1]), 60)
+  repeats = doubled(edit store, store.add([0, 1, 1, 0, 1]), 60)
   size = store.size(repeats)
   expect store.shared_prefix(repeats, store.slice(repeats, 5, size)) == size - 5
   expect store.shared_suffix(repeats, store.slice(repeats, 0, size - 5)) == size - 5
@@ -235,7 +230,7 @@ test "an enormous repeat agrees with itself when it's shifted by its period" (se
 
 test "a few items can be read from deep in an enormous sequence" {
   var store = Store.new(1)
-  repeats = store.doubled(store.add([7, 8, 9]), 60)
+  repeats = doubled(edit store, store.add([7, 8, 9]), 60)
   at = 3_000_000_000_000_000_001
   expect store.items_in(repeats, at, at + 4) == [8, 9, 7, 8]
 }

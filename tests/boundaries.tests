@@ -5,6 +5,7 @@ import random
 import sequences { Handle, Store }
 import ../internal/collisions
 import ../internal/rule { Salts }
+import ./samples { counting }
 
 data Piece { items: List<Int>, fingerprint: u64 }
 
@@ -93,7 +94,7 @@ test "pieces go from single items to the whole sequence, and listing them adds n
 }
 
 test "another seed cuts in other places" {
-  items = List.filled_by(100, i => i)
+  items = counting(100)
   var one = Store.new(1), other = Store.new(2)
   (first, second) = (one.add(items), other.add(items))
   expect items_by_piece(one, first, 6) != items_by_piece(other, second, 6)

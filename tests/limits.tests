@@ -7,6 +7,7 @@ import sim
 import tasks
 import ../internal/format
 import ./handwritten { any_numbers }
+import ./samples { counting, saved_with }
 
 // Each block has 30 items of its own, and then layers of 30 random pairs from the layer below. Its
 // top layer's are entries, of 2^62 items each.
@@ -79,35 +80,30 @@ test "the empty sequence loads at a limit of 0" (seed: u64) {
   expect store.load_limited(Store.new(1).save([empty]), 0) == [empty]
 }
 
-const counting: List<Int> = List.filled_by(10_000, i => i)
-
-fn saved_counting() -> List<u8> {
-  var saver = Store.new(1)
-  saver.save([saver.add(counting)])
-}
-
 test "a store's older pieces don't count against the limit" {
+  bytes = saved_with(1, [counting(10_000)])
   var store = Store.new(1)
   _ = store.add([-1, -2])
-  expect store.load_limited(saved_counting(), 19_998) fails TooManyPieces { .. }
+  expect store.load_limited(bytes, 19_998) fails TooManyPieces { .. }
   expect store.piece_count() == 3
 
-  loaded = store.load_limited(saved_counting(), 19_999)
-  expect store.piece_count() == 20_002 and loaded == [store.add(counting)]
+  loaded = store.load_limited(bytes, 19_999)
+  expect store.piece_count() == 20_002 and loaded == [store.add(counting(10_000))]
 }
 
 test "spare pieces count against the limit" {
+  bytes = saved_with(1, [counting(10_000)])
   var store = Store.new(2)
-  expect store.load_limited(saved_counting(), 20_062) fails TooManyPieces { .. }
-  loaded = store.load_limited(saved_counting(), 20_063)
-  expect store.piece_count() == 20_063 and loaded == [store.add(counting)]
+  expect store.load_limited(bytes, 20_062) fails TooManyPieces { .. }
+  loaded = store.load_limited(bytes, 20_063)
+  expect store.piece_count() == 20_063 and loaded == [store.add(counting(10_000))]
 }
 
 test "damaged bytes can't be loaded, whatever the limit" {
   var store = Store.new(each(1, 2))
-  bytes = saved_counting()
+  bytes = saved_with(1, [counting(10_000)])
   expect store.load_limited(bytes[..bytes.size - 1], each(0, Int.max_value())) fails CantLoad {}
-  expect store.load_limited(bytes, Int.max_value()) == [store.add(counting)]
+  expect store.load_limited(bytes, Int.max_value()) == [store.add(counting(10_000))]
 }
 
 test "the failure gives the limit" {

@@ -2,12 +2,7 @@
 
 import random
 import sequences { Handle, Store, TooLong, empty }
-
-fn doubled(edit store: Store, start: Handle, times: Int) -> Handle {
-  var handle = start
-  for _ in 0..times { handle = store.join(handle, handle) }
-  handle
-}
+import ./samples { doubled, long_history }
 
 test "a list loads into a store that has another seed and a history" {
   var one = Store.new(1), other = Store.new(2)
@@ -104,13 +99,8 @@ test "with another seed, a long repeat costs about as much as a short one" (seed
 
 test "a long history saves small, and its last version loads into just its own pieces" {
   set_time_limit(120s)
-  var saver = Store.new(4), rng = random.new(4)
-  var versions: List<Handle> = [saver.add(List.filled_by(1_000_000, _ => rng.below(256)))]
-  for i in 0..1000 {
-    at = rng.between(0, saver.size(versions[i]))
-    versions.push(saver.replace(versions[i], at, at, [rng.below(256)]))
-  }
-
+  var saver = Store.new(4)
+  versions = long_history(edit saver, 4)
   expect saver.save(versions).size < 2 * saver.save(versions[..1]).size
 
   var loader = Store.new(4), adder = Store.new(4)

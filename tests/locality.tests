@@ -3,27 +3,22 @@
 
 import random { Rng }
 import sequences { Handle, Store }
+import ./samples { doubled }
 
 const source_text: [u8] = embed "../internal/plain/store.stet"
 
 type Kind = text | random_bytes | random_bits | one_run | many_runs | short_period | long_period
-
-fn repeat(edit store: Store, period: [Int], doublings: Int) -> Handle {
-  var copies = store.add(period)
-  for _ in 0..doublings { copies = store.join(copies, copies) }
-  copies
-}
 
 fn sample(edit store: Store, edit rng: Rng, kind: Kind) -> Handle {
   match kind {
     :text => store.add_text(source_text.utf8_lossy())
     :random_bytes => store.add(List.filled_by(30_000, _ => rng.below(256)))
     :random_bits => store.add(List.filled_by(30_000, _ => rng.below(2)))
-    :one_run => repeat(edit store, [7], 60)
+    :one_run => doubled(edit store, store.add([7]), 60)
     :many_runs =>
       store.add(List.filled_by(500, i => List.filled(rng.between(1, 200), i % 3)).flatten())
-    :short_period => repeat(edit store, [0, 1, 1, 0, 1], 58)
-    :long_period => repeat(edit store, List.filled_by(1000, _ => rng.below(26)), 50)
+    :short_period => doubled(edit store, store.add([0, 1, 1, 0, 1]), 58)
+    :long_period => doubled(edit store, store.add(List.filled_by(1000, _ => rng.below(26))), 50)
   }
 }
 

@@ -8,6 +8,7 @@ import ../internal/collisions
 import ../internal/format
 import ../internal/plain/store as plain
 import ./handwritten { any_numbers }
+import ./samples { counting, doubled }
 
 // One sequence's handles in the two stores.
 data Twin { fast: Handle, plain: plain.Handle }
@@ -206,8 +207,8 @@ test "another seed's bytes get the plain version's answer" (seeds: [u64; 2]) {
   both = Both.new(seeds[1])
   for _ in 0..20 {
     kinds = [2, 3, 40][rng.below(3)]
-    var handle = saver.add(List.filled_by(rng.below(10), _ => rng.below(kinds)))
-    for _ in 0..[0, 1, 3, 20][rng.below(4)] { handle = saver.join(handle, handle) }
+    period = saver.add(List.filled_by(rng.below(10), _ => rng.below(kinds)))
+    handle = doubled(edit saver, period, [0, 1, 3, 20][rng.below(4)])
     bytes = saver.save([handle])
     expect both.fast.matches_seed(bytes) == both.plain.matches_seed(bytes)
   }
@@ -216,7 +217,7 @@ test "another seed's bytes get the plain version's answer" (seeds: [u64; 2]) {
 // The two leave different spare pieces. With the saver's seed and no runs, neither leaves any.
 test "a limit refuses the loads that it does in the plain version" (seed: u64, size: u8) {
   var saver = Store.new(seed), both = Both.new(seed)
-  bytes = saver.save([saver.add(List.filled_by(size, i => i))])
+  bytes = saver.save([saver.add(counting(size))])
   both.add([0, 1, 2])
   if size > 0 {
     expect both.fast.load_limited(bytes, saver.piece_count() - 1) fails sequences.TooManyPieces {

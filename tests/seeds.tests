@@ -1,15 +1,7 @@
 // Asks stores whether saved bytes match their seeds.
 
-import random
-import sequences { CantLoad, Handle, Store, empty }
-
-fn counting(size: Int) -> List<Int> { List.filled_by(size, i => i) }
-
-fn saved_with(seed: u64, lists: [List<Int>]) -> List<u8> {
-  var store = Store.new(seed)
-  handles = lists.map(items => store.add(items))
-  store.save(handles)
-}
+import sequences { CantLoad, Store, empty }
+import ./samples { counting, doubled, long_history, saved_with }
 
 test "only stores with the seed that saved the bytes say yes" {
   var saver = Store.new(1)
@@ -46,8 +38,7 @@ test "bytes that get a no still load, and saving again gives bytes that get a ye
 
 test "an enormous sequence is answered without going through its items" {
   var saver = Store.new(5)
-  var handle = saver.add(counting(1000))
-  for _ in 0..50 { handle = saver.join(handle, handle) }
+  handle = doubled(edit saver, saver.add(counting(1000)), 50)
   bytes = saver.save([empty, handle, handle])
   expect Store.new(5).matches_seed(bytes) and not Store.new(6).matches_seed(bytes)
 }
@@ -66,13 +57,8 @@ test "damaged bytes fail as a load does, and don't get a no" {
 
 test "a long history picks its seed out of twenty" {
   set_time_limit(120s)
-  var saver = Store.new(7), rng = random.new(7)
-  var versions: List<Handle> = [saver.add(List.filled_by(1_000_000, _ => rng.below(256)))]
-  for i in 0..1000 {
-    at = rng.between(0, saver.size(versions[i]))
-    versions.push(saver.replace(versions[i], at, at, [rng.below(256)]))
-  }
-
+  var saver = Store.new(7)
+  versions = long_history(edit saver, 7)
   bytes = saver.save(versions)
   expect counting(20).filter(seed => Store.new(u64(seed)).matches_seed(bytes)) == [7]
 }
