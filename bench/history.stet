@@ -11,6 +11,7 @@
 import io
 import random { Rng }
 import sequences { Handle, Store }
+import ./timing { time }
 
 const seed = 2027
 const text_size = 5_000_000
@@ -36,13 +37,6 @@ fn main() -> u8 {
   }
 
   0
-}
-
-fn time<T, E>(name: LogLine, part: fn() -> T fails E) -> T fails E {
-  start = Clock.monotonic()
-  answer = part()
-  Log.line("{name}: {(Clock.monotonic() - start).ms()} ms")
-  answer
 }
 
 // Words from a vocabulary that follows Zipf's law.

@@ -5,6 +5,7 @@
 import io
 import random { Rng }
 import sequences { Handle, Store, code_points }
+import ./timing { time_and_print }
 
 const text_size = 5_000_000
 const keystrokes = 200_000
@@ -22,33 +23,24 @@ fn main() {
 
   var store = Store.new(2027), versions = List<Handle>(), terms = List<Handle>()
   start = Clock.monotonic()
-  time("add", () => {
+  time_and_print("add", () => {
     versions.push(store.add_text(text))
     store.piece_count()
   })
 
-  time("type", () => type_bursts(edit store, edit versions, edit rng))
-  time("move", () => move_blocks(edit store, edit versions, edit rng))
-  time("prefix and suffix", () => match_neighbors(store, versions))
-  time("compare", () => compare_with_earlier(store, versions, edit rng))
+  time_and_print("type", () => type_bursts(edit store, edit versions, edit rng))
+  time_and_print("move", () => move_blocks(edit store, edit versions, edit rng))
+  time_and_print("prefix and suffix", () => match_neighbors(store, versions))
+  time_and_print("compare", () => compare_with_earlier(store, versions, edit rng))
 
   document = versions[versions.size - 1]
-  time("read", () => read_stretches(store, document, edit rng))
-  time("get", () => look_up(store, document, edit rng))
+  time_and_print("read", () => read_stretches(store, document, edit rng))
+  time_and_print("get", () => look_up(store, document, edit rng))
 
-  time("add terms", () => add_terms(edit store, edit terms, edit rng))
-  time("derive terms", () => derive_terms(edit store, edit terms, edit rng))
-  time("sort terms", () => sort_distinct(store, terms))
+  time_and_print("add terms", () => add_terms(edit store, edit terms, edit rng))
+  time_and_print("derive terms", () => derive_terms(edit store, edit terms, edit rng))
+  time_and_print("sort terms", () => sort_distinct(store, terms))
   Log.line("total: {(Clock.monotonic() - start).ms()} ms")
-}
-
-// Each part returns a number that depends on its answers. Those go to standard output, so that two
-// builds can be compared, and the times go to the log.
-fn time<E>(name: LogLine, part: fn() -> Int fails E) fails E {
-  start = Clock.monotonic()
-  checksum = part()
-  Log.line("{name}: {(Clock.monotonic() - start).ms()} ms")
-  Console.print("{name}: {checksum}")
 }
 
 fn first_characters(path: Path) -> Text {

@@ -26,26 +26,28 @@ fn main() -> u8 {
 
   positions = List.filled_by(calls, _ => rng.below(size))
   var edited = List<Handle>(), halves = List<(Handle, Handle)>(), total = 0
-  time("get", i => total += store.get(base, positions[i]) else 0)
+  print_mean_time("get", i => total += store.get(base, positions[i]) else 0)
 
   var piece_count = store.piece_count()
-  time("replace", i => edited.push(store.replace(base, positions[i], positions[i] + 1, [256])))
+  print_mean_time("replace", i => edited.push(store.replace(base, positions[i], positions[i] + 1, [
+    256,
+  ])))
   report_growth(store, edit piece_count)
-  time("split", i => halves.push(store.split(base, positions[i])))
+  print_mean_time("split", i => halves.push(store.split(base, positions[i])))
   report_growth(store, edit piece_count)
-  time("join", i => _ = store.join(halves[i].0, halves[(i + 1) % calls].1))
+  print_mean_time("join", i => _ = store.join(halves[i].0, halves[(i + 1) % calls].1))
   report_growth(store, edit piece_count)
 
-  time("shared_prefix", i => total += store.shared_prefix(base, edited[i]))
-  time("shared_suffix", i => total += store.shared_suffix(base, edited[i]))
-  time("compare", i => total += Int(store.compare(base, edited[i])))
+  print_mean_time("shared_prefix", i => total += store.shared_prefix(base, edited[i]))
+  print_mean_time("shared_suffix", i => total += store.shared_suffix(base, edited[i]))
+  print_mean_time("compare", i => total += Int(store.compare(base, edited[i])))
 
   // Printing the total keeps the compiler from dropping the calls that only read.
   Console.print("checksum: {total}")
   0
 }
 
-fn time<E>(name: Str, call: fn(Int) fails E) fails E {
+fn print_mean_time<E>(name: Str, call: fn(Int) fails E) fails E {
   start = Clock.monotonic()
   for i in 0..calls { call(i) }
   micros = (Clock.monotonic() - start).float_seconds() * 1e6 / F64(calls)

@@ -2,10 +2,11 @@
 
 import random { Rng }
 import sequences { Handle, Store }
+import ./timing { time_and_print }
 
 fn main() {
   var rng = random.new(1), store = Store.new(1)
-  time("100,000 stores of three items", () => {
+  time_and_print("100,000 stores of three items", () => {
     var total = 0
     for seed in 0..100_000 {
       var tiny = Store.new(u64(seed))
@@ -18,31 +19,24 @@ fn main() {
 
   wide = List.filled_by(1_000_000, _ => Int.wrap(rng.next()))
   var hashes = sequences.empty
-  time("add a million 64-bit items", () => {
+  time_and_print("add a million 64-bit items", () => {
     hashes = store.add(wide)
     store.piece_count()
   })
 
-  time(
+  time_and_print(
     "list their pieces",
     () => store.pieces_at(hashes, 0).size + store.pieces_at(hashes, 20).size,
   )
-  time("edit them", () => edit_and_compare(edit store, hashes, 20_000, edit rng))
-  time("add and read 10 million items that repeat", () => {
+  time_and_print("edit them", () => edit_and_compare(edit store, hashes, 20_000, edit rng))
+  time_and_print("add and read 10 million items that repeat", () => {
     handle = store.add(List.filled_by(10_000_000, i => if i < 5_000_000 { 0 } else { i % 7 }))
     store.items(handle).sum()
   })
 
   var shorter = store.add([1]), longer = store.add([0])
   for _ in 0..88 { (shorter, longer) = (longer, store.join(longer, shorter)) }
-  time("edit 2^61 items", () => edit_and_compare(edit store, longer, 20_000, edit rng))
-}
-
-fn time<E>(name: LogLine, part: fn() -> Int fails E) fails E {
-  start = Clock.monotonic()
-  checksum = part()
-  Log.line("{name}: {(Clock.monotonic() - start).ms()} ms")
-  Console.print("{name}: {checksum}")
+  time_and_print("edit 2^61 items", () => edit_and_compare(edit store, longer, 20_000, edit rng))
 }
 
 // Changes scattered items, and then compares and indexes versions of every age.
