@@ -268,7 +268,7 @@ internal/proofs/, which has each module's lemmas.
 ## Speed
 These ran on one core of a shared virtual machine, where times vary by up to a factor of two.
 
-bench/load.stet is the load of an editor and a symbolic tool. It takes 2 to 4 s and about 380 MB, where
+bench/workload.stet is the workload of an editor and a symbolic tool. It takes 2 to 4 s and about 380 MB, where
 the plain version takes 8 to 11 s and 648 MB. These are the two while the machine was busy:
 
 | | Plain | Now |
@@ -278,7 +278,7 @@ the plain version takes 8 to 11 s and 648 MB. These are the two while the machin
 | Move 20,000 blocks | 1,261 ms | 361 ms |
 | Find each version's shared prefix and suffix | 556 ms | 281 ms |
 | Compare each version with an earlier one | 180 ms | 94 ms |
-| Read 10,000 stretches of the last version | 859 ms | 67 ms |
+| Read 10,000 ranges of the last version | 859 ms | 67 ms |
 | Index it at a million positions | 1,796 ms | 694 ms |
 | Add 100,000 terms | 651 ms | 323 ms |
 | Join and slice 100,000 more | 398 ms | 208 ms |
@@ -363,5 +363,5 @@ gives the old handle.
 The tests also compare the calls with plain lists, and the boundaries with a plain parser, and they
 make fingerprints collide on purpose. tests/plain.tests makes the same calls on internal/plain/, and
 expects the same answers, the same boundaries, the same number of pieces and the same saved bytes. It
-also loads made-up bytes into both. test/load.sh expects the plain version's answers for the whole
-load, and test/history.sh saves, loads and asks about the history above.
+also loads made-up bytes into both. test/workload.sh expects the plain version's answers for the whole
+workload, and test/history.sh saves, loads and asks about the history above.

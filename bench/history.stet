@@ -94,7 +94,7 @@ fn ask(file: Path, new_seed: u64) {
 fn read(store: Store, document: Handle) {
   var rng = random.new(2)
   size = store.size(document)
-  stretches = time("read 10,000 stretches", () => {
+  ranges = time("read 10,000 ranges", () => {
     var total = 0
     for _ in 0..10_000 {
       from = rng.below(size - 2000)
@@ -113,5 +113,5 @@ fn read(store: Store, document: Handle) {
     total
   })
 
-  Console.print("{size} {stretches} {items}")
+  Console.print("{size} {ranges} {items}")
 }

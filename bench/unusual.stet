@@ -1,4 +1,4 @@
-// Times what the ticket's load doesn't have, so that tuning for that can't quietly make these slow.
+// Times what workload.stet doesn't have, so that tuning for that can't quietly make these slow.
 
 import random { Rng }
 import sequences { Handle, Store }

@@ -1,5 +1,7 @@
 // Parses new items a few thousand at a time, one round after another. Nearly every round has many
 // merges then, so a pass over the whole batch is quicker than scheduling each one in a Row.
+//
+// It also has the table pack each batch's items. trial.stet replays that, and has to pack alike.
 
 part proofs/batch
 
@@ -54,7 +56,7 @@ pub fn Batch.parse_alone(edit self, edit pieces: Pieces, edit row: Row, items: [
     return row.parse(edit pieces)
   }
 
-  var toss = 0, may_repeat = @load(edit pieces, items)
+  var toss = 0, may_repeat = @fill_cells(edit pieces, items)
   loop {
     invariant 0 <= toss < 1 << 16, pieces.extends(old pieces), pieces.last_list.items == items
     invariant @is_at(pieces, 2 * toss), may_repeat or @is_at(pieces, 2 * toss + 1)
@@ -104,13 +106,44 @@ pub fn Batch.add_to(edit self, edit pieces: Pieces, edit row: Row, items: [Int])
   }
 }
 
+// Does what `add_to` does with a text's code points, without making a list of them all.
+pub fn Batch.add_text_to(edit self, edit pieces: Pieces, edit row: Row, text: Str) {
+  proved require row.is_open(pieces)
+  claim pieces.extends(old pieces), has_gained(row, pieces, old row, old pieces, utf8_chars(text))
+
+  var rest = text, items = List<Int>()
+  spec var added: [Int] = []
+  while not rest.is_empty() {
+    invariant added + utf8_chars(rest) == utf8_chars(text)
+    invariant pieces.extends(old pieces), has_gained(row, pieces, old row, old pieces, added)
+
+    chunk = rest.first_bytes(max_size)
+    proof utf8_chars_cut(rest, chunk.size)
+    decode(chunk, edit items)
+    spec added = added + items
+    @add_to(edit pieces, edit row, items)
+    rest = rest[chunk.size..]
+  }
+}
+
+inline fn decode(text: Str, edit items: List<Int>) {
+  claim items == utf8_chars(text)
+
+  items.clear()
+  for char in text.chars {
+    invariant items + utf8_chars(_rest) == utf8_chars(text)
+
+    items.push(Int(char))
+  }
+}
+
 inline fn Batch.add_chunk_to(edit self, edit pieces: Pieces, edit row: Row, items: [Int]) {
   spec all = (old row).items_on(old pieces, :left) + items
   spec after = (old row).items_on(old pieces, :right)
   proved require row.is_open(pieces), items.size > 0
   claim pieces.extends(old pieces), has_gained(row, pieces, old row, old pieces, items)
 
-  var toss = 0, may_repeat = @load(edit pieces, items)
+  var toss = 0, may_repeat = @fill_cells(edit pieces, items)
   proof row_is_kept(old pieces, pieces, row)
   loop {
     invariant 0 <= toss < 1 << 16,
@@ -179,37 +212,6 @@ inline fn Batch.trim_pairs(edit self, pieces: Pieces, edit row: Row, toss: Toss)
       pieces.tree(nearest_in(@tail)),
       2 * toss,
     )
-  }
-}
-
-// Does the same with a text's code points, without making a list of them all.
-pub fn Batch.add_text_to(edit self, edit pieces: Pieces, edit row: Row, text: Str) {
-  proved require row.is_open(pieces)
-  claim pieces.extends(old pieces), has_gained(row, pieces, old row, old pieces, utf8_chars(text))
-
-  var rest = text, items = List<Int>()
-  spec var added: [Int] = []
-  while not rest.is_empty() {
-    invariant added + utf8_chars(rest) == utf8_chars(text)
-    invariant pieces.extends(old pieces), has_gained(row, pieces, old row, old pieces, added)
-
-    chunk = rest.first_bytes(max_size)
-    proof utf8_chars_cut(rest, chunk.size)
-    decode(chunk, edit items)
-    spec added = added + items
-    @add_to(edit pieces, edit row, items)
-    rest = rest[chunk.size..]
-  }
-}
-
-inline fn decode(text: Str, edit items: List<Int>) {
-  claim items == utf8_chars(text)
-
-  items.clear()
-  for char in text.chars {
-    invariant items + utf8_chars(_rest) == utf8_chars(text)
-
-    items.push(Int(char))
   }
 }
 
@@ -340,7 +342,7 @@ inline fn first_coins(pieces: Pieces, id: Id) -> u16 {
 }
 
 // Makes a cell for each item, and returns whether any two neighbors are equal.
-inline fn Batch.load(edit self, edit pieces: Pieces, items: [Int]) -> Bool {
+inline fn Batch.fill_cells(edit self, edit pieces: Pieces, items: [Int]) -> Bool {
   proved require items.size > 0
   claim pieces.extends(old pieces), pieces.last_list.items == items, @tail.size == 0
   claim @is_at(pieces, 0), result or @is_at(pieces, 1)

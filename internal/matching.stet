@@ -102,7 +102,7 @@ pub simd fn from_end(pieces: Pieces, first: Piece, second: Piece) -> Agreement {
 
 // Reads both from this side until they differ, or one of them ends.
 //
-// Equal stretches are parsed into the same pieces, except near where they end, so this skips almost
+// Equal ranges are parsed into the same pieces, except near where they end, so this skips almost
 // all of them whole, and opens only a few pieces of each round.
 inline fn agreement(pieces: Pieces, first: Piece, second: Piece, side: Side) -> Agreement {
   proved require pieces.fits(first), pieces.fits(second)

@@ -6,7 +6,7 @@ import ./trees { repeated }
 
 // Returns the number of items that the cursors read before they differ, or one of them ends.
 //
-// Equal stretches are parsed into the same pieces, except near where they end, so this skips almost
+// Equal ranges are parsed into the same pieces, except near where they end, so this skips almost
 // all of them whole, and opens only a few pieces of each round.
 pub fn shared_size(pieces: Pieces, take one: Cursor, take other: Cursor) -> Int {
   spec direction = old one.direction

@@ -1,6 +1,6 @@
 // The plain version of sequences.stet, with the same calls. It parses one round at a time, and its
 // claims are proved. Only tests use it, to check that the tuned version gives the same answers.
-// saving.stet has the three calls that are only tested.
+// saving.stet has `save`, `load`, `load_limited` and `matches_seed`, which are only tested.
 
 part saving
 

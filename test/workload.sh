@@ -1,11 +1,11 @@
 #!/bin/sh
-# Runs the ticket's whole load through an optimized build, and expects the answers that the plain
-# version gave for it.
+# Runs bench/workload.stet as an optimized build, and expects the answers that the plain version gave
+# for it.
 set -e
 folder=$(mktemp -d)
 trap 'rm -rf "$folder"' EXIT
-stet build bench/load.stet -o "$folder/load"
-"$folder/load" > "$folder/answers"
+stet build bench/workload.stet -o "$folder/workload"
+"$folder/workload" > "$folder/answers"
 diff - "$folder/answers" <<END
 add: 1274519
 type: 6475037

@@ -1,6 +1,5 @@
-// Times a load in which an editor and a symbolic tool share one store and keep
-// every handle. The editor's text is made-up prose, or else the start of the file that's the one
-// argument.
+// Times a workload in which an editor and a symbolic tool share one store and keep every handle.
+// The editor's text is made-up prose, or else the start of the file that's the one argument.
 
 import io
 import random { Rng }
@@ -34,7 +33,7 @@ fn main() {
   time_and_print("compare", () => compare_with_earlier(store, versions, edit rng))
 
   document = versions[versions.size - 1]
-  time_and_print("read", () => read_stretches(store, document, edit rng))
+  time_and_print("read", () => read_ranges(store, document, edit rng))
   time_and_print("get", () => look_up(store, document, edit rng))
 
   time_and_print("add terms", () => add_terms(edit store, edit terms, edit rng))
@@ -136,7 +135,7 @@ fn compare_with_earlier(store: Store, versions: [Handle], edit rng: Rng) -> Int 
   total
 }
 
-fn read_stretches(store: Store, document: Handle, edit rng: Rng) -> Int {
+fn read_ranges(store: Store, document: Handle, edit rng: Rng) -> Int {
   var total = 0
   for _ in 0..reads {
     from = rng.below(store.size(document) - read_size)
