@@ -130,23 +130,6 @@ fn main() {
 - A load checks all of the bytes before it changes the store. The check value catches damage, and not
   forgery, so someone can still write bytes for any sequence. See "Other people's bytes", below.
 
-bench/history.stet types 100,000 keystrokes into 5 million characters, which leaves a store of 3.8
-million pieces and 138 MB. Each load is a new run, and its memory is the whole program's.
-
-| | The last version | All 100,001 versions |
-|-|-|-|
-| Saved bytes | 4.1 MB | 15.6 MB |
-| Time to save | 0.1 to 0.2 s | 0.4 to 0.7 s, with a peak of 297 MB |
-| Time to load with the same seed | 0.4 s | 2 s |
-| Pieces and memory after that | 1.0 million, 60 MB (peak 91 MB) | 3.8 million, 146 MB (peak 267 MB) |
-| Time to load with another seed | 0.4 s | 5 to 7 s |
-| Pieces and memory after that | 1.1 million, 63 MB (peak 94 MB) | 11.4 million, 388 MB (peak 512 MB) |
-| Peak memory with `load_limited`, for the same seed and another | 115 MB, 142 MB | 303 MB, 843 MB |
-| Time for `matches_seed` to say yes | 0.1 s (peak 63 MB) | 0.3 to 0.4 s (peak 237 MB) |
-| Time for it to say no | 0.03 s | 0.1 s |
-
-The last version is then at least as quick to read as it was in the store that saved it.
-
 ### Other people's bytes
 **Load these with `store.load_limited(bytes, max_new_pieces)`.** A load without a limit can take
 hundreds of times its bytes in memory. One file of 3.9 MB, which anyone could write, adds 12.8 million
@@ -176,8 +159,8 @@ A seed that isn't random doesn't stay secret. From one saved sentence, 10 s of g
 To choose a limit:
 - **Allow for the largest save that you mean to accept.** Load one into a new store, read
   `piece_count()`, and leave some room, since it varies with the seed. Use a seed other than the one
-  that saved it, as the history above then needs three times the pieces. One sequence needs up to about
-  2 pieces an item, or 0.2 for the text above, and each keystroke there adds about 100.
+  that saved it, as [the measured history](docs/measurements.md) then needs three times the pieces. One sequence needs up to about
+  2 pieces an item, or 0.2 for that history's text, and each keystroke there adds about 100.
 - **Check that you can spare the memory.** The store keeps about 35 bytes for each new piece, and up to
   32 more for packed items. The load takes twice that while it runs.
 - **Limit the number of bytes too.** However few pieces they add, handwritten ones have taken 60 times
@@ -204,97 +187,8 @@ the extra save and load.
   million items. Two seeds that cut alike through all of those count as the same.
 - Handwritten bytes may get either answer, so a yes doesn't show that the writer knew the seed.
 - Its time and memory follow the number of bytes, however long the sequences are and however large the
-  store. The times above are with AVX-512. With no vector code, a yes for all versions took 0.7 to 0.9 s.
+  store. The [times](docs/measurements.md) are with AVX-512. With no vector code, a yes for all versions took 0.7 to 0.9 s.
   A yes doesn't make other people's bytes safe to load. They still need a limit, and a random, secret seed.
-
-### The format
-Later releases will go on loading this version. A *number* is an unsigned LEB128 varint of up to 64
-bits and 10 bytes: 7 bits a byte, lowest first, with the top bit set in every byte but the last.
-
-| Part | What it holds |
-|-|-|
-| Header | The four bytes `SEQS`, and one byte for the version, which is 1 |
-| Counts | Two numbers: how many pieces, and how many entries |
-| Pieces | Two numbers each, as below. The first piece is piece 1. |
-| Entries | One number each: the piece that's the whole sequence, or 0 for the empty sequence |
-| Check value | The CRC-32 of all the bytes before it, as in zlib, in four bytes with the lowest first |
-
-A piece names its parts by counting back, so 1 is the piece just before it.
-
-| Piece | First number | Second number |
-|-|-|-|
-| One item, x | 0 | 2x, or -2x - 1 if x is negative |
-| A pair: the piece that's a back, and then the one that's b back | 2a | b |
-| A run: n copies of the piece that's a back | 2a + 1 | n, which is at least 2 |
-
-A load fails unless the header and the check value are right, the counts match the numbers that follow,
-every part is an earlier piece, every entry is a piece or 0, and no piece has more than 2^63 - 1 items.
-It accepts pieces that are cut in any way, and cuts them again as its own seed says. `save` goes
-through the list in order, and writes each distinct piece once, after its left part and then its right.
-
-So "aaab" and the empty sequence are saved as these bytes, in hex:
-
-    53 45 51 53 01   04 02   00 c2 01   03 03   00 c4 01   04 01   04 00   58 ab 98 69
-    header           counts  a          aaa     b          aaab    entries check value
-
-## How it works
-A sequence starts as a row of single items. Odd rounds collapse each run of equal pieces into one.
-In even rounds each piece tosses a coin, from the seed and a hash of its contents, and heads followed
-by tails becomes a pair. The rounds go on until one piece is left, and its number is the handle.
-
-A table numbers the pieces by their exact parts and never by a hash alone, so there are no false
-matches. Whether two neighbors merge depends on those two alone, so an edit only reparses a few
-pieces in each round, and there are about 5 rounds for each doubling of the length.
-
-These make it quick, and none of them changes where a piece ends:
-
-| In internal/ | What it does |
-|-|-|
-| tosses.stet, boundary.stet | A piece remembers the coins along its edges, so a few bit operations say in which round two pieces merge. |
-| row.stet | An edit goes straight from one merge to the next, instead of through every round. |
-| batch.stet | New items are parsed a few thousand at a time. |
-| pieces.stet, numbering.stet | A piece links to its first parent, so most new pieces never touch the hash table. |
-| shapes.stet, packed.stet | A query reads 12 bytes a piece, and stops at the first piece whose items are packed. |
-| sort_key.stet | A handle has its first few items in it, which settles most comparisons. |
-| ranks.stet | `has` finds a handle among those that the store has issued, without a search. |
-| boundary.stet, loading.stet | A load checks a saved pair along the two edges that touch, and only reparses if that fails. |
-| planning.stet | A load parses stretches that are mostly new as `add` does, so their items are packed. |
-| trial.stet | `load_limited` loads into a table of its own, and copies the pieces over instead of parsing again. |
-| cuts.stet | `matches_seed` checks 64 tosses of a saved piece at once, and needs no table. |
-
-internal/plain/ is the same package written plainly. It isn't built into your program, and nor is
-internal/proofs/, which has each module's lemmas.
-
-## Speed
-These ran on one core of a shared virtual machine, where times vary by up to a factor of two.
-
-bench/workload.stet is the workload of an editor and a symbolic tool. It takes 2 to 4 s and about 380 MB, where
-the plain version takes 8 to 11 s and 648 MB. These are the two while the machine was busy:
-
-| | Plain | Now |
-|-|-|-|
-| Add 5 million characters | 624 ms | 202 ms |
-| Type 200,000 characters and deletions | 2,609 ms | 676 ms |
-| Move 20,000 blocks | 1,261 ms | 361 ms |
-| Find each version's shared prefix and suffix | 556 ms | 281 ms |
-| Compare each version with an earlier one | 180 ms | 94 ms |
-| Read 10,000 ranges of the last version | 859 ms | 67 ms |
-| Index it at a million positions | 1,796 ms | 694 ms |
-| Add 100,000 terms | 651 ms | 323 ms |
-| Join and slice 100,000 more | 398 ms | 208 ms |
-| Remove duplicates, and sort | 1,650 ms | 112 ms |
-
-bench/main.stet times each call at scattered places, with random bytes as items:
-
-| | 1 million items | 20 million items |
-|-|-|-|
-| `add`, for the whole sequence | 0.05 s | 1 to 2 s |
-| `replace`, `split` or `join` | 4 µs, and about 25 new pieces | 8 µs, and about 35 new pieces |
-| `compare`, `shared_prefix` or `shared_suffix` | 1 µs | 2 µs |
-| `get`, before any edit | 0.1 µs | 1 µs |
-
-bench/unusual.stet has tiny stores, 64-bit items, long repeats and enormous sequences. Only
-`pieces_at` is slower there than in the plain version, taking twice as long, since it makes each handle's key.
 
 ## What's proved
 These are proved of the code that you run, for every seed and every handle that `has` accepts, even if
@@ -312,7 +206,7 @@ tested, and nothing is proved about time or memory. The main claims are in seque
   and is none exactly when an item isn't a character.
 - What `save` returns loads into any store, whatever its seed or history, and gives exactly the items
   that were saved, in the same order.
-- `load` fails exactly when the bytes aren't in the format above. Otherwise it gives the items that
+- `load` fails exactly when the bytes aren't in [the format](docs/format.md). Otherwise it gives the items that
   they describe, as handles that `has` accepts. No bytes can make a store break any of these rules.
   But they can stall a load, even with a limit on pieces, unless the seed is random and secret.
 - Whatever the bytes, `load_limited` adds no more pieces than its limit, and either gives the items that
@@ -344,7 +238,7 @@ gives the old handle.
 - That saved bytes depend on the seed and the contents alone, leave out the seed, and keep to their
   size (tests/saving.tests).
 - That a load with the same seed adds only the missing pieces, and that a long repeat costs about as
-  much as a short one with another (tests/loading.tests). The times above are only measured.
+  much as a short one with another (tests/loading.tests). The [times](docs/measurements.md) are only measured.
 - That `load_limited` succeeds exactly when a new store would keep within the limit, gives the handles
   that `load` would, and refuses the file of 3.9 MB within 150 MB (tests/limits.tests).
 - That `matches_seed` says no to another seed's bytes (tests/seeds.tests), unless this seed would save
@@ -364,4 +258,9 @@ The tests also compare the calls with plain lists, and the boundaries with a pla
 make fingerprints collide on purpose. tests/plain.tests makes the same calls on internal/plain/, and
 expects the same answers, the same boundaries, the same number of pieces and the same saved bytes. It
 also loads made-up bytes into both. test/workload.sh expects the plain version's answers for the whole
-workload, and test/history.sh saves, loads and asks about the history above.
+workload, and test/history.sh saves, loads and asks about a history of 100,000 keystrokes.
+
+## Where to read more
+- [docs/format.md](docs/format.md) describes the saved bytes.
+- [docs/internals.md](docs/internals.md) explains how the package works, and which file does what.
+- [docs/measurements.md](docs/measurements.md) has the benchmarks' times and memory.

@@ -538,7 +538,7 @@ pub spec fn Store.holds_each(self, handles: [Handle], lists: [[Int]]) -> Bool {
   handles.size == lists.size and every i, handle in handles { @holds(handle, lists[i]) }
 }
 
-// The bytes are in the format that README.md describes, and no piece in them is too long.
+// The bytes are in the format that docs/format.md describes, and no piece in them is too long.
 pub spec fn can_load(bytes: [u8]) -> Bool {
   format.is_intact(bytes) and recipe.is_recipe(format.numbers_in(bytes))
 }

@@ -1,5 +1,5 @@
-// A recipe is a list of numbers that says how to make some sequences, in any store. README.md has
-// the layout.
+// A recipe is a list of numbers that says how to make some sequences, in any store. docs/format.md
+// has the layout.
 //
 // Its steps count from 1, and each makes a piece from earlier ones. Step 0 stands for the empty
 // sequence, and its two numbers are the counts of the other steps and of the entries. Each entry
@@ -119,7 +119,7 @@ pub fn Recipe.copy_items(self, step: Int, edit out: List<Int>) {
   }
 }
 
-// The rest is for proofs. It says what a list of numbers means, as README.md does.
+// The rest is for proofs. It says what a list of numbers means, as docs/format.md does.
 
 pub spec fn is_step(numbers: [u64], at: Int) -> Bool {
   if not 0 < at < numbers.size / 2 { return false }

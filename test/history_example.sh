@@ -104,7 +104,7 @@ too_many=$((0x7fffffffffffffff - ${#line} + 1))
 { printf 'SEQS\001\002\001\000\302\001\003'; varint $too_many; printf '\002'; } | write_history
 expect_refusal 1 "a sequence can't have more than 9223372036854775807 items"
 
-# These are README.md's bytes for "aaab", without the last.
+# These are docs/format.md's bytes for "aaab", without the last.
 printf 'SEQS\001\004\002\000\302\001\003\003\000\304\001\004\001\004\000\130\253\230' > history
 expect_refusal 1 "these bytes can't be loaded"
 

@@ -1,5 +1,5 @@
 // Loads and asks about bytes that this release didn't save: old ones, damaged ones, and ones
-// written by hand as README.md describes them.
+// written by hand as docs/format.md describes them.
 
 import codec
 import crc

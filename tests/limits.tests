@@ -41,13 +41,13 @@ test "a small file that would fill the store is refused, within 150 MB" {
   })
 }
 
-// They hold "aaab" and the empty sequence.
-fn readme_bytes() -> List<u8> {
+// These bytes hold "aaab" and the empty sequence.
+fn documented_sample() -> List<u8> {
   codec.from_hex("5345515301040200c201030300c4010401040058ab9869") else panic("it's hex")
 }
 
-test "README.md's bytes need a limit of 4" (seed: u64) {
-  bytes = readme_bytes()
+test "docs/format.md's sample needs a limit of 4" (seed: u64) {
+  bytes = documented_sample()
   var store = Store.new(seed)
   for limit in [0, 3] {
     expect store.load_limited(bytes, limit) fails TooManyPieces { .. }
@@ -62,7 +62,7 @@ fn limit_panics(limit: Int) -> Bool {
   sim.allow_panics(1)
   tasks.isolated(() => {
     var store = Store.new(1)
-    _ = store.load_limited(readme_bytes(), limit) catch _ {}
+    _ = store.load_limited(documented_sample(), limit) catch _ {}
   }) catch tasks.StopReport(_) {
     return true
   }

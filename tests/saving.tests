@@ -4,7 +4,7 @@ import codec
 import random
 import sequences { Handle, Store, empty }
 
-test "the README's sample is saved as it says" {
+test "docs/format.md's sample is saved as it says" {
   var store = Store.new(1)
   handle = store.add_text("aaab")
   expect codec.hex(store.save([handle, empty])) == "5345515301040200c201030300c4010401040058ab9869"

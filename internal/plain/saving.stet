@@ -1,5 +1,5 @@
-// Saves and loads as README.md describes, and shares no code with the package's own format. A load
-// makes every piece by joining.
+// Saves and loads as docs/format.md describes, and shares no code with the package's own format. A
+// load makes every piece by joining.
 
 part of store
 
