@@ -15,7 +15,7 @@
    seed would keep within it. Bytes that `load` refuses fail in the same way, whatever the limit.
 8. If the seed is random and secret, then apart from a store's own limits, a load never panics, hangs,
    or takes memory for a count that the bytes merely state. That needs such a seed even with a limit on
-   pieces, since bytes that were written for a known one can stall a load for minutes.
+   pieces ([README.md says why](README.md#keep-the-seed-random-and-secret)).
 9. Saved bytes depend on the seed and the listed contents alone, and never have the seed or a mark of it
    in them. They take at most 16 bytes for each distinct piece, 8 for each entry in the list, and 64 more.
 10. Bytes that any release has saved load in every later one.

@@ -94,7 +94,8 @@ pub fn code_points(text: Str) -> List<Int> {
 }
 
 // The seed decides where pieces end. It changes no answer about a sequence's items. If other people
-// choose those, keep it secret, since someone who knows it can make calls very slow.
+// choose those, keep it secret, since someone who knows it can make calls very slow. See "Keep the
+// seed random and secret" in README.md.
 pub fn Store.new(seed: u64) -> Store {
   claim result.seed() == seed
 
@@ -352,7 +353,7 @@ pub fn Store.load(edit self, bytes: [u8]) -> List<Handle> fails CantLoad {
 
 // Loads as `load` does, but adds at most this many pieces. It fails with TooManyPieces if a new
 // store with this seed would need more, even if this one already has them. Other people's bytes
-// also need a random, secret seed, or they can make it very slow, whatever the limit.
+// also need a random, secret seed (see `Store.new`), or they can stall it, whatever the limit.
 pub fn Store.load_limited(edit self, bytes: [u8], max_new_pieces: Int) -> List<Handle>
     fails CantLoad | TooManyPieces {
   require max_new_pieces >= 0

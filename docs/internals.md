@@ -5,7 +5,8 @@ by tails becomes a pair. The rounds go on until one piece is left, and its numbe
 
 A table numbers the pieces by their exact parts and never by a hash alone, so there are no false
 matches. Whether two neighbors merge depends on those two alone, so an edit only reparses a few
-pieces in each round, and there are about 5 rounds for each doubling of the length.
+pieces in each round, and there are about 5 rounds for each doubling of the length. For other people's
+items, that needs a [random, secret seed](../README.md#keep-the-seed-random-and-secret).
 
 These make it quick, and none of them changes where a piece ends:
 

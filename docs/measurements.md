@@ -1,9 +1,10 @@
 # Measurements
-These ran on one core of a shared virtual machine, where times vary by up to a factor of two.
+These ran on one core of a shared virtual machine, where times vary by up to a factor of two. If
+other people choose the items or the bytes, the figures only hold with a [random, secret seed][seed].
 
 ## Editing and comparing
-bench/workload.stet is the workload of an editor and a symbolic tool. It takes 2 to 4 s and about 380 MB, where
-the plain version takes 8 to 11 s and 648 MB. These are the two while the machine was busy:
+bench/workload.stet is the workload of an editor and a symbolic tool. It takes 2 to 4 s and about
+380 MB, where the plain version takes 8 to 11 s and 648 MB. These are the two while the machine was busy:
 
 | | Plain | Now |
 |-|-|-|
@@ -47,3 +48,8 @@ million pieces and 138 MB. Each load is a new run, and its memory is the whole p
 | Time for it to say no | 0.03 s | 0.1 s |
 
 The last version is then at least as quick to read as it was in the store that saved it.
+
+The times for `matches_seed` are with AVX-512. With no vector code, a yes for all versions took 0.7 to
+0.9 s.
+
+[seed]: ../README.md#keep-the-seed-random-and-secret
