@@ -49,6 +49,7 @@ pub fn Trial.copy_to(self, edit pieces: Pieces) -> List<Piece> {
   var copies: List<Id> = [nothing], items = List<Int>()
   copies.reserve(@table.count())
   for stretch in @loaded.stretches {
+    // Each piece so far has its copy, which added at most one piece to the table.
     invariant pieces.extends(old pieces), are_copied(@table, pieces, copies)
     invariant pieces.count() < (old pieces).count() + copies.size
 
