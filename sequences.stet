@@ -348,7 +348,7 @@ pub fn Store.load(edit self, bytes: [u8]) -> List<Handle> fails CantLoad {
 
   // Nothing can stop this load once the bytes are checked, so it works in the store's own table.
   loaded = loading.follow(edit @pieces, edit @row, edit @batch, recipe_in(bytes), _ => {})
-  @issue_each(loaded.entries)
+  @issue_each(loaded.entries())
 }
 
 // Loads as `load` does, but adds at most this many pieces. It fails with TooManyPieces if a new

@@ -9,16 +9,15 @@
 import ./batch { Batch }
 import ./boundary
 import ./pieces { Pieces }
-import ./planning
+import ./planning { Way }
 import ./plain/trees { repeated }
 import ./proofs/edges
 import ./recipe { Recipe }
 import ./row { Row }
 import ./shapes { Id, Piece, nothing }
 
-// What following a recipe made: the piece for each entry, and those for its stretches (see
-// planning.stet). The stretches were made before anything else, and in this order.
-pub data Loaded { entries: List<Piece>, stretches: List<Piece> }
+// A recipe that has been followed, with how each step was made, and the number of its piece.
+pub type Loaded { recipe: Recipe, ways: List<Way>, ids: List<Id> }
 
 // `after_step` is told how many pieces the table has, and can stop the load by failing. The table
 // then keeps what was made so far.
@@ -26,32 +25,29 @@ pub fn follow<E>(
   edit pieces: Pieces,
   edit row: Row,
   edit batch: Batch,
-  recipe: Recipe,
+  take recipe: Recipe,
   after_step: pure fn(Size) fails E,
 ) -> Loaded fails E {
   proved require row.is_empty(), after_step(pieces.count()) returns _
   claim row.is_empty(), pieces.extends(old pieces)
   claim succeeds == (after_step(pieces.count()) returns _)
   claim if succeeds {
-    result.is_in(pieces) and result.sequences(pieces) == recipe.sequences()
+    result.is_in(pieces) and result.sequences() == recipe.sequences()
   }
 
   ways = planning.plan(recipe)
-  var ids = List.filled(ways.size, nothing), items = List<Int>(), stretches = List<Piece>()
+  var ids = List.filled(ways.size, nothing), items = List<Int>()
 
   // The stretches come first, since a parse only packs the pieces that are new to the store.
   for at in 1..ways.size {
     invariant row.is_empty(), pieces.extends(old pieces), ids.size == ways.size, ids[0] == nothing
-    invariant every stretch in stretches { pieces.fits(stretch) }
     invariant every i in 1..at {
       if ways[i] is :parse { is_made(pieces, recipe, ids[i], i) }
     }
 
     if ways[at] is not :parse { continue }
     recipe.copy_items(at, edit items)
-    stretch = batch.parse_alone(edit pieces, edit row, items)
-    ids[at] = stretch.id
-    stretches.push(stretch)
+    ids[at] = batch.parse_alone(edit pieces, edit row, items).id
     after_step(pieces.count())
   }
 
@@ -75,7 +71,22 @@ pub fn follow<E>(
     after_step(pieces.count())
   }
 
-  Loaded { entries: recipe.entries().map(entry => made(recipe, ids, Int(entry))), stretches }
+  Loaded { recipe, ways, ids }
+}
+
+// The piece for each entry.
+pub fn Loaded.entries(self) -> List<Piece> {
+  @recipe.entries().map(entry => made(@recipe, @ids, Int(entry)))
+}
+
+// The piece for each stretch (see planning.stet). They were made first, and in this order.
+pub fn Loaded.stretches(self) -> List<Piece> {
+  var found = List<Piece>()
+  for at, way in @ways {
+    if way is :parse { found.push(made(@recipe, @ids, at)) }
+  }
+
+  found
 }
 
 inline fn made(recipe: Recipe, ids: [Id], at: Int) -> Piece {
@@ -142,13 +153,14 @@ pub spec fn holds(pieces: Pieces, piece: Piece, items: [Int]) -> Bool {
 }
 
 pub spec fn Loaded.is_in(self, pieces: Pieces) -> Bool {
-  (every entry in @entries { pieces.fits(entry) })
-    and every stretch in @stretches { pieces.fits(stretch) }
+  @ids.size == @recipe.last_step() + 1
+    and @ways.size == @ids.size
+    and @ids[0] == nothing
+    and (every entry in @recipe.entries() { @ways[Int(entry)] is not :skip })
+    and every at in 1..@ids.size { @ways[at] is :skip or is_made(pieces, @recipe, @ids[at], at) }
 }
 
-pub spec fn Loaded.sequences(self, pieces: Pieces) -> [[Int]] {
-  @entries.map(entry => pieces.items(entry.id))
-}
+pub spec fn Loaded.sequences(self) -> [[Int]] { @recipe.sequences() }
 
 spec fn is_made(pieces: Pieces, recipe: Recipe, id: Id, at: Int) -> Bool {
   pieces.has(id) and pieces.items(id) == recipe.items(at)

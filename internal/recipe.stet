@@ -93,7 +93,7 @@ pub fn Recipe.entries(self) -> [u64] {
 }
 
 // Copies out a step's items. This doesn't recurse, since steps can be nested to any depth.
-pub fn Recipe.copy_items(self, step: Int, edit out: List<Int>) {
+pub inline fn Recipe.copy_items(self, step: Int, edit out: List<Int>) {
   proved require 0 < step <= @last_step()
   claim out == @items(step)
 

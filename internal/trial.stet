@@ -5,7 +5,7 @@
 // store that had most of the pieces would take three times as long as for a direct load.
 
 import ./batch { Batch }
-import ./loading { Loaded, holds }
+import ./loading { holds }
 import ./packed { Place }
 import ./pieces { Pieces }
 import ./proofs/edges
@@ -14,13 +14,14 @@ import ./recipe { Recipe }
 import ./row { Row }
 import ./shapes { Id, Piece, nothing }
 
-pub type Trial { pub readonly table: Pieces, loaded: Loaded }
-  claim @loaded.is_in(@table)
+pub type Trial { pub readonly table: Pieces, stretches: List<Piece>, entries: List<Piece> }
+  claim every piece in @stretches { @table.fits(piece) }
+  claim every piece in @entries { @table.fits(piece) }
 
 data OverLimit {}
 
 // Returns none if the recipe takes more than this many pieces.
-pub fn Trial.of(recipe: Recipe, seed: u64, max_pieces: Int) -> Trial? {
+pub fn Trial.of(take recipe: Recipe, seed: u64, max_pieces: Int) -> Trial? {
   proved require max_pieces >= 0
   claim if result is some(trial) {
     trial.table.seed == seed
@@ -35,7 +36,7 @@ pub fn Trial.of(recipe: Recipe, seed: u64, max_pieces: Int) -> Trial? {
     return none
   }
 
-  Trial { table, loaded }
+  Trial { table, stretches: loaded.stretches(), entries: loaded.entries() }
 }
 
 // Adds the trial's pieces to another table, and packs its stretches there as a direct load would.
@@ -48,7 +49,7 @@ pub fn Trial.copy_to(self, edit pieces: Pieces) -> List<Piece> {
 
   var copies: List<Id> = [nothing], items = List<Int>()
   copies.reserve(@table.count())
-  for stretch in @loaded.stretches {
+  for stretch in @stretches {
     // Each piece so far has its copy, which added at most one piece to the table.
     invariant pieces.extends(old pieces), are_copied(@table, pieces, copies)
     invariant pieces.count() < (old pieces).count() + copies.size
@@ -60,7 +61,7 @@ pub fn Trial.copy_to(self, edit pieces: Pieces) -> List<Piece> {
 
   // The rest were made from their parts, which packs nothing.
   copy_through(@table, Id(@table.count()), edit pieces, edit copies)
-  @loaded.entries.map(entry => copy_of(entry, copies))
+  @entries.map(entry => copy_of(entry, copies))
 }
 
 // Copies a stretch's pieces, and replays the packing that batch.stet does when it parses one. The
@@ -134,7 +135,7 @@ fn pack_new_pairs(edit pieces: Pieces, piece: Piece, first_new: Id, list: Place,
 
 // The rest is for proofs.
 
-pub spec fn Trial.sequences(self) -> [[Int]] { @loaded.sequences(@table) }
+pub spec fn Trial.sequences(self) -> [[Int]] { @entries.map(entry => @table.items(entry.id)) }
 
 spec fn are_copied(table: Pieces, pieces: Pieces, copies: [Id]) -> Bool {
   table.seed == pieces.seed

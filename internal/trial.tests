@@ -28,7 +28,7 @@ test "copying a trial leaves a table just as a direct load does" (seeds: [u64; 2
     loaded = loading.follow(edit direct, edit row, edit parser, recipe, _ => {})
     tried =
       Trial.of(recipe, copied.seed, Int.max_value()) else panic("no table has that many pieces")
-    expect tried.copy_to(edit copied) == loaded.entries
+    expect tried.copy_to(edit copied) == loaded.entries()
     expect copied.facts == direct.facts and copied.packed == direct.packed
     expect all_shapes(copied) == all_shapes(direct)
   }
